@@ -16,6 +16,15 @@ pub fn Font.width_of(self, letter: Char) -> Width {
   @widths.get(letter) else guessed_width
 }
 
+// How wide the game draws some text.
+pub spec fn Font.span(self, text: [Char]) -> Int { text.sum(letter => Int(@width_of(letter))) }
+
+pub fn Font.measure(self, text: [Char]) -> Int {
+  claim result == @span(text)
+
+  text.sum(letter => Int(@width_of(letter)))
+}
+
 // Reads rows such as "ABC 6", "i = 2", "m,8" and "space 3". A row that can't be read is left out.
 pub fn read_font(table: Str) -> (Font, List<Mistake>) {
   var font = Font {}, mistakes = List<Mistake>()
