@@ -1,0 +1,17 @@
+import ./font { read_font }
+import ./markup { tokens_of }
+import ./placeholders { read_placeholders }
+import ./ruler { Ruler }
+import ./words { Word, words_of }
+
+pub fn ruler_of(widths: Str, placeholders: Str) -> Ruler {
+  Ruler(read_font(widths).0, read_placeholders(placeholders).0)
+}
+
+// Every letter is 1 px wide, so a width can be checked by counting. The hero's name takes 6.
+pub fn counting_ruler() -> Ruler {
+  letters = "abcdefghijklmnopqrstuvwxyzABCDEFGHIJKLMNOPQRSTUVWXYZ0123456789.,;:!?'\"-—…@>/<"
+  ruler_of("{letters} 1\nspace 1", "hero = Ren | up to 6 of a-z")
+}
+
+pub fn words_in(text: Str) -> List<Word> { words_of(tokens_of(text)) }

@@ -1,0 +1,110 @@
+// The second stage measures text, with each placeholder at its widest.
+import ./font { Font }
+import ./markup { Piece }
+import ./placeholders { Allowed, Placeholders }
+
+// What each placeholder stands for in one playthrough.
+pub type Values = Map<Text, List<Char>>
+
+pub type Ruler {
+  pub readonly font: Font,
+  pub readonly placeholders: Placeholders,
+  pub readonly widest: Values,
+}
+  claim every name, allowed in @placeholders {
+    @widest.get(name) is some(value) and is_upper_bound(@font, allowed, value)
+  }
+
+spec fn is_upper_bound(font: Font, allowed: [Allowed], widest: [Char]) -> Bool {
+  every rule in allowed {
+    every value: List<Char> {
+      if rule.permits(value) { font.span(value) <= font.span(widest) }
+    }
+  }
+}
+
+pub fn Ruler.new(take font: Font, take placeholders: Placeholders) -> Ruler {
+  claim result.font == font and result.placeholders == placeholders
+
+  var widest = Map<Text, List<Char>>()
+  for name, allowed in placeholders { widest[name] = widest_of(font, allowed) }
+  Ruler { font, placeholders, widest }
+}
+
+fn widest_of(font: Font, allowed: [Allowed]) -> List<Char> {
+  claim is_upper_bound(font, allowed, result)
+  claim result.is_empty() or any rule in allowed { rule.permits(result) }
+
+  var widest = List<Char>()
+  for rule in allowed {
+    value = rule.widest(font)
+    if font.measure(value) >= font.measure(widest) { widest = value }
+  }
+
+  widest
+}
+
+// Whether a playthrough could have these values. One that's not in the table could be anything.
+pub spec fn Ruler.permits(self, values: Values) -> Bool {
+  every name, value in values {
+    if @placeholders.get(name) is some(allowed) {
+      any rule in allowed { rule.permits(value) }
+    }
+  }
+}
+
+// The letters that the game draws for a piece.
+pub spec fn drawn(piece: Piece, values: Values) -> [Char] {
+  match piece {
+    :letter(letter) | :stray(letter) => [letter]
+    :placeholder(name) => values.get(name) else []
+    :open(_) | :close(_) | :code(_) => []
+  }
+}
+
+// Whether the tables say enough to be sure of this piece's width.
+pub fn Ruler.knows(self, piece: Piece) -> Bool {
+  claim every values: Values {
+    if result and @permits(values) {
+      every letter in drawn(piece, values) { @font.has(letter) }
+    }
+  }
+
+  match piece {
+    :letter(letter) => @font.has(letter)
+    :placeholder(name) => {
+      allowed = @placeholders.get(name) else return false
+      allowed.all(rule => rule.letters().all(letter => @font.has(letter)))
+    }
+    :stray(_) => false
+    :open(_) | :close(_) | :code(_) => true
+  }
+}
+
+// A placeholder that's not in the table is laid out as this, so that there's a preview to look at.
+pub const unknown_value: List<Char> = "??????".char_list()
+
+pub fn Ruler.piece_width(self, piece: Piece) -> Int {
+  claim result >= 0
+  claim every values: Values {
+    if @knows(piece) and @permits(values) { @font.span(drawn(piece, values)) <= result }
+  }
+
+  match piece {
+    :letter(letter) | :stray(letter) => @font.width_of(letter)
+    :placeholder(name) => @font.measure(@widest.get(name) else unknown_value)
+    :open(_) | :close(_) | :code(_) => 0
+  }
+}
+
+pub fn Ruler.width(self, pieces: [Piece]) -> Int {
+  claim every values: Values {
+    if pieces.all(piece => @knows(piece)) and @permits(values) {
+      pieces.sum(piece => @font.span(drawn(piece, values))) <= result
+    }
+  }
+
+  var width = 0
+  for piece in pieces { width += @piece_width(piece) }
+  width
+}
