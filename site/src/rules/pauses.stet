@@ -1,0 +1,105 @@
+// Where a reader would naturally pause. These rules are for English.
+import unicode
+import ./words { Word }
+
+// What follows a word, from the best place for a break to the worst. The costs are what it takes
+// to end a box or a line there.
+pub table Pause | is_natural: Bool | box_cost: Int | line_cost: Int {
+  page          | true             | 0             | 0
+  sentence      | true             | 0             | 0
+  clause        | true             | 120           | 100
+  phrase        | false            | 0             | 350
+  word          | false            | 150           | 450
+  clinging      | false            | 400           | 900
+}
+
+const titles = "mr mrs ms dr st mt lt sgt capt prof lv no vs e.g i.e".words().list()
+const clause_starters = "but because although though unless until while whereas".words().list()
+
+const phrase_starters =
+  "and or so if when that which who where before after with for from to in on at".words().list()
+
+const clinging_words = "a an the my your our their his its of to".words().list()
+
+// The pause after each word.
+pub fn pauses_in(words: [Word]) -> List<Pause> {
+  claim result.size == words.size
+
+  texts = words.map(plain_text)
+  List.filled_by(words.size, at => pause_after(words[at], texts[at], texts.get(at + 1) else ""))
+}
+
+fn pause_after(word: Word, text: Str, next: Str) -> Pause {
+  if word.ends_page { return :page }
+  if next.is_empty() { return :sentence }
+  if is_abbreviation(text, next) { return :clinging }
+  if punctuated_pause(text, next) is some(pause) { return pause }
+  if word.pieces.last_where(piece => piece.is_visible() or piece.is_wait()) is some(:code(_)) {
+    return :clause
+  }
+
+  if clause_starters.has(bare(next)) or next.starts_with("—") { return :clause }
+  if clinging_words.has(bare(text)) { return :clinging }
+  if phrase_starters.has(bare(next)) { :phrase } else { :word }
+}
+
+fn punctuated_pause(text: Str, next: Str) -> Pause? {
+  next_letter = next.char_list().first_where(unicode.is_word_char) else 'A'
+  if ends_with_any(text, ["...", "…"]) {
+    return if unicode.is_upper(next_letter) { :sentence } else { :clause }
+  }
+
+  if ends_with_any(text, [".", "!", "?", "♪", "♥"]) {
+    // The sentence goes on in `"Run!" she said` and in `Tea? Or coffee?`.
+    goes_on = unicode.is_lower(next_letter) or (asks(text) and bare(next) == "or")
+    return if goes_on { :clause } else { :sentence }
+  }
+
+  if ends_with_any(text, [",", ";", ":", "—", "–", "--"]) { :clause } else { none }
+}
+
+fn is_abbreviation(text: Str, next: Str) -> Bool {
+  if not text.ends_with(".") or text.ends_with("..") { return false }
+  if bare(text) == "no" { next[0].is_digit() } else { titles.has(bare(text)) }
+}
+
+// Where the question begins, in a message that has choices. It's the last sentence on the last page
+// that asks something, along with whatever follows it. If none asks, it's the last sentence.
+pub fn question_start(words: [Word], pauses: [Pause]) -> Size {
+  require pauses.size == words.size
+  claim result <= words.size
+
+  last = words.find_last_where(word => word.is_visible()) else return 0
+  page = after_last(pauses[..last], pause => pause is :page)
+  asking = words[page..].find_last_where(word => asks(plain_text(word))) else (last - page)
+  after_last(pauses[..page + asking], pause => pause is :page | :sentence)
+}
+
+fn after_last(pauses: [Pause], is_wanted: fn(Pause) -> Bool) -> Size {
+  if pauses.find_last_where(is_wanted) is some(at) { at + 1 } else { 0 }
+}
+
+fn asks(text: Str) -> Bool {
+  unicode.split_suffix_where(text, c => not unicode.is_word_char(c)).1.has('?')
+}
+
+// A word as it's read. A placeholder becomes a letter that's neither upper nor lower case.
+fn plain_text(word: Word) -> Text {
+  var text = ""
+  for piece in word.pieces {
+    if piece is :letter(letter) | :stray(letter) { text.push_char(letter) }
+    if piece is :placeholder(_) { text.push_char('名') }
+  }
+
+  text
+}
+
+fn bare(text: Str) -> Text {
+  unicode.trim_where(text, c => not unicode.is_word_char(c)).lower_ascii()
+}
+
+// Closing quotes and brackets don't hide the punctuation before them.
+fn ends_with_any(text: Str, endings: [Str]) -> Bool {
+  (kept, _) = unicode.split_suffix_where(text, c => c is '"' | '\'' | '”' | '’' | ')' | '»' | '*')
+  endings.any(ending => kept.ends_with(ending))
+}

@@ -1,0 +1,56 @@
+import ./helpers { words_in }
+
+fn first_pause(text: Str) -> Pause { pauses_in(words_in(text))[0] }
+
+fn question_in(text: Str) -> Text {
+  words = words_in(text)
+  words[question_start(words, pauses_in(words))..].map(word => word.written()).join(" ")
+}
+
+test "a sentence ends at its punctuation, behind any quotes or codes" {
+  text = each(
+    "Go. Now",
+    "Go! 3",
+    `Who? {hero}`,
+    "\"Go.\" Now",
+    "<red>Go.</red> Now",
+    "Oh… Now",
+    "No. Go",
+  )
+  expect first_pause(text) is :sentence
+}
+
+test "a clause ends at a comma, a dash, a wait or a word such as but" {
+  text = each(
+    "Oh, no",
+    "I— you",
+    "so[wait 9] slow",
+    "small but",
+    "Well... no",
+    `Take... {item}`,
+    "\"Go!\" she",
+  )
+  expect first_pause(text) is :clause
+}
+
+test "a title or an article clings to the next word" {
+  expect first_pause(each("Dr. Voss", "(Mt. Ember", "No. 5", "The inn")) is :clinging
+}
+
+expect first_pause("bread and") is :phrase
+expect first_pause("[wait 9]red hat") is :word
+expect first_pause("red[page]hat") is :page
+
+test "the question is the last sentence that asks, with all that follows it" {
+  expect question_in("Tired? Me too. Well, will you stay?") == "Well, will you stay?"
+  expect question_in("Hello. Stay the night?! It's cheap.") == "Stay the night?! It's cheap."
+  expect question_in("Hello. Did you see Dr. Voss?") == "Did you see Dr. Voss?"
+  expect question_in("Sit. Tea? Or coffee?") == "Tea? Or coffee?"
+}
+
+test "with no question mark on the last page, it's the last sentence" {
+  expect question_in("Hello. Pick a door.") == "Pick a door."
+  expect question_in("Lost?[page]I see. Pick a door.") == "Pick a door."
+  expect question_in("Hello. Stay?[page][sound]") == "Stay? [sound]"
+  expect question_in("") == ""
+}
