@@ -1,0 +1,71 @@
+// A box of text, and what it means for one to fit.
+import ./layout { Frame }
+import ./markup { Piece }
+import ./pauses { Pause }
+import ./ruler { Ruler, Values, drawn }
+import ./words { Word }
+
+pub type Line = List<Word>
+
+// The choices are drawn under the lines. The pause is the one that follows the box.
+pub data Contents { lines: List<Line> = [], choices: List<Line> = [], pause: Pause = :sentence }
+
+pub fn Contents.rows(self) -> List<Line> { @lines + @choices }
+
+pub fn Contents.words(self) -> List<Word> { @rows().flat_map(line => line) }
+
+pub fn Contents.pieces(self) -> List<Piece> { @words().flat_map(word => word.pieces) }
+
+// A line as it's measured, written and drawn: its words, with one space between each two.
+pub fn spaced(line: [Word]) -> List<Piece> {
+  var pieces = List<Piece>()
+  for at, word in line {
+    if at > 0 { pieces.push(:letter(' ')) }
+    pieces.extend(word.pieces)
+  }
+
+  pieces
+}
+
+// In a playthrough with these values, the font has every letter of the line, and they fit the room.
+spec fn is_within(line: [Word], room: Int, ruler: Ruler, values: Values) -> Bool {
+  spaced(line).sum(piece => ruler.font.span(drawn(piece, values))) <= room
+    and every piece in spaced(line) {
+      every letter in drawn(piece, values) { ruler.font.has(letter) }
+    }
+}
+
+// Whatever the player is called and whatever they've found, nothing spills out of the box.
+pub spec fn Contents.never_spills(self, frame: Frame, ruler: Ruler) -> Bool {
+  @lines.size + @choices.size <= frame.lines and every values: Values {
+    if ruler.permits(values) {
+      (every line in @lines { is_within(line, frame.width, ruler, values) })
+        and every choice in @choices {
+          is_within(choice, frame.width - frame.choice_indent, ruler, values)
+        }
+    }
+  }
+}
+
+// Whether a [page] would have the game clear the question away from its choices.
+pub fn Contents.parts_question(self) -> Bool {
+  not @choices.is_empty() and @words().any(word => word.ends_page)
+}
+
+pub fn Contents.fits(self, frame: Frame, ruler: Ruler) -> Bool {
+  claim if result { @never_spills(frame, ruler) and not @parts_question() }
+
+  @lines.size + @choices.size <= frame.lines
+    and not @parts_question()
+    and @lines.all(line => line_fits(line, frame.width, ruler))
+    and @choices.all(choice => line_fits(choice, frame.width - frame.choice_indent, ruler))
+}
+
+fn line_fits(line: [Word], room: Int, ruler: Ruler) -> Bool {
+  claim every values: Values {
+    if result and ruler.permits(values) { is_within(line, room, ruler, values) }
+  }
+
+  pieces = spaced(line)
+  pieces.all(piece => ruler.knows(piece)) and ruler.width(pieces) <= room
+}
