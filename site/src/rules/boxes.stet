@@ -18,6 +18,12 @@ pub fn Contents.pieces(self) -> List<Piece> { @words().flat_map(word => word.pie
 
 // A line as it's measured, written and drawn: its words, with one space between each two.
 pub fn spaced(line: [Word]) -> List<Piece> {
+  claim if line.is_empty() {
+    result.is_empty()
+  } else {
+    [Piece.letter(' ')] + result == line.flat_map(word => [Piece.letter(' ')] + word.pieces)
+  }
+
   var pieces = List<Piece>()
   for at, word in line {
     if at > 0 { pieces.push(:letter(' ')) }

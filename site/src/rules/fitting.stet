@@ -1,0 +1,111 @@
+// The whole pipeline for one message, with the rules that it keeps.
+import ./boxes { Contents, Line }
+import ./colors { closing, colors_after, open_after, opening, read_in_turn }
+import ./layout { Frame, Measured, measure, split_boxes, split_lines }
+import ./markup { Color, Piece }
+import ./pauses { pauses_in, question_start }
+import ./ruler { Ruler }
+import ./words { Word }
+
+// `reopened` goes before the contents, and `closed` goes after them.
+pub data TextBox { reopened: List<Piece>, contents: Contents, closed: List<Piece>, fits: Bool }
+
+pub fn fit(words: [Word], choices: [Line], frame: Frame, ruler: Ruler) -> List<TextBox> {
+  spec all_contents = result.map(box => box.contents)
+
+  // No word or code is lost, split or reordered.
+  claim all_contents.flat_map(text_of) == words
+  claim all_contents.flat_map(contents => contents.choices) == choices
+
+  // A box that's marked as fitting holds its text, whatever the placeholders stand for.
+  claim every box in result {
+    if box.fits { box.contents.never_spills(frame, ruler) }
+  }
+
+  // The last box has all of the choices, and all of their question.
+  claim if not choices.is_empty() { ends_with_question(all_contents, words, choices) }
+
+  // No color leaks out of a box, and each box begins in the colors that the writer meant.
+  claim every at, box in result { keeps_colors(box, all_contents[..at]) }
+
+  carry_colors(pour(words, choices, frame, ruler), frame, ruler)
+}
+
+spec fn text_of(contents: Contents) -> [Word] { contents.lines.flat_map(line => line) }
+
+spec fn ends_with_question(boxes: [Contents], words: [Word], choices: [Line]) -> Bool {
+  boxes.last() is some(last)
+    and last.choices == choices
+    and text_of(last).ends_with(words[question_start(words, pauses_in(words))..])
+}
+
+spec fn keeps_colors(box: TextBox, earlier: [Contents]) -> Bool {
+  open_after([], box.reopened + box.contents.pieces() + box.closed) == []
+    and open_after([], box.reopened)
+      == open_after([], earlier.flat_map(contents => contents.pieces()))
+    and (every piece in box.reopened { piece is :open(_) })
+    and every piece in box.closed { piece is :close(_) }
+}
+
+fn pour(words: [Word], choices: [Line], frame: Frame, ruler: Ruler) -> List<Contents> {
+  claim result.flat_map(text_of) == words
+  claim result.flat_map(contents => contents.choices) == choices
+  claim if not choices.is_empty() { ends_with_question(result, words, choices) }
+
+  space = ruler.font.width_of(' ')
+  question = if choices.is_empty() { words.size } else { question_start(words, pauses_in(words)) }
+  parts = split_boxes(measure(words, ruler), question, choices.size, frame, space)
+  var boxes = List<Contents>()
+  for at, part in parts {
+    invariant boxes.flat_map(text_of) == parts[..at].flat_map(it => it).map(it => it.word)
+    invariant boxes.flat_map(contents => contents.choices) == []
+    invariant boxes.size == at
+      and every i, box in boxes { text_of(box) == parts[i].map(it => it.word) }
+
+    boxes.push(wrap(part, frame, space))
+  }
+
+  if not choices.is_empty() {
+    last = boxes.pop() else Contents {}
+    boxes.push(Contents { ..last, choices: choices.list() })
+  }
+
+  boxes
+}
+
+fn wrap(words: [Measured], frame: Frame, space: Int) -> Contents {
+  claim text_of(result) == words.map(it => it.word) and result.choices.is_empty()
+
+  parts = split_lines(words, frame, space)
+  var lines = List<Line>()
+  for at, part in parts {
+    invariant lines.flat_map(line => line) == parts[..at].flat_map(it => it).map(it => it.word)
+
+    lines.push(part.map(it => it.word))
+  }
+
+  Contents { lines, pause: words.last()?.pause else :sentence }
+}
+
+fn carry_colors(boxes: [Contents], frame: Frame, ruler: Ruler) -> List<TextBox> {
+  claim result.map(box => box.contents) == boxes
+  claim every box in result { box.fits == box.contents.fits(frame, ruler) }
+  claim every at, box in result { keeps_colors(box, boxes[..at]) }
+
+  var finished = List<TextBox>(), open = List<Color>()
+  for at, contents in boxes {
+    invariant finished.map(box => box.contents) == boxes[..at]
+    invariant open == open_after([], boxes[..at].flat_map(it => it.pieces()))
+    invariant every i, box in finished { keeps_colors(box, boxes[..i]) }
+
+    reopened = opening(open)
+    open = colors_after(open, contents.pieces())
+    closed = closing(open)
+    proof read_in_turn([], boxes[..at].flat_map(it => it.pieces()), contents.pieces())
+    proof read_in_turn([], reopened, contents.pieces())
+    proof read_in_turn([], reopened + contents.pieces(), closed)
+    finished.push(TextBox { reopened, contents, closed, fits: contents.fits(frame, ruler) })
+  }
+
+  finished
+}
