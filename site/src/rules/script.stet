@@ -28,7 +28,7 @@ pub fn Message.title(self) -> Text {
 
 pub fn read_script(source: Str) -> Script {
   var messages = List<Message>(), comments = List<Text>(), is_after_blank = false
-  for index, untrimmed in source.trim_prefix("\u{feff}").lines() {
+  for index, untrimmed in source.lines() {
     line = untrimmed.trim()
     entry = entry_of(line)
     if entry is :blank {

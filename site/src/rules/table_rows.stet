@@ -6,7 +6,7 @@ pub data Mistake { line: Size, message: Text }
 // The rows that say something, numbered from 1 as an editor numbers them.
 pub fn rows_of(table: Str) -> List<Row> {
   var rows = List<Row>()
-  for index, line in table.trim_prefix("\u{feff}").lines() {
+  for index, line in table.lines() {
     text = line.trim()
     if text.is_empty() or text.starts_with("//") { continue }
     rows.push(Row { number: index + 1, text })

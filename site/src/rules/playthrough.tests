@@ -1,0 +1,139 @@
+// Plays fitted scripts as a game would, and checks the brief's rules on what a player would see.
+// The player below reads only the finished text, and shares no code with the fitter.
+import ./helpers { ruler_of }
+import ./layout { Frame }
+import ./report { fit_script }
+
+const widths = "il.,! 2\nabcdefghknorstuvy?@> 5\nmwYSN 8\nspace 3"
+const placeholders = "hero = lil | up to 3 of i m"
+
+fn letter_width(letter: Char) -> Int {
+  if letter == ' ' {
+    3
+  } else if "il.,!".char_list().has(letter) {
+    2
+  } else if "mwYSN".char_list().has(letter) {
+    8
+  } else {
+    5
+  }
+}
+
+table Bit   | text: Str {
+  short     | "a "
+  word      | "river "
+  comma     | "well, "
+  stop      | "Now. "
+  glued     | "un"
+  hero      | `{hero} `
+  code      | "[wait 5]"
+  lone_code | " [face sad] "
+  sign      | `\@ `
+  line      | "[br]"
+  box       | " [box] "
+  page      | "[page]"
+}
+
+type Step = bit(Bit) | red | gold | close
+type Width = Int where 32 <= it <= 140
+type Lines = Int where 1 <= it <= 4
+
+fn script_of(steps: [Step], has_choices: Bool) -> Text {
+  var text = "So ", open = List<Text>()
+  for step in steps {
+    match step {
+      :bit(bit) => text += bit.text
+      :red | :gold => {
+        open.push(if step is :red { "red" } else { "gold" })
+        text += "<{open[open.size - 1]}>"
+      }
+      :close => if open.pop() is some(tag) { text += "</{tag}>" }
+    }
+  }
+
+  for tag in reverse open { text += "</{tag}>" }
+  if has_choices { text + " end. Stay or go?\n> Yes\n> No" } else { text }
+}
+
+// Each letter or code that the game comes to, with the colors that are open there.
+data Played { marks: List<(Text, List<Text>)> = [], words: List<Text> = [], open: List<Text> = [] }
+
+fn play(text: Str) -> Played {
+  var played = Played {}, shown = ""
+  var rest = text.replace("[br]", " ").replace("[box]", " ").replace("\n> ", "\n")
+  while not rest.is_empty() {
+    first = rest.first_chars(1)
+    mark = match first {
+      "<" => rest.cut('>').0 + ">"
+      "[" => rest.cut(']').0 + "]"
+      "\\" => rest.first_chars(2)
+      else => "{first}"
+    }
+
+    rest = "{rest[mark.size..]}"
+    if mark.starts_with("</") {
+      expect played.open.pop() == mark.replace("/", "")
+    } else if mark.starts_with("<") {
+      played.open.push(mark)
+    } else if mark.is_blank() {
+      shown += " "
+    } else {
+      letter = mark.trim_prefix("\\")
+      played.marks.push((letter, if mark.starts_with("[") { [] } else { played.open }))
+      shown += if mark == "[page]" { " " } else if mark.starts_with("[") { "" } else { letter }
+    }
+  }
+
+  played.words = shown.words().list().map(word => "{word}")
+  played
+}
+
+fn boxes_in(output: Str) -> List<Text> {
+  output.replace("[page]\n", "[box]\n").split_text("[box]\n").map(box => "{box}")
+}
+
+// A row by itself may have only one end of a color, so its colors are read as plain codes.
+fn words_in_row(row: Str) -> List<Text> {
+  play(row.trim_prefix("> ").replace("<", "[").replace(">", "]").replace(`{hero}`, "mmm")).words
+}
+
+fn row_width(row: Str) -> Int {
+  words_in_row(row).join(" ").char_list().sum(letter_width)
+    + if row.starts_with(">") { 6 } else { 0 }
+}
+
+test "a player sees the same words and colors, in boxes that hold them" (
+  steps: List<Step>,
+  has_choices: Bool,
+  width: Width,
+  lines: Lines,
+) {
+  source = script_of(steps, has_choices)
+  (frame, ruler) = (Frame { width, lines, choice_indent: 6 }, ruler_of(widths, placeholders))
+  report = fit_script(source, frame, ruler)
+  output = report.script()
+  expect play(output) == play(source)
+
+  boxes = boxes_in(output)
+  for at, box in report.messages[0].boxes {
+    expect play(boxes[at]).open == []
+    rows = boxes[at].lines()
+    holds = rows.size <= lines and rows.all(row => row_width(row) <= width)
+    expect box.fits == holds
+
+    // Nothing is turned down but a word that's too wide, or a question.
+    for row in rows {
+      if row_width(row) > width { expect words_in_row(row).size == 1 }
+    }
+
+    if rows.size > lines {
+      expect play(boxes[at]).words == ["Stay", "or", "go?", "Yes", "No"]
+    }
+  }
+
+  if has_choices {
+    expect play(boxes[boxes.size - 1]).words.ends_with(["Stay", "or", "go?", "Yes", "No"])
+  }
+
+  expect fit_script(output, frame, ruler).script() == output
+}

@@ -1,0 +1,30 @@
+// Runs the pipeline over a whole script.
+import ./fitting { TextBox, fit }
+import ./layout { Frame }
+import ./markup { tokens_of }
+import ./output { write_message }
+import ./ruler { Ruler }
+import ./script { Message, read_script }
+import ./words { words_of }
+
+pub data Fitted { message: Message, boxes: List<TextBox> }
+
+pub data Report { messages: List<Fitted>, last_comments: List<Text> }
+
+pub fn fit_script(source: Str, frame: Frame, ruler: Ruler) -> Report {
+  script = read_script(source)
+  messages = script.messages.map(message => fit_message(message, frame, ruler))
+  Report { messages, last_comments: script.last_comments }
+}
+
+fn fit_message(message: Message, frame: Frame, ruler: Ruler) -> Fitted {
+  words = words_of(tokens_of(message.text()))
+  choices = message.choices.map(choice => words_of(tokens_of(choice)))
+  Fitted { message, boxes: fit(words, choices, frame, ruler) }
+}
+
+pub fn Report.script(self) -> Text {
+  var blocks = @messages.map(fitted => write_message(fitted.message, fitted.boxes))
+  if not @last_comments.is_empty() { blocks.push(@last_comments.join("\n")) }
+  blocks.map(block => block + "\n").join("\n")
+}

@@ -1,0 +1,56 @@
+import ./helpers { counting_ruler }
+
+fn refitted(source: Str, lines: Int = 2) -> Text {
+  fit_script(source, Frame { width: 32, lines, choice_indent: 2 }, counting_ruler()).script()
+}
+
+expect refitted("") == ""
+
+test "old breaks give way to new ones, and a color is carried over" {
+  source = """
+    // Act one
+    @gate Guard
+    Halt! The <red>north
+    road is closed by
+    [box]
+    order of the king. So
+    is the river</red>, \{hero}.
+
+    Go home.[page]Now.
+    // The end
+    """
+  expect refitted(source) == """
+    // Act one
+    @gate Guard
+    Halt! The <red>north road is closed
+    by order of the king.</red>
+    [box]
+    <red>So is the river</red>, \{hero}.
+
+    Go home.
+    [page]
+    Now.
+
+    // The end
+
+    """
+}
+
+test "a color that's never closed stops at the end of its message" {
+  expect refitted("<red>Stay?\n>Yes\n\nBye.") == "<red>Stay?\n> Yes</red>\n\nBye.\n"
+}
+
+test "a word that lands at the start of a line isn't mistaken for markup" {
+  sign = each("@", ">", "//")
+  long = "x".repeat(32)
+  expect refitted("{long} {sign}y") == "{long}\n\\{sign}y\n"
+}
+
+test "page breaks are all written, even where they make no sense" {
+  expect refitted("[page][page]a") == "[page]\n[page]\na\n"
+  expect refitted("Stay?[page]\n> Yes[page]") == "Stay?[page]\n> Yes[page]\n"
+}
+
+test "a message with no words keeps its place" {
+  expect refitted("@a\n[box]\n\nHello.") == "@a\n[box]\n\nHello.\n"
+}
