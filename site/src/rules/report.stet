@@ -3,11 +3,12 @@ import ./fitting { TextBox, fit }
 import ./layout { Frame }
 import ./markup { tokens_of }
 import ./output { write_message }
+import ./problems { Problem, problems_in }
 import ./ruler { Ruler }
 import ./script { Message, read_script }
 import ./words { words_of }
 
-pub data Fitted { message: Message, boxes: List<TextBox> }
+pub data Fitted { message: Message, boxes: List<TextBox>, problems: List<Problem> }
 
 pub data Report { messages: List<Fitted>, last_comments: List<Text> }
 
@@ -18,9 +19,11 @@ pub fn fit_script(source: Str, frame: Frame, ruler: Ruler) -> Report {
 }
 
 fn fit_message(message: Message, frame: Frame, ruler: Ruler) -> Fitted {
-  words = words_of(tokens_of(message.text()))
+  tokens = tokens_of(message.text())
   choices = message.choices.map(choice => words_of(tokens_of(choice)))
-  Fitted { message, boxes: fit(words, choices, frame, ruler) }
+  boxes = fit(words_of(tokens), choices, frame, ruler)
+  problems = problems_in(tokens, boxes.map(box => box.contents), frame, ruler)
+  Fitted { message, boxes, problems }
 }
 
 pub fn Report.script(self) -> Text {

@@ -1,0 +1,164 @@
+// Why a message needs a rewrite, in words that say what to do about it.
+import ./boxes { Contents, spaced }
+import ./colors { follow }
+import ./font { name_of }
+import ./layout { Frame }
+import ./markup { Color, Piece, Token }
+import ./ruler { Ruler }
+import ./words { Word, words_of }
+
+// The kinds of problem, worst first. An awkward message still works in the game.
+pub table Kind | label: Str {
+  overflow     | "Doesn't fit"
+  unmeasured   | "Can't measure"
+  broken       | "Broken code"
+  awkward      | "Reads badly"
+}
+
+pub type Problem =
+  | wide_word(word: Text, over: Int)
+  | wide_choice(choice: Text, over: Int)
+  | tall_question(lines: Int, choices: Int, room: Int)
+  | parted_question
+  | unknown_placeholder(name: Text)
+  | missing_width(Char)
+  | stray_sign(Char)
+  | unopened_color(tag: Text)
+  | unclosed_color(Color)
+  | split_clause(before: Text, after: Text)
+  | old_hyphen(word: Text)
+
+pub fn Problem.kind(self) -> Kind {
+  match self {
+    :wide_word(..) | :wide_choice(..) | :tall_question(..) => :overflow
+    :unknown_placeholder(_) | :missing_width(_) => :unmeasured
+    :parted_question | :stray_sign(_) | :unopened_color(_) | :unclosed_color(_) => :broken
+    :split_clause(..) | :old_hyphen(_) => :awkward
+  }
+}
+
+pub fn Problem.advice(self) -> Text {
+  match self {
+    :wide_word(word, over) =>
+      "“{word}” is {over} px too wide for a line, and a word is never split."
+    :wide_choice(choice, over) => "The choice “{choice}” is {over} px too wide for its line."
+    :tall_question(lines, choices, room) => tall_question_advice(lines, choices, room)
+    :parted_question => "A [page] would part the question from its choices. Move it or remove it."
+    :unknown_placeholder(name) => "\{{name}} has no values. Add it under Placeholders."
+    :missing_width(letter) =>
+      "“{name_of(letter)}” has no width. Add it under Letter widths, or replace it."
+    :stray_sign(sign) =>
+      "A “{sign}” doesn't begin a whole code. Finish it, or write \\{sign} for the sign itself."
+    :unopened_color(tag) => "</{tag}> doesn't match the color that's open there."
+    :unclosed_color(color) =>
+      "{Piece.open(color).written()} is never closed, so it runs to the end of the message."
+    :split_clause(before, after) => "A box has to end mid-clause, between “{before}” and “{after}”. Shorten the sentence, or give it a pause."
+    :old_hyphen(word) =>
+      "An old break came after “{word}”, and is now a space. Join the word up if it was split."
+  }
+}
+
+fn tall_question_advice(lines: Int, choices: Int, room: Int) -> Text {
+  needed = (lines + choices).with_noun("line", "lines")
+  if choices > room or (choices == room and lines > 0) {
+    return "The question and its choices take {needed}, and a box has {room}. Offer fewer choices."
+  }
+
+  "The question and its choices take {needed}, and a box has {room}. Cut the question to {(room - choices).with_noun("line", "lines")}."
+}
+
+// Each problem is listed once, and the worst come first.
+pub fn problems_in(
+  old_tokens: [Token],
+  boxes: [Contents],
+  frame: Frame,
+  ruler: Ruler,
+) -> List<Problem> {
+  pieces = boxes.flat_map(box => box.rows().flat_map(row => spaced(row)))
+  found = boxes.flat_map(box => size_problems(box, frame, ruler))
+    + pieces.filter(piece => not ruler.knows(piece)).flat_map(piece => why_unknown(piece, ruler))
+    + color_problems(pieces)
+    + split_clauses(boxes)
+    + old_hyphens(old_tokens)
+
+  var problems = List<Problem>()
+  for problem in found {
+    if not problems.has(problem) { problems.push(problem) }
+  }
+
+  problems.sorted_by(problem => Int(problem.kind()))
+}
+
+fn size_problems(box: Contents, frame: Frame, ruler: Ruler) -> List<Problem> {
+  var problems = List<Problem>()
+  for line in box.lines {
+    over = ruler.width(spaced(line)) - frame.width
+    if over > 0 { problems.push(:wide_word(quoted(line), over)) }
+  }
+
+  for choice in box.choices {
+    over = frame.choice_indent + ruler.width(spaced(choice)) - frame.width
+    if over > 0 { problems.push(:wide_choice(quoted(choice), over)) }
+  }
+
+  if box.lines.size + box.choices.size > frame.lines {
+    problems.push(:tall_question(box.lines.size, box.choices.size, frame.lines))
+  }
+
+  if box.parts_question() { problems.push(:parted_question) }
+  problems
+}
+
+fn why_unknown(piece: Piece, ruler: Ruler) -> List<Problem> {
+  match piece {
+    :letter(letter) => [:missing_width(letter)]
+    :stray(sign) => [:stray_sign(sign)]
+    :placeholder(name) => {
+      allowed = ruler.placeholders.get(name) else return [:unknown_placeholder(name)]
+      letters = allowed.flat_map(rule => rule.letters().list())
+      letters
+        .filter(letter => not ruler.font.has(letter))
+        .map(letter => Problem.missing_width(letter))
+    }
+    else => []
+  }
+}
+
+fn color_problems(pieces: [Piece]) -> List<Problem> {
+  var problems = List<Problem>(), open = List<Color>()
+  for piece in pieces {
+    if piece is :close(tag) and open.last()?.tag != tag { problems.push(:unopened_color(tag)) }
+    follow(edit open, piece)
+  }
+
+  problems + open.map(color => Problem.unclosed_color(color))
+}
+
+fn split_clauses(boxes: [Contents]) -> List<Problem> {
+  var problems = List<Problem>()
+  for at in 1..boxes.size {
+    if boxes[at - 1].pause.is_natural { continue }
+    (before, after) = (boxes[at - 1].words(), boxes[at].words())
+    problems.push(:split_clause(quoted(before.last_items(1)), quoted(after.first_items(1))))
+  }
+
+  problems
+}
+
+// Nobody can tell "moun-" + "tain" from "well-" + "known", so a person has to look.
+fn old_hyphens(tokens: [Token]) -> List<Problem> {
+  var problems = List<Problem>()
+  lines = tokens.split_where(token => token is :line_break | :box_break)
+  for line in lines[..lines.size - 1] {
+    word = quoted(words_of(line).last_items(1))
+    if word.size > 1 and word.ends_with("-") and not word.ends_with("--") {
+      problems.push(:old_hyphen(word))
+    }
+  }
+
+  problems
+}
+
+fn quoted(line: [Word]) -> Text {
+  spaced(line).filter(piece => piece.is_visible()).map(piece => piece.written()).join("")
+}

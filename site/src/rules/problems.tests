@@ -1,0 +1,74 @@
+import ./helpers { counting_ruler, ruler_of }
+import ./report { fit_script }
+
+const frame = Frame { width: 32, lines: 2, choice_indent: 2 }
+
+fn problems_of(source: Str) -> List<Problem> {
+  fit_script(source, frame, counting_ruler()).messages.flat_map(fitted => fitted.problems)
+}
+
+expect problems_of("<red>Hello</red>, \{hero}. Stay?\n> Yes") == []
+
+test "what's too wide is named, with the pixels to cut" {
+  long = "x".repeat(29)
+  expect problems_of("Oh, <red>{long}</red>\{hero} no") == [:wide_word("{long}\{hero}", 3)]
+  expect problems_of("Well?\n> a {long}") == [:wide_choice("a {long}", 1)]
+}
+
+test "a question that's too tall is told how many lines it can have" {
+  advice = problems_of("Will you stay the night with us here?\n> Yes").map(it => it.advice())
+  expect advice
+    == ["The question and its choices take 3 lines, and a box has 2. Cut the question to 1 line."]
+  expect problems_of("Stay?\n> Yes\n> No")[0].advice().ends_with("Offer fewer choices.")
+}
+
+test "each gap in the tables is reported once" {
+  expect problems_of(`é {pet} é {pet}`) == [:missing_width('é'), :unknown_placeholder("pet")]
+  ruler = ruler_of("a 1", "pet = aß")
+  expect fit_script(`a {pet}`, frame, ruler).messages[0].problems
+    == [:missing_width(' '), :missing_width('ß')]
+}
+
+test "broken codes are reported" {
+  expect problems_of("</red>a <gold>[b")
+    == [:stray_sign('['), :unopened_color("red"), :unclosed_color(Color { tag: "gold" })]
+  expect problems_of("Stay?[page]\n> Yes") == [:parted_question]
+}
+
+test "a clause that's longer than a box is reported" {
+  expect problems_of(
+    "Nobody ever came back from the old northern mines after the great flood came."
+  ) == [:split_clause("mines", "after")]
+}
+
+test "a hyphen at an old break is reported, but a dash isn't" {
+  expect problems_of("A moun-\ntain -\nor-- \nwell-[br]no, I-")
+    == [:old_hyphen("moun-"), :old_hyphen("well-")]
+}
+
+table Scrap | text: Str {
+  word      | "word "
+  long      | "wwwwwwwwwwwwwww"
+  stop      | "So? "
+  hero      | `{hero}`
+  pet       | `{pet}`
+  accent    | "é"
+  sign      | "<"
+  red       | "<red>"
+  end_red   | "</red>"
+  page      | "[page]"
+  box       | "[box]"
+  choice    | "\n> "
+}
+
+test "a message is listed for its fit just when one of its boxes doesn't fit" (
+  scraps: List<Scrap>,
+) {
+  source = scraps.map(scrap => "{scrap.text}").join("")
+  for fitted in fit_script(source, frame, counting_ruler()).messages {
+    is_listed = fitted.problems.any(
+      it => it.kind() is :overflow | :unmeasured or it is :stray_sign(_) | :parted_question
+    )
+    expect is_listed == fitted.boxes.any(box => not box.fits)
+  }
+}
