@@ -1,4 +1,5 @@
 // The third and fourth stages choose where the boxes end, and then where the lines do.
+import json { Json }
 import ./pauses { Pause, pauses_in }
 import ./ruler { Ruler }
 import ./splitting { Cost, Offer, cheapest_split }
@@ -10,6 +11,7 @@ pub type Indent = Int where 0 <= it <= 24, "Give an indent from 0 to 24."
 
 // The room for text in the game's box, in pixels. A choice is indented, to leave room for a cursor.
 pub data Frame { width: FrameWidth, lines: LineCount, choice_indent: Indent }
+pub Frame is Json
 
 pub data Measured { word: Word, width: Int, pause: Pause }
 

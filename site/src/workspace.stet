@@ -1,0 +1,20 @@
+// The page's state. Only the project is stored, and the rest is worked out from it.
+import storage
+import ./project { Project, sample }
+import ./rules/font { read_font }
+import ./rules/placeholders { read_placeholders }
+import ./rules/report { fit_script }
+import ./rules/ruler { Ruler }
+
+live saved = storage.slot("dialogue-box-fitter", sample)
+
+pub live script = @saved.value.script
+pub live widths = @saved.value.widths
+pub live placeholders = @saved.value.placeholders
+pub live frame = @saved.value.frame
+
+live font_table = read_font(@widths)
+live placeholder_table = read_placeholders(@placeholders)
+pub live ruler = Ruler(@font_table.0, @placeholder_table.0)
+
+pub live report = fit_script(@script, @frame, @ruler)
