@@ -16,8 +16,12 @@ pub table Pause | is_natural: Bool | box_cost: Int | line_cost: Int {
 const titles = "mr mrs ms dr st mt lt sgt capt prof lv no vs e.g i.e".words().list()
 const clause_starters = "but because although though unless until while whereas".words().list()
 
-const phrase_starters =
-  "and or so if when that which who where before after with for from to in on at".words().list()
+const phrase_starters = """
+  and or so if when that which who where before after about above across against along among around
+  at behind below beneath between beyond by for from in inside into on through to toward under with
+  without
+  """.words()
+  .list()
 
 const clinging_words = "a an the my your our their his its of to".words().list()
 

@@ -37,7 +37,7 @@ test "a title or an article clings to the next word" {
   expect first_pause(each("Dr. Voss", "(Mt. Ember", "No. 5", "The inn")) is :clinging
 }
 
-expect first_pause("bread and") is :phrase
+expect first_pause(each("bread and", "lost beneath")) is :phrase
 expect first_pause("[wait 9]red hat") is :word
 expect first_pause("red[page]hat") is :page
 
