@@ -1,7 +1,8 @@
 // The page's state. Only the project is stored, and the rest is worked out from it.
 import storage
-import ./project { Project, sample }
+import ./project { sample }
 import ./rules/font { read_font }
+import ./rules/layout { Frame }
 import ./rules/placeholders { read_placeholders }
 import ./rules/report { fit_script }
 import ./rules/ruler { Ruler }
@@ -15,6 +16,16 @@ pub live frame = @saved.value.frame
 
 live font_table = read_font(@widths)
 live placeholder_table = read_placeholders(@placeholders)
+pub live width_mistakes = @font_table.1
+pub live placeholder_mistakes = @placeholder_table.1
 pub live ruler = Ruler(@font_table.0, @placeholder_table.0)
 
 pub live report = fit_script(@script, @frame, @ruler)
+
+pub fn set_script(text: Str) { @saved.change(it => it.script = text) }
+
+pub fn set_widths(text: Str) { @saved.change(it => it.widths = text) }
+
+pub fn set_placeholders(text: Str) { @saved.change(it => it.placeholders = text) }
+
+pub fn set_frame(next: Frame) { @saved.change(it => it.frame = next) }

@@ -15,13 +15,7 @@ pub view GameBox(rows: List<Row>, frame: Frame) {
   live height = max(rows.size, frame.lines) * line_height + 2 * margin - 2
   live inks = layers(rows)
 
-  <svg
-    class="game-box"
-    viewBox="0 0 {@width} {@height}"
-    width={@width * zoom}
-    role="img"
-    aria-label={rows.map(row => row.text()).join(" / ")}
-  >
+  <svg class="game-box" viewBox="0 0 {@width} {@height}" width={@width * zoom} aria-hidden="true">
     <Border width={frame.width + 2 * margin} height={frame.lines * line_height + 2 * margin - 2}/>
     <g transform="translate({margin} {margin - 1})">
       for at, row in rows key at {
@@ -54,6 +48,7 @@ pub view GameBox(rows: List<Row>, frame: Frame) {
       }
     </g>
   </svg>
+  <p class="transcript sr-only">{rows.map(row => row.text()).join(" / ")}</p>
 }
 
 view Border(width: Int, height: Int) {

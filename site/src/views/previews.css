@@ -3,5 +3,5 @@
 .message h2 { margin: 0; font-size: 1rem }
 
 .boxes { display: flex; flex-wrap: wrap; gap: .75rem 1rem }
-figure { margin: 0; max-width: 100% }
+figure { position: relative; margin: 0; max-width: 100% }
 figcaption { margin-top: .25rem; font-size: .8125rem; color: var(--muted-foreground) }

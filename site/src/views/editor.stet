@@ -1,0 +1,48 @@
+// A field for one of the project's texts, with any mistakes marked in it and listed under it.
+import extra/code_view { CodeField, Mark }
+import ../rules/table_rows { Mistake }
+
+// A wrong paste can have a mistake on every line, and the first few say enough.
+const most_listed = 5
+
+pub view Editor(
+  label: Str,
+  text: Text,
+  on.change: Text,
+  mistakes: List<Mistake> = [],
+  placeholder: Str = "",
+) {
+  var draft = text
+  live marks = marks_in(text, mistakes)
+
+  // The text also changes from outside, as when a file is opened or another tab edits it.
+  task follow_text {
+    restart on text
+
+    @draft = text
+  }
+
+  <div class="editor">
+    <CodeField
+      aria-label={label}
+      placeholder={placeholder}
+      value={edit @draft}
+      marks={@marks}
+      on.input={on.change(value)}
+    />
+  </div>
+  if not mistakes.is_empty() {
+    <ul class="mistakes alert danger" aria-label="Mistakes">
+      for at, mistake in mistakes.first_items(most_listed) key at {
+        <li><b>"Line {mistake.line}: "</b>{mistake.message}</li>
+      }
+      if mistakes.size > most_listed { <li>"And {mistakes.size - most_listed} more."</li> }
+    </ul>
+  }
+}
+
+fn marks_in(text: Str, mistakes: [Mistake]) -> List<Mark> {
+  if mistakes.is_empty() { return [] }
+  lines = text.lines()
+  mistakes.map(it => Mark { line: it.line, start: 0, end: lines.get(it.line - 1)?.size else 0 })
+}

@@ -1,0 +1,53 @@
+import test_tabs { css, open_tab }
+import ../page_helpers { boxes_in, open_with, set_number }
+
+with test_tabs
+
+const speech = "The north bridge is out, \{hero}. You will have to go around by the mill."
+
+test "the previews follow the size of the box" {
+  tab = open_with(speech)
+  expect boxes_in(tab)
+    == ["The north bridge is out, WWWWWW. / You will have to go around by the mill."]
+  set_number(tab, "Lines", 1)
+  expect boxes_in(tab)
+    == ["The north bridge is out, WWWWWW.", "You will have to go around by the mill."]
+  tab.type("Slide the box width", "288")
+  expect boxes_in(tab)
+    == ["The north bridge is out, WWWWWW. You will have to go around by the mill."]
+  expect tab.value("Box width") == "288"
+}
+
+test "a size that makes no sense is turned down" {
+  tab = open_with(speech)
+  set_number(tab, "Lines", 0)
+  set_number(tab, "Box width", 5)
+  tab.reload()
+  expect (tab.value("Lines"), tab.value("Box width")) == ("3", "160")
+}
+
+test "a mistake in a table is listed by its line, and counted on its tab" {
+  tab = open_with("")
+  tab.click("Letter widths")
+  tab.type("Table of letter widths", "a 4\n\na 5")
+  expect tab.texts(css(".mistakes li"))
+    == ["Line 3: “a” was already 4 px wide. The greater width is used."]
+  expect tab.is_visible("Letter widths 1")
+}
+
+test "the work outlasts a reload, and shows in another tab" {
+  tab = open_with("Hello.")
+  tab.reload()
+  expect tab.value("Script text") == "Hello."
+  other = open_tab("/")
+  other.type("Script text", "Goodbye.")
+  expect tab.value("Script text") == "Goodbye." and boxes_in(tab) == ["Goodbye."]
+}
+
+test "the fitter still works when the browser can't save" {
+  tab = open_with("Hello.")
+  tab.set_storage_full(true)
+  tab.type("Script text", "Hello again, and goodbye.")
+  set_number(tab, "Box width", 60)
+  expect boxes_in(tab) == ["Hello again, / and goodbye."]
+}
