@@ -79,4 +79,4 @@ pub fn Glyph.path(self, x: Int, y: Int, room: Int) -> Text {
   path
 }
 
-fn short(number: F64) -> Text { "{number.to_fixed(2).without_trailing_zeros()}" }
+fn short(number: F64) -> F64 { (number * 100.0).round() / 100.0 }

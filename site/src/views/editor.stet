@@ -5,6 +5,9 @@ import ../rules/table_rows { Mistake }
 // A wrong paste can have a mistake on every line, and the first few say enough.
 const most_listed = 5
 
+// Fitting more bytes than this at every key would make typing lag, so it waits for a pause.
+const longest_instant = 20_000
+
 pub view Editor(
   label: Str,
   text: Text,
@@ -22,13 +25,27 @@ pub view Editor(
     @draft = text
   }
 
+  action send_soon() {
+    restart if running
+
+    if @draft.size > longest_instant { await sleep(500ms) }
+    await on.change(@draft)
+  }
+
+  fn send_now() {
+    if not send_soon.running { return }
+    send_soon.stop()
+    on.change(@draft)
+  }
+
   <div class="editor">
     <CodeField
       aria-label={label}
       placeholder={placeholder}
       value={edit @draft}
       marks={@marks}
-      on.input={on.change(value)}
+      on.input={send_soon()}
+      on.blur={send_now()}
     />
   </div>
   if not mistakes.is_empty() {

@@ -1,4 +1,4 @@
-import test_tabs { css, open_tab }
+import test_tabs { css, open_tab, wait }
 import ../page_helpers { boxes_in, open_with, set_number }
 
 with test_tabs
@@ -50,4 +50,21 @@ test "the fitter still works when the browser can't save" {
   tab.type("Script text", "Hello again, and goodbye.")
   set_number(tab, "Box width", 60)
   expect boxes_in(tab) == ["Hello again, / and goodbye."]
+}
+
+test "a long script is fitted at a pause in the typing, or as soon as the field is left" {
+  set_time_limit(2m)
+  rest = "\n\n{speech}".repeat(3000)
+  tab = open_with("Hello.")
+  tab.press_in("Script text", "ctrl+a")
+  tab.paste("Script text", "One." + rest)
+  expect boxes_in(tab)[0] == "Hello."
+  wait(1s)
+  expect boxes_in(tab)[0] == "One."
+  expect tab.count(css(".message")) < 50
+
+  tab.press_in("Script text", "ctrl+a")
+  tab.paste("Script text", "Two." + rest)
+  tab.click("Placeholders")
+  expect boxes_in(tab)[0] == "Two."
 }
