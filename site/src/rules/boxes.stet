@@ -33,6 +33,11 @@ pub fn spaced(line: [Word]) -> List<Piece> {
   pieces
 }
 
+// Some words as a reader would quote them, with no colors or control codes.
+pub fn quoted(line: [Word]) -> Text {
+  spaced(line).filter(piece => piece.is_visible()).map(piece => piece.written()).join("")
+}
+
 // In a playthrough with these values, the font has every letter of the line, and they fit the room.
 spec fn is_within(line: [Word], room: Int, ruler: Ruler, values: Values) -> Bool {
   spaced(line).sum(piece => ruler.font.span(drawn(piece, values))) <= room
@@ -51,6 +56,13 @@ pub spec fn Contents.never_spills(self, frame: Frame, ruler: Ruler) -> Bool {
         }
     }
   }
+}
+
+// How far the longest row reaches, with each placeholder at its widest.
+pub fn Contents.width(self, frame: Frame, ruler: Ruler) -> Int {
+  lines = @lines.map(line => ruler.width(spaced(line)))
+  choices = @choices.map(choice => frame.choice_indent + ruler.width(spaced(choice)))
+  (lines + choices).max() else 0
 }
 
 // Whether a [page] would have the game clear the question away from its choices.

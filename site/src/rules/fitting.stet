@@ -87,7 +87,7 @@ fn wrap(words: [Measured], frame: Frame, space: Int) -> Contents {
   Contents { lines, pause: words.last()?.pause else :sentence }
 }
 
-fn carry_colors(boxes: [Contents], frame: Frame, ruler: Ruler) -> List<TextBox> {
+pub fn carry_colors(boxes: [Contents], frame: Frame, ruler: Ruler) -> List<TextBox> {
   claim result.map(box => box.contents) == boxes
   claim every box in result { box.fits == box.contents.fits(frame, ruler) }
   claim every at, box in result { keeps_colors(box, boxes[..at]) }

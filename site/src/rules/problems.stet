@@ -1,11 +1,11 @@
 // Why a message needs a rewrite, in words that say what to do about it.
-import ./boxes { Contents, spaced }
+import ./boxes { Contents, quoted, spaced }
 import ./colors { follow }
 import ./font { name_of }
 import ./layout { Frame }
 import ./markup { Color, Piece, Token }
 import ./ruler { Ruler }
-import ./words { Word, words_of }
+import ./words { words_of }
 
 // The kinds of problem, worst first. An awkward message still works in the game.
 pub table Kind | label: Str {
@@ -157,8 +157,4 @@ fn old_hyphens(tokens: [Token]) -> List<Problem> {
   }
 
   problems
-}
-
-fn quoted(line: [Word]) -> Text {
-  spaced(line).filter(piece => piece.is_visible()).map(piece => piece.written()).join("")
 }

@@ -1,4 +1,6 @@
 // Runs the pipeline over a whole script.
+import text_search
+import ./boxes { quoted }
 import ./fitting { TextBox, fit }
 import ./layout { Frame }
 import ./markup { tokens_of }
@@ -30,4 +32,12 @@ pub fn Report.script(self) -> Text {
   var blocks = @messages.map(fitted => write_message(fitted.message, fitted.boxes))
   if not @last_comments.is_empty() { blocks.push(@last_comments.join("\n")) }
   blocks.map(block => block + "\n").join("\n")
+}
+
+// Whether someone who searched for these words would want this message. Old breaks and color codes
+// don't get in the way of a phrase.
+pub fn Fitted.matches(self, search: Str) -> Bool {
+  if search.is_blank() { return true }
+  words = @boxes.flat_map(box => box.contents.words())
+  text_search.contains("{@message.title()} {@message.speaker()} {quoted(words)}", search.trim())
 }

@@ -44,6 +44,16 @@ fn widest_of(font: Font, allowed: [Allowed]) -> List<Char> {
   widest
 }
 
+// Each placeholder's first value, for previews that read as most players would see them.
+pub fn Ruler.everyday(self) -> Values {
+  var values = Map<Text, List<Char>>()
+  for name, allowed in @placeholders {
+    if allowed.first() is some(first) { values[name] = first.widest(@font) }
+  }
+
+  values
+}
+
 // Whether a playthrough could have these values. One that's not in the table could be anything.
 pub spec fn Ruler.permits(self, values: Values) -> Bool {
   every name, value in values {

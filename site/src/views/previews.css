@@ -1,7 +1,6 @@
-.message { padding-block: 1rem; border-bottom: 1px solid var(--border) }
-.message > header { display: flex; flex-wrap: wrap; align-items: center; gap: .25rem .75rem; margin-bottom: .625rem }
-.message h2 { margin: 0; font-size: 1rem }
+.toolbar { display: flex; flex-wrap: wrap; align-items: center; gap: .5rem }
+.toolbar input { flex: 1 1 8rem; min-width: 0 }
 
-.boxes { display: flex; flex-wrap: wrap; gap: .75rem 1rem }
-figure { position: relative; margin: 0; max-width: 100% }
-figcaption { margin-top: .25rem; font-size: .8125rem; color: var(--muted-foreground) }
+.message { display: grid; grid-template-columns: minmax(0, 1fr); gap: .5rem; padding-block: .75rem 1rem; border-bottom: 1px solid var(--border) }
+.message > header { display: flex; align-items: center; gap: .75rem }
+.message h2 { margin: 0; font: 600 .875rem var(--font-mono, monospace); overflow-wrap: anywhere }

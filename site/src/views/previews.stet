@@ -1,14 +1,55 @@
-// Every message, as a row of the boxes that a player would see.
-import ../drawing/typeset { typeset }
-import ../rules/fitting { TextBox }
+// Every message, as the boxes that a player would see.
+import ../rules/as_pasted { as_pasted }
 import ../rules/report { Fitted }
 import ../workspace
-import ./game_box { GameBox }
+import ./box_strip { BoxStrip }
+import ./problem_list { ProblemList }
+
+var search = ""
+var shows_old_breaks = false
+var shows_widest = true
+
+live values = if @shows_widest { workspace.ruler.widest } else { workspace.ruler.everyday() }
+live found = workspace.report.messages.filter(fitted => fitted.matches(@search))
 
 pub view Previews() {
-  for fitted in workspace.report.messages key fitted.message.first_line row_height 220 {
-    <MessageCard fitted={fitted}/>
+  <div class="toolbar">
+    <Toggle
+      label="Breaks"
+      first="Fitted"
+      second="As pasted"
+      is_first={not @shows_old_breaks}
+      on.choose={@shows_old_breaks = not value}
+    />
+    <Toggle
+      label="Names"
+      first="Widest names"
+      second="Everyday"
+      is_first={@shows_widest}
+      on.choose={@shows_widest = value}
+    />
+    <input
+      type="search"
+      aria-label="Find a message"
+      placeholder="Find a message"
+      value={edit @search}
+    />
+  </div>
+  if @found.is_empty() {
+    <p class="empty">"No message has “{@search.trim()}” in it."</p>
   }
+  <div>
+    for fitted in @found key fitted.message.first_line row_height 220 {
+      <MessageCard fitted={fitted}/>
+    }
+  </div>
+}
+
+view Toggle(label: Str, first: Str, second: Str, is_first: Bool, on.choose: Bool) {
+  <div class="segmented" role="group" aria-label={label}>
+    <button aria-pressed={is_first} on.click={on.choose(true)}>{first}</button>
+    <button aria-pressed={not is_first} on.click={on.choose(false)}>{second}</button>
+  </div>
 }
 
 view MessageCard(fitted: Fitted) {
@@ -17,22 +58,15 @@ view MessageCard(fitted: Fitted) {
       <h2>{fitted.message.title()}</h2>
       <span class="muted">{fitted.message.speaker()}</span>
     </header>
-    <Boxes boxes={fitted.boxes}/>
-  </article>
-}
-
-pub view Boxes(boxes: List<TextBox>) {
-  <div class="boxes">
-    for at, box in boxes key at {
-      <figure>
-        <GameBox
-          rows={typeset(box, workspace.frame, workspace.ruler, workspace.ruler.widest)}
-          frame={workspace.frame}
-        />
-        <figcaption>
-          if box.fits { "Fits" } else { "Doesn't fit" }
-        </figcaption>
-      </figure>
+    if @shows_old_breaks {
+      <BoxStrip
+        boxes={as_pasted(fitted.message, workspace.frame, workspace.ruler)}
+        values={@values}
+        shows_pauses={false}
+      />
+    } else {
+      <BoxStrip boxes={fitted.boxes} values={@values}/>
+      <ProblemList problems={fitted.problems}/>
     }
-  </div>
+  </article>
 }

@@ -1,0 +1,69 @@
+import test_tabs { css }
+import ../page_helpers { boxes_in, open_with, set_number }
+
+with test_tabs
+
+const script = """
+  @mill Miller
+  <red>The north bridge is out, \{hero}. You will have
+  to go</red> around by the mill, sadly.
+
+  @inn Marta
+  Stay?
+  > Yes, for one night
+  """
+
+test "each caption gives its box's width and why it ends there" {
+  tab = open_with(script)
+  set_number(tab, "Lines", 1)
+  expect tab.texts(css("figcaption")) == [
+    "Fits · 128 of 160 px · sentence end · color carried on",
+    "Fits · 156 of 160 px · clause end",
+    "Fits · 24 of 160 px",
+    "Doesn't fit · 80 of 160 px · 2 lines",
+  ]
+  expect tab.texts(css(".problems li")) == [
+    "Doesn't fit The question and its choices take 2 lines, and a box has 1. Offer fewer choices.",
+  ]
+  expect tab.count(css(".spill")) == 1
+}
+
+test "the old breaks can be shown, with what spills out of them" {
+  tab = open_with(script)
+  expect tab.count(css(".spill")) == 0
+  tab.click("As pasted")
+  expect boxes_in(tab)[0]
+    == "The north bridge is out, WWWWWW. You will have / to go around by the mill, sadly."
+  expect tab.texts(css("figcaption"))[0] == "Doesn't fit · 184 of 160 px"
+  expect (tab.attribute(css(".spill"), "x"), tab.attribute(css(".spill"), "width")) == ("160", "26")
+}
+
+test "everyday names change the picture, but not the breaks or the verdict" {
+  tab = open_with(`{hero} ` + "x".repeat(34))
+  tab.click("Everyday")
+  expect boxes_in(tab) == ["Ren / " + "x".repeat(34)]
+  expect tab.texts(css("figcaption")) == ["Fits · 136 of 160 px"]
+}
+
+test "a box with an unknown placeholder isn't marked as fitting" {
+  tab = open_with(`Good {pet}!`)
+  expect boxes_in(tab) == ["Good ??????!"]
+  expect tab.texts(css("figcaption")) == ["Can't measure"]
+}
+
+test "a search finds a speaker, or a phrase across a break and a color" {
+  tab = open_with(script)
+  tab.type("Find a message", "have to go around")
+  expect tab.texts(css(".message h2")) == ["mill"]
+  tab.type("Find a message", "marta")
+  expect tab.texts(css(".message h2")) == ["inn"]
+  tab.type("Find a message", "dragon")
+  expect tab.is_visible("No message has “dragon” in it.")
+}
+
+test "a very long message is drawn a few boxes at a time" {
+  tab = open_with("Go.[page]".repeat(30))
+  expect boxes_in(tab).size == 24
+  tab.click("Show more of its 30 boxes")
+  expect boxes_in(tab).size == 30
+}
