@@ -1,9 +1,11 @@
 import viewport
+import widgets/toasts
 import extra/panes { Pane, Panes }
+import ./views/fitted_script { DownloadButton }
 import ./views/game_box { Glass }
 import ./views/inputs { Inputs }
 import ./views/logo { Logo }
-import ./views/previews { Previews }
+import ./views/results { Results }
 
 const sides = [
   Pane { label: "What to fit", size: 480, least: 360 },
@@ -18,19 +20,21 @@ view Page() {
     <header class="top-bar">
       <Logo/>
       <p class="muted">"Pours translated dialogue into a game's small text boxes."</p>
+      <div class="row end"><DownloadButton/></div>
     </header>
     <main>
       if viewport.width >= side_by_side_from {
         <Panes panes={sides}>
           view pane(index) {
-            if index == 0 { <Inputs/> } else { <Previews/> }
+            if index == 0 { <Inputs/> } else { <Results/> }
           }
         </Panes>
       } else {
         <Inputs/>
-        <Previews/>
+        <Results/>
       }
     </main>
     <Glass/>
+    <toasts.ToastList/>
   </div>
 }

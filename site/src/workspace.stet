@@ -5,6 +5,7 @@ import ./rules/font { read_font }
 import ./rules/layout { Frame }
 import ./rules/placeholders { read_placeholders }
 import ./rules/report { fit_script }
+import ./rules/rewrites { rewrites_in }
 import ./rules/ruler { Ruler }
 
 live saved = storage.slot("dialogue-box-fitter", sample)
@@ -21,6 +22,7 @@ pub live placeholder_mistakes = @placeholder_table.1
 pub live ruler = Ruler(@font_table.0, @placeholder_table.0)
 
 pub live report = fit_script(@script, @frame, @ruler)
+pub live rewrites = rewrites_in(@report)
 
 pub fn set_script(text: Str) { @saved.change(it => it.script = text) }
 

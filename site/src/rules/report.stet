@@ -3,14 +3,14 @@ import text_search
 import ./boxes { quoted }
 import ./fitting { TextBox, fit }
 import ./layout { Frame }
-import ./markup { tokens_of }
+import ./markup { Token, tokens_of }
 import ./output { write_message }
 import ./problems { Problem, problems_in }
 import ./ruler { Ruler }
 import ./script { Message, read_script }
 import ./words { words_of }
 
-pub data Fitted { message: Message, boxes: List<TextBox>, problems: List<Problem> }
+pub data Fitted { message: Message, old_breaks: Int, boxes: List<TextBox>, problems: List<Problem> }
 
 pub data Report { messages: List<Fitted>, last_comments: List<Text> }
 
@@ -25,7 +25,13 @@ fn fit_message(message: Message, frame: Frame, ruler: Ruler) -> Fitted {
   choices = message.choices.map(choice => words_of(tokens_of(choice)))
   boxes = fit(words_of(tokens), choices, frame, ruler)
   problems = problems_in(tokens, boxes.map(box => box.contents), frame, ruler)
-  Fitted { message, boxes, problems }
+  Fitted { message, old_breaks: count_old_breaks(tokens), boxes, problems }
+}
+
+// A [box] on a line of its own is one break and not three, and a [page] isn't removed at all.
+fn count_old_breaks(tokens: [Token]) -> Int {
+  gaps = tokens.split_where(token => token is :piece(_))
+  gaps.count(gap => gap.has(:box_break) or (gap.has(:line_break) and not gap.has(:page_break)))
 }
 
 pub fn Report.script(self) -> Text {

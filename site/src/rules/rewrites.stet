@@ -1,0 +1,31 @@
+// The list of messages that need a rewrite, to show as a table or send to a translator.
+import csv
+import fields
+import ./report { Report }
+
+// `problem` names the worst of the message's problems, and `advice` covers them all.
+pub data Rewrite { line: Int, message: Text, speaker: Text, problem: Text, advice: Text }
+pub Rewrite is fields.Fields
+
+pub fn rewrites_in(report: Report) -> List<Rewrite> {
+  var rewrites = List<Rewrite>()
+  for fitted in report.messages {
+    worst = fitted.problems.first() else continue
+    rewrites.push(Rewrite {
+      line: fitted.message.first_line,
+      message: fitted.message.title(),
+      speaker: fitted.message.speaker(),
+      problem: worst.kind().label,
+      advice: fitted.problems.map(problem => problem.advice()).join(" "),
+    })
+  }
+
+  rewrites
+}
+
+pub fn to_csv(rewrites: [Rewrite]) -> Text {
+  var sheet = csv.Writer.for_people(',')
+  sheet.write_row(["Line", "Message", "Speaker", "Problem", "What to do"])
+  for it in rewrites { sheet.write_row(["{it.line}", it.message, it.speaker, it.problem, it.advice]) }
+  sheet.take_text()
+}

@@ -1,0 +1,66 @@
+import test_tabs { css }
+import ../page_helpers { open_with, set_number }
+
+with test_tabs
+
+const script = """
+  @mill Miller
+  Halt! <red>The north bridge
+  is out, \{hero}. Go
+  [box]
+  around by the mill.</red>
+
+  @mine Old Tom
+  Nobody ever came back from the old northern mines.
+  [page]
+  Ever.
+
+  Stay?
+  > Yes
+  """
+
+test "the stages add up what they did" {
+  tab = open_with(script)
+  set_number(tab, "Lines", 1)
+  expect tab.texts(css(".stages li"))
+    == ["2 old breaks removed", "24 words measured", "2 of 3 splits at a pause", "5 of 6 boxes fit"]
+}
+
+test "the messages that need a rewrite are listed, and can be downloaded" {
+  tab = open_with(script)
+  tab.click("Needs a rewrite")
+  expect tab.is_visible("Every box fits, and nothing needs a rewrite.")
+
+  set_number(tab, "Lines", 1)
+  expect tab.is_visible("Needs a rewrite 2")
+  split = "A box has to end mid-clause, between “back” and “from”. Shorten the sentence, or give it a pause."
+  tall = "The question and its choices take 2 lines, and a box has 1. Offer fewer choices."
+  expect tab.texts(css("tbody tr"))
+    == ["mine Old Tom 7 Reads badly {split}", "line 12 12 Doesn't fit {tall}"]
+
+  tab.click("Download the list")
+  expect tab.downloads()[0].text().lines() == [
+    "Line,Message,Speaker,Problem,What to do",
+    "7,mine,Old Tom,Reads badly,\"{split}\"",
+    "12,line 12,,Doesn't fit,\"{tall}\"",
+  ]
+}
+
+test "the fitted script that's shown is the one that's copied and downloaded" {
+  tab = open_with("@a Tom\n<red>The north bridge is out.\nGo around\nby the mill.</red>\n\n\{pet}")
+  set_number(tab, "Lines", 1)
+  fitted = "@a Tom\n<red>The north bridge is out.</red>\n[box]\n<red>Go around by the mill.</red>\n\n\{pet}\n"
+  tab.click("Fitted script")
+  expect tab.has_text(css(".results"), "<red>Go around by the mill.</red>")
+  tab.click("Copy code")
+  expect tab.copied() == fitted
+  tab.click("Download the fitted script")
+  expect tab.downloads()[0].text() == fitted
+  expect tab.is_visible("Downloaded, with 1 message still to rewrite.")
+}
+
+test "with no script, the page says what to do" {
+  tab = open_with("// Just a comment")
+  expect tab.is_visible("Paste a script or open one, and its boxes will appear here.")
+  expect tab.is_disabled("Download the fitted script")
+}

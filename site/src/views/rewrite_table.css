@@ -1,0 +1,2 @@
+small { display: block }
+.advice { white-space: normal; overflow-wrap: anywhere }

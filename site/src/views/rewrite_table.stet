@@ -1,0 +1,47 @@
+import browser
+import icons { Icon }
+import extra/data_table
+import ../rules/problems { Kind }
+import ../rules/rewrites { to_csv }
+import ../workspace
+import ./problem_list { KindBadge }
+
+pub view RewriteTable() {
+  live columns = [
+    data_table.column("message", "Message", also_shows: ["speaker"]),
+    data_table.column("line", "Line", numeric: true),
+    data_table.column("problem", "Problem"),
+    data_table.column("advice", "What to do", sortable: false),
+  ]
+  live table =
+    data_table.table(workspace.rewrites, row => "{row.line}", @columns, default_sort: "line")
+
+  if workspace.rewrites.is_empty() {
+    <p class="empty">
+      <Icon name={icons.party_popper}/>"Every box fits, and nothing needs a rewrite."
+    </p>
+  } else {
+    <div class="row">
+      <data_table.Search table={@table} label="Search the list"/>
+      <button
+        class="end"
+        on.click={Files.download(File([to_csv(workspace.rewrites)], "rewrites.csv"))}
+      >
+        <Icon name={icons.download}/>"Download the list"
+      </button>
+    </div>
+    <data_table.Table table={@table} label="Messages that need a rewrite">
+      view cell(row, field) {
+        match field {
+          "message" => <div>{row.message}" "<small class="muted">{row.speaker}</small></div>
+          "problem" => if Kind.all.first_where(kind => kind.label == row.problem) is some(kind) {
+            <KindBadge kind={kind}/>
+          }
+          "advice" => <div class="advice">{row.advice}</div>
+          else => "{row.line}"
+        }
+      }
+    </data_table.Table>
+    <data_table.Footer table={@table}/>
+  }
+}
