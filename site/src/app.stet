@@ -1,6 +1,6 @@
 import viewport
-import widgets/toasts
 import extra/panes { Pane, Panes }
+import widgets/toasts
 import ./views/fitted_script { DownloadButton }
 import ./views/game_box { Glass }
 import ./views/inputs { Inputs }

@@ -87,14 +87,16 @@ fn line_offers(words: [Measured], start: Int, frame: Frame, space: Int) -> List<
     width += space + words[at].width
     if width > frame.width and at > start { break }
     filled = min(100 * width / frame.width, 100)
-    points = if at + 1 == words.size {
-      2 * max(stranded_below - filled, 0).pow(2)
-    } else {
-      (100 - filled).pow(2) + words[at].pause.line_cost
-    }
-
+    points = line_points(filled, words[at].pause, is_last: at + 1 == words.size)
     offers.push(Offer { end: at + 1, cost: Cost { faults: 1, points } })
   }
 
   offers
+}
+
+// Empty room looks ragged, though much less so after the end of a sentence.
+fn line_points(filled: Int, pause: Pause, is_last: Bool = false) -> Int {
+  if is_last { return 2 * max(stranded_below - filled, 0).pow(2) }
+  raggedness = (100 - filled).pow(2)
+  if pause is :sentence { raggedness / 5 } else { raggedness + pause.line_cost }
 }

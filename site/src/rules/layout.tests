@@ -46,6 +46,11 @@ test "a short last word isn't left alone on its line" {
   expect lines_of("We never did find out who rang it.") == ["We never did find out who", "rang it."]
 }
 
+test "a sentence begins a line if that costs no more lines" {
+  expect lines_of("Come in, dear. A bed is ten crowns a night.")
+    == ["Come in, dear.", "A bed is ten crowns a night."]
+}
+
 type WordWidth = Int where 0 <= it <= 36
 type Few = Int where 1 <= it <= 3
 type Spare = Int where 0 <= it <= 2

@@ -26,6 +26,9 @@ pub fn rewrites_in(report: Report) -> List<Rewrite> {
 pub fn to_csv(rewrites: [Rewrite]) -> Text {
   var sheet = csv.Writer.for_people(',')
   sheet.write_row(["Line", "Message", "Speaker", "Problem", "What to do"])
-  for it in rewrites { sheet.write_row(["{it.line}", it.message, it.speaker, it.problem, it.advice]) }
+  for it in rewrites {
+    sheet.write_row(["{it.line}", it.message, it.speaker, it.problem, it.advice])
+  }
+
   sheet.take_text()
 }

@@ -9,7 +9,8 @@ pub view Stages() {
     <li><b>{@total.old_breaks.with_commas()}</b>" old breaks removed"</li>
     <li><b>{@total.words.with_commas()}</b>" words measured"</li>
     <li class.has-faults={@total.splits_at_pauses < @total.splits}>
-      <b>"{@total.splits_at_pauses.with_commas()} of {@total.splits.with_commas()}"</b>" splits at a pause"
+      <b>"{@total.splits_at_pauses.with_commas()} of {@total.splits.with_commas()}"</b>
+      " splits at a pause"
     </li>
     <li class="verdict" class.has-faults={@total.fitting_boxes < @total.boxes}>
       <b>"{@total.fitting_boxes.with_commas()} of {@total.boxes.with_commas()}"</b>" boxes fit"
