@@ -6,6 +6,7 @@ import ./views/game_box { Glass }
 import ./views/inputs { Inputs }
 import ./views/logo { Logo }
 import ./views/results { Results }
+import ./views/rewriter { Rewriter }
 
 const sides = [
   Pane { label: "What to fit", size: 480, least: 360 },
@@ -34,6 +35,7 @@ view Page() {
         <Results/>
       }
     </main>
+    <Rewriter/>
     <Glass/>
     <toasts.ToastList/>
   </div>

@@ -1,4 +1,6 @@
+import json
 import test_tabs { BrowserTab, css, open_tab }
+import ./project { Project, sample }
 
 // Every letter is 4 px wide, so a line of 160 px holds 40, and a test's answers can be counted.
 const even_widths = """
@@ -8,13 +10,15 @@ const even_widths = """
 
 pub fn open_with(script: Str) -> BrowserTab {
   tab = open_tab("/")
-  tab.resize(1280, 1600)
-  tab.click("Letter widths")
-  tab.type("Table of letter widths", even_widths)
-  tab.click("Placeholders")
-  tab.type("Table of placeholders", "hero = Ren | up to 6 of W")
-  tab.click("Script")
-  tab.type("Script text", script)
+  tab.resize(1280, 1200)
+  project = Project {
+    ..sample,
+    script,
+    widths: even_widths,
+    placeholders: "hero = Ren | up to 6 of W",
+  }
+
+  tab.store(:local, "dialogue-box-fitter", json.encode(project))
   tab
 }
 

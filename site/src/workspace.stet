@@ -1,6 +1,7 @@
 // The page's state. Only the project is stored, and the rest is worked out from it.
 import storage
 import ./project { sample }
+import ./rules/excerpt { Excerpt }
 import ./rules/font { read_font }
 import ./rules/layout { Frame }
 import ./rules/placeholders { read_placeholders }
@@ -31,3 +32,11 @@ pub fn set_widths(text: Str) { @saved.change(it => it.widths = text) }
 pub fn set_placeholders(text: Str) { @saved.change(it => it.placeholders = text) }
 
 pub fn set_frame(next: Frame) { @saved.change(it => it.frame = next) }
+
+// Returns false if the script has changed there since the excerpt was taken.
+pub fn rewrite(excerpt: Excerpt, text: Str) -> Bool {
+  @saved.change(it => {
+    it.script = excerpt.replaced_in(it.script, text) else return false
+    true
+  })
+}

@@ -36,7 +36,8 @@ test "a mistake in a table is listed by its line, and counted on its tab" {
 }
 
 test "the work outlasts a reload, and shows in another tab" {
-  tab = open_with("Hello.")
+  tab = open_with("")
+  tab.type("Script text", "Hello.")
   tab.reload()
   expect tab.value("Script text") == "Hello."
   other = open_tab("/")

@@ -4,6 +4,7 @@ import ../rules/report { Fitted }
 import ../workspace
 import ./box_strip { BoxStrip }
 import ./problem_list { ProblemList }
+import ./rewriter { RewriteButton }
 
 var search = ""
 var shows_old_breaks = false
@@ -57,6 +58,9 @@ view MessageCard(fitted: Fitted) {
     <header>
       <h2>{fitted.message.title()}</h2>
       <span class="muted">{fitted.message.speaker()}</span>
+      <div class="row end">
+        <RewriteButton line={fitted.message.first_line} title={fitted.message.title()}/>
+      </div>
     </header>
     if @shows_old_breaks {
       <BoxStrip

@@ -36,7 +36,7 @@ test "the messages that need a rewrite are listed, and can be downloaded" {
   split = "A box has to end mid-clause, between “back” and “from”. Shorten the sentence, or give it a pause."
   tall = "The question and its choices take 2 lines, and a box has 1. Offer fewer choices."
   expect tab.texts(css("tbody tr"))
-    == ["mine Old Tom 7 Reads badly {split}", "line 12 12 Doesn't fit {tall}"]
+    == ["mine Old Tom 7 Reads badly {split} Rewrite", "line 12 12 Doesn't fit {tall} Rewrite"]
 
   tab.click("Download the list")
   expect tab.downloads()[0].text().lines() == [

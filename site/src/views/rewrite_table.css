@@ -1,2 +1,2 @@
 small { display: block }
-.advice { white-space: normal; overflow-wrap: anywhere }
+.advice { padding-block: .375rem; white-space: normal; overflow-wrap: anywhere }

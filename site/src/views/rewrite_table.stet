@@ -5,6 +5,7 @@ import ../rules/problems { Kind }
 import ../rules/rewrites { to_csv }
 import ../workspace
 import ./problem_list { KindBadge }
+import ./rewriter { RewriteButton }
 
 pub view RewriteTable() {
   live columns = [
@@ -12,6 +13,7 @@ pub view RewriteTable() {
     data_table.column("line", "Line", numeric: true),
     data_table.column("problem", "Problem"),
     data_table.column("advice", "What to do", sortable: false),
+    data_table.actions_column("Actions", width: 110),
   ]
   live table =
     data_table.table(workspace.rewrites, row => "{row.line}", @columns, default_sort: "line")
@@ -38,7 +40,8 @@ pub view RewriteTable() {
             <KindBadge kind={kind}/>
           }
           "advice" => <div class="advice">{row.advice}</div>
-          else => "{row.line}"
+          "line" => "{row.line}"
+          else => <RewriteButton line={row.line} title={row.message}/>
         }
       }
     </data_table.Table>

@@ -1,0 +1,79 @@
+// A dialog for rewriting one message, which fits it again at every key.
+import icons { Icon }
+import widgets/dialog
+import ../rules/excerpt { Excerpt }
+import ../rules/report { fit_script }
+import ../workspace
+import ./box_strip { BoxStrip }
+import ./measured_words { MeasuredWords, PauseLegend }
+import ./problem_list { ProblemList }
+
+data Job { title: Text, excerpt: Excerpt }
+
+var job: Job? = none
+
+fn begin(line: Int) {
+  fitted = workspace.report.messages.first_where(it => it.message.first_line == line) else return
+  @job = Job {
+    title: fitted.message.title(),
+    excerpt: Excerpt.of(workspace.script, fitted.message),
+  }
+}
+
+pub view RewriteButton(line: Int, title: Str) {
+  <button class="ghost small" aria-label="Rewrite {title}" on.click={begin(line)}>
+    <Icon name={icons.pencil}/>"Rewrite"
+  </button>
+}
+
+pub view Rewriter() {
+  if @job is some(open) {
+    <Workbench title={open.title} excerpt={open.excerpt} on.close={@job = none}/>
+  }
+}
+
+view Workbench(title: Text, excerpt: Excerpt, on.close) {
+  var draft = excerpt.text()
+  var is_stale = false
+  live messages = fit_script(@draft, workspace.frame, workspace.ruler).messages
+  live problems = @messages.flat_map(fitted => fitted.problems)
+
+  fn save() {
+    if workspace.rewrite(excerpt, @draft) { on.close() } else { @is_stale = true }
+  }
+
+  // A click outside doesn't close this kind of dialog, so a slip of the mouse loses no work.
+  <dialog.AlertDialog class="workbench" aria-label="Rewriting {title}" on.close={on.close()}>
+    <form on.submit={save()}>
+      <h2>"Rewrite {title}"</h2>
+      <textarea aria-label="Message text" autofocus value={edit @draft}></textarea>
+      for at, fitted in @messages key at {
+        <BoxStrip boxes={fitted.boxes} values={workspace.ruler.widest}/>
+      }
+      <div role="status">
+        if @messages.all(fitted => fitted.boxes.is_empty()) {
+          <p class="muted">"There's no dialogue here yet."</p>
+        } else if @problems.is_empty() {
+          <p class="success"><Icon name={icons.check}/>" It fits, with nothing left to mend."</p>
+        }
+        <ProblemList problems={@problems}/>
+      </div>
+      <details>
+        <summary>"How it was measured"</summary>
+        <div class="stack">
+          for at, fitted in @messages key at { <MeasuredWords fitted={fitted}/> }
+          <PauseLegend/>
+        </div>
+      </details>
+      if @is_stale {
+        <p class="alert danger" role="alert">
+          "The script was changed in another tab. Copy your text, cancel, and open the message again."
+        </p>
+      }
+      <footer>
+        <button type="button" on.click={on.close()}>"Cancel"</button>
+        <button class="primary" disabled={@draft.is_blank()}>"Save to the script"</button>
+      </footer>
+    </form>
+  </dialog.AlertDialog>
+}
