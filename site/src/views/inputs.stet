@@ -3,6 +3,8 @@ import widgets/tabs
 import ../workspace
 import ./editor { Editor }
 import ./frame_fields { FrameFields }
+import ./letter_chart { LetterChart }
+import ./placeholder_table { PlaceholderTable }
 
 table Input    | label: Str {
   script       | "Script"
@@ -52,6 +54,8 @@ pub view Inputs() {
           on.change={workspace.set_placeholders(value)}
         />
       }
+      if @shown is :widths { <LetterChart/> }
+      if @shown is :placeholders { <PlaceholderTable/> }
     </tabs.Panel>
   </section>
 }

@@ -69,3 +69,19 @@ test "a long script is fitted at a pause in the typing, or as soon as the field 
   tab.click("Placeholders")
   expect boxes_in(tab)[0] == "Two."
 }
+
+test "the chart shows the widths that were read, and the letters that still need one" {
+  tab = open_with("ab éa")
+  tab.click("Letter widths")
+  tab.type("Table of letter widths", "b 7\na=3")
+  expect tab.texts(css(".chart li")) == ["a 3", "b 7"]
+  expect tab.texts(css(".missing")) == ["The script needs a width for: space é"]
+}
+
+test "each placeholder is listed with its widest value and its uses" {
+  tab = open_with("\{hero} and \{pet}?\n> \{hero}")
+  tab.click("Placeholders")
+  tab.type("Table of placeholders", "hero = Ren | up to 5 of W\nitem = Hat | Sword\ncafe = Café")
+  expect tab.texts(css(".inputs tbody tr")).filter(row => not row.is_empty())
+    == [`{hero} WWWWW 20 2`, `{item} Sword 20 0`, `{cafe} Café ? 0`, `{pet} No values ? 1`]
+}

@@ -1,0 +1,40 @@
+// How well the two tables cover a script.
+import fields
+import ./font { name_of }
+import ./report { Report }
+import ./ruler { Ruler }
+
+// The names of the letters that have no width, in the order that they first come up.
+pub fn missing_letters(report: Report) -> List<Text> {
+  var names = Set<Text>()
+  for fitted in report.messages {
+    for problem in fitted.problems {
+      if problem is :missing_width(letter) { names.add(name_of(letter)) }
+    }
+  }
+
+  names.keys()
+}
+
+// A placeholder that's not in the table has no value or width.
+pub data Usage { name: Text, widest: Text?, width: Int?, uses: Int }
+pub Usage is fields.Fields
+
+pub fn placeholder_usage(report: Report, ruler: Ruler) -> List<Usage> {
+  var uses = Map.of(ruler.widest.keys(), name => (name, 0))
+  for fitted in report.messages {
+    for box in fitted.boxes {
+      for piece in box.contents.pieces() {
+        if piece is :placeholder(name) { uses.get_or_insert(name, 0) += 1 }
+      }
+    }
+  }
+
+  uses.map((name, count) => usage_of(name, count, ruler))
+}
+
+fn usage_of(name: Str, uses: Int, ruler: Ruler) -> Usage {
+  value = ruler.widest.get(name) else return Usage { name, widest: none, width: none, uses }
+  width: Int? = if ruler.knows(:placeholder(name)) { ruler.font.measure(value) } else { none }
+  Usage { name, widest: value.map(letter => "{letter}").join(""), width, uses }
+}

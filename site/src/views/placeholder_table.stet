@@ -1,0 +1,35 @@
+// The value that each placeholder is measured by, and any that the script uses without one.
+import extra/data_table
+import ../rules/coverage { placeholder_usage }
+import ../workspace
+
+pub view PlaceholderTable() {
+  live columns = [
+    data_table.column("name", "Placeholder", width: 120),
+    data_table.column("widest", "Widest value", width: 160),
+    data_table.column("width", "Pixels", width: 84, numeric: true),
+    data_table.column("uses", "Uses", width: 76, numeric: true),
+  ]
+  live usage = placeholder_usage(workspace.report, workspace.ruler)
+  live table = data_table.table(@usage, row => row.name, @columns, is_paged: false)
+
+  <data_table.Table
+    table={@table}
+    label="Widest values"
+    empty="There are no placeholders yet."
+    cards={false}
+  >
+    view cell(row, field) {
+      match field {
+        "name" => <code>"\{{row.name}}"</code>
+        "widest" => if row.widest is some(value) {
+          {value}
+        } else {
+          <span class="badge danger">"No values"</span>
+        }
+        "width" => if row.width is some(width) { "{width}" } else { "?" }
+        else => "{row.uses}"
+      }
+    }
+  </data_table.Table>
+}
