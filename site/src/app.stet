@@ -1,12 +1,12 @@
 import viewport
 import extra/panes { Pane, Panes }
+import widgets/dialog
 import widgets/toasts
-import ./views/fitted_script { DownloadButton }
 import ./views/game_box { Glass }
 import ./views/inputs { Inputs }
-import ./views/logo { Logo }
 import ./views/results { Results }
 import ./views/rewriter { Rewriter }
+import ./views/top_bar { TopBar }
 
 const sides = [
   Pane { label: "What to fit", size: 480, least: 360 },
@@ -18,11 +18,7 @@ const side_by_side_from = 900
 
 view Page() {
   <div class="app">
-    <header class="top-bar">
-      <Logo/>
-      <p class="muted">"Pours translated dialogue into a game's small text boxes."</p>
-      <div class="row end"><DownloadButton/></div>
-    </header>
+    <TopBar/>
     <main>
       if viewport.width >= side_by_side_from {
         <Panes panes={sides}>
@@ -37,6 +33,7 @@ view Page() {
     </main>
     <Rewriter/>
     <Glass/>
+    <dialog.ConfirmDialog/>
     <toasts.ToastList/>
   </div>
 }

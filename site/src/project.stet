@@ -5,6 +5,34 @@ import ./rules/layout { Frame }
 pub data Project { script: Text, widths: Text, placeholders: Text, frame: Frame }
 pub Project is Json
 
+// The three texts that an editor pastes.
+pub table Input | label: Str      | noun: Str {
+  script        | "Script"        | "script"
+  widths        | "Letter widths" | "letter widths"
+  placeholders  | "Placeholders"  | "placeholders"
+}
+
+pub fn Project.text(self, input: Input) -> Str {
+  match input {
+    :script => @script
+    :widths => @widths
+    :placeholders => @placeholders
+  }
+}
+
+pub fn Project.set_text(edit self, input: Input, text: Str) {
+  match input {
+    :script => @script = text
+    :widths => @widths = text
+    :placeholders => @placeholders = text
+  }
+}
+
+// Whether replacing this text would lose something that the editor put there.
+pub fn Project.has_own(self, input: Input) -> Bool {
+  not @text(input).is_blank() and @text(input) != sample.text(input)
+}
+
 const sample_script: Str = embed "sample/script.txt"
 const sample_widths: Str = embed "sample/widths.txt"
 const sample_placeholders: Str = embed "sample/placeholders.txt"

@@ -1,6 +1,6 @@
 // The page's state. Only the project is stored, and the rest is worked out from it.
 import storage
-import ./project { sample }
+import ./project { Input, sample }
 import ./rules/excerpt { Excerpt }
 import ./rules/font { read_font }
 import ./rules/layout { Frame }
@@ -11,6 +11,7 @@ import ./rules/ruler { Ruler }
 
 live saved = storage.slot("dialogue-box-fitter", sample)
 
+pub live project = @saved.value
 pub live script = @saved.value.script
 pub live widths = @saved.value.widths
 pub live placeholders = @saved.value.placeholders
@@ -25,11 +26,9 @@ pub live ruler = Ruler(@font_table.0, @placeholder_table.0)
 pub live report = fit_script(@script, @frame, @ruler)
 pub live rewrites = rewrites_in(@report)
 
-pub fn set_script(text: Str) { @saved.change(it => it.script = text) }
+pub fn set_text(input: Input, text: Str) { @saved.change(it => it.set_text(input, text)) }
 
-pub fn set_widths(text: Str) { @saved.change(it => it.widths = text) }
-
-pub fn set_placeholders(text: Str) { @saved.change(it => it.placeholders = text) }
+pub fn restore_sample() { @saved.set(sample) }
 
 pub fn set_frame(next: Frame) { @saved.change(it => it.frame = next) }
 

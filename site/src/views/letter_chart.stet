@@ -12,14 +12,18 @@ pub view LetterChart() {
   live letters = workspace.ruler.font.widths.keys().sorted()
 
   if not @missing.is_empty() {
-    <p class="alert warning missing">"The script needs a width for: "<b>{@missing.first_items(most_shown).join(" ")}</b></p>
+    <p class="alert warning missing">
+      "The script needs a width for: "<b>{@missing.first_items(most_shown).join(" ")}</b>
+    </p>
   }
   <ul class="chart" aria-label="Letters and their widths">
     for letter in @letters.first_items(most_shown) key "{letter}" {
       <Specimen letter={letter} width={workspace.ruler.font.width_of(letter)}/>
     }
   </ul>
-  if @letters.size > most_shown { <p class="muted">"And {(@letters.size - most_shown).with_commas()} more."</p> }
+  if @letters.size > most_shown {
+    <p class="muted">"And {(@letters.size - most_shown).with_commas()} more."</p>
+  }
 }
 
 view Specimen(letter: Char, width: Int) {

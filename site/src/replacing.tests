@@ -1,0 +1,51 @@
+import test_tabs { css, open_tab }
+import ./page_helpers { boxes_in, open_with }
+
+with test_tabs
+
+test "a file replaces the sample at once, but the editor's own script only when they agree" {
+  tab = open_tab("/")
+  tab.add_file("one.txt", "text/plain", "\u{feff}One.\r\n\r\nTwo.".bytes)
+  tab.add_file("other.txt", "text/plain", "Other.".bytes)
+  tab.drop_files(css(".drop-zone"), ["one.txt"])
+  expect tab.value("Script text") == "One.\n\nTwo." and boxes_in(tab) == ["One.", "Two."]
+
+  tab.drop_files(css(".drop-zone"), ["other.txt"])
+  expect tab.is_visible("Replace your script with other.txt?")
+  tab.click("Cancel")
+  expect boxes_in(tab) == ["One.", "Two."]
+  tab.drop_files(css(".drop-zone"), ["other.txt"])
+  tab.click("Replace")
+  expect boxes_in(tab) == ["Other."]
+}
+
+test "a file is opened into the tab that's showing" {
+  tab = open_tab("/")
+  tab.click("Letter widths")
+  tab.add_file("font.csv", "text/csv", "a,9".bytes)
+  tab.type(css("input[type=file]"), "font.csv")
+  expect tab.texts(css(".chart li")) == ["a 9"]
+}
+
+test "a file in another encoding is refused, and nothing is lost" {
+  tab = open_with("Mine.")
+  tab.add_file("sjis.txt", "text/plain", [0x97, 0x45, 0x8e, 0xd2])
+  tab.drop_files(css(".drop-zone"), ["sjis.txt"])
+  expect tab.is_visible("sjis.txt isn't UTF-8 text. Save it as UTF-8, and open it again.")
+  expect boxes_in(tab) == ["Mine."]
+}
+
+test "clearing the script keeps the tables, and the sample can be brought back" {
+  tab = open_with("Mine.")
+  tab.click("More")
+  tab.click("Clear the script")
+  tab.click("Clear")
+  expect tab.value("Script text") == ""
+  tab.type("Script text", `{hero}`)
+  expect boxes_in(tab) == ["WWWWWW"]
+
+  tab.click("More")
+  tab.click("Go back to the sample")
+  tab.click("Replace")
+  expect boxes_in(tab)[0] == "Welcome to the Sleeping Heron, / MMMMMM!"
+}
