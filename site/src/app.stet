@@ -4,6 +4,7 @@ import widgets/dialog
 import widgets/toasts
 import ./views/game_box { Glass }
 import ./views/inputs { Inputs }
+import ./views/player { Player }
 import ./views/results { Results }
 import ./views/rewriter { Rewriter }
 import ./views/top_bar { TopBar }
@@ -32,6 +33,7 @@ view Page() {
       }
     </main>
     <Rewriter/>
+    <Player/>
     <Glass/>
     <dialog.ConfirmDialog/>
     <toasts.ToastList/>

@@ -67,6 +67,18 @@ fn source_of(piece: Piece, ruler: Ruler) -> Source {
   if piece is :placeholder(_) { :placeholder } else { :script }
 }
 
+// The rows as they look when only some of their letters have been typed out.
+pub fn first_letters(rows: [Row], count: Size) -> List<Row> {
+  var typed = List<Row>(), left = count
+  for row in rows {
+    letters = row.letters.first_items(left).list()
+    left -= letters.size
+    typed.push(Row { ..row, letters })
+  }
+
+  typed
+}
+
 pub fn layers(rows: [Row]) -> List<Layer> {
   var paths = Map<Ink, Text>()
   for at, row in rows {

@@ -4,12 +4,11 @@ import ../drawing/typeset { Row, layers, line_height, underlines }
 import ../rules/layout { Frame }
 
 const margin = 8
-const zoom = 2
 
 // Text that spills further than this is cut off, so that the box itself stays large enough to read.
 const longest_spill = 120
 
-pub view GameBox(rows: List<Row>, frame: Frame) {
+pub view GameBox(rows: List<Row>, frame: Frame, zoom: Int = 2) {
   live end = max(rows.map(row => row.end).max() else 0, frame.width)
   live width = min(@end, frame.width + longest_spill) + 2 * margin
   live height = max(rows.size, frame.lines) * line_height + 2 * margin - 2
@@ -40,7 +39,7 @@ pub view GameBox(rows: List<Row>, frame: Frame) {
       }
       <path class="substituted" d={underlines(rows, :placeholder)}/>
       <path class="unknown" d={underlines(rows, :unknown)}/>
-      if rows.find_where(row => row.is_choice) is some(first_choice) {
+      if rows.find_where(row => row.is_choice and not row.letters.is_empty()) is some(first_choice) {
         <path
           class="cursor"
           d={glyph_of('▶').path(frame.choice_indent - 7, first_choice * line_height + 3, 5)}

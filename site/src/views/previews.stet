@@ -3,6 +3,7 @@ import ../rules/as_pasted { as_pasted }
 import ../rules/report { Fitted }
 import ../workspace
 import ./box_strip { BoxStrip }
+import ./player { PlayButton }
 import ./problem_list { ProblemList }
 import ./rewriter { RewriteButton }
 
@@ -59,6 +60,9 @@ view MessageCard(fitted: Fitted) {
       <h2>{fitted.message.title()}</h2>
       <span class="muted">{fitted.message.speaker()}</span>
       <div class="row end">
+        if not fitted.boxes.is_empty() {
+          <PlayButton line={fitted.message.first_line} title={fitted.message.title()} values={@values}/>
+        }
         <RewriteButton line={fitted.message.first_line} title={fitted.message.title()}/>
       </div>
     </header>
