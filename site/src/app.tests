@@ -1,8 +1,47 @@
-import test_tabs { css, open_tab }
+import test_tabs { css, open_blank_tab, open_tab }
 
 with test_tabs
 
 test "the page opens on a sample that's already fitted" {
   tab = open_tab("/")
-  expect tab.texts(css("[aria-label=chest_01] .transcript")) == ["You found a Phoenix Feather!"]
+  expect tab.texts(css("[aria-label=inn_01] .transcript")) == [
+    "Welcome to the Sleeping Heron, / MMMMMM!",
+    "Did you walk all the way from / Little Tillington? / A bed is 0000 crowns.",
+    "Will you stay? / Yes, please / Not tonight",
+  ]
+  expect tab.is_visible("Needs a rewrite 3")
+}
+
+test "the notation is explained" {
+  tab = open_tab("/")
+  tab.click("Notation")
+  expect tab.is_visible("A break between boxes that you want to keep.")
+  tab.press("escape")
+  expect not tab.is_visible("A break between boxes that you want to keep.")
+}
+
+test "every tab fits a phone" {
+  tab = open_blank_tab()
+  tab.resize(360, 740)
+  tab.visit("/")
+  for name in ["As pasted", "Letter widths", "Placeholders", "Needs a rewrite 3", "Fitted script"] {
+    tab.click(name)
+    expect not tab.overflows_horizontally(css("html"))
+  }
+}
+
+test "damaged saved work gives way to the sample" {
+  tab = open_tab("/")
+  tab.store(
+    :local,
+    "dialogue-box-fitter",
+    `{"script": "x", "widths": "", "placeholders": "", "frame": {"width": 0, "lines": 0, "choice_indent": 0}}`,
+  )
+  tab.reload()
+  expect tab.value("Box width") == "160"
+}
+
+test "clicking and typing at random breaks nothing" {
+  set_time_limit(3m)
+  open_tab("/").run_random_steps(120)
 }

@@ -37,6 +37,10 @@ pub view Previews() {
       value={edit @search}
     />
   </div>
+  <p class="hint muted">
+    <u>"Dotted words"</u>
+    if @shows_widest { " are placeholders, at the widest that they could ever be." } else { " are placeholders. The breaks and the figures still allow for the widest." }
+  </p>
   if @found.is_empty() {
     <p class="empty">"No message has “{@search.trim()}” in it."</p>
   }

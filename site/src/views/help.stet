@@ -1,0 +1,50 @@
+// How to write a script and its tables.
+import icons { Icon }
+import widgets/dialog
+
+data Entry { example: Text, meaning: Text }
+
+const script_notation: List<Entry> = [
+  Entry { example: "@inn_01 Marta", meaning: "Begins a message, with its id and speaker. A blank line begins one too." },
+  Entry { example: `{hero}`, meaning: "A placeholder, which is measured at its widest." },
+  Entry { example: "<gold>…</gold>", meaning: "A color. Any name works, as does <color=#f80>…</color>." },
+  Entry { example: "[wait 30]", meaning: "Anything else in square brackets is a control code, and takes no room." },
+  Entry { example: "> Yes", meaning: "An answer choice. It stays in one box with the question above it." },
+  Entry { example: `[box] [br] \n`, meaning: "Old breaks. They're removed, and so are the ends of your lines." },
+  Entry { example: "[page]", meaning: "A break between boxes that you want to keep." },
+  Entry { example: "// note", meaning: "A line that's a comment." },
+  Entry { example: `\< \[ \{ \\`, meaning: "The sign itself." },
+]
+
+const table_notation: List<Entry> = [
+  Entry { example: "ABC 6", meaning: "Each of these letters is 6 px wide, with its gap. A=6 and A,6 work too." },
+  Entry { example: "space 3", meaning: "The width of a space. Name another blank letter as U+00A0." },
+  Entry { example: "item = Potion | Ether", meaning: "A placeholder's values. The widest is found for you." },
+  Entry { example: "hero = up to 6 of A-Z a-z", meaning: "A value that the player types, which could be six of the widest letter." },
+]
+
+pub view Help() {
+  var is_open = false
+
+  <button class="ghost" aria-label="Notation" on.click={@is_open = true}>
+    <Icon name={icons.book_open}/><span class="wide-only">"Notation"</span>
+  </button>
+  if @is_open {
+    <dialog.Dialog class="help" aria-label="How to write a script" on.close={@is_open = false}>
+      <h2 tabindex="-1" autofocus>"In the script"</h2>
+      <Entries entries={script_notation}/>
+      <h2>"In the tables"</h2>
+      <Entries entries={table_notation}/>
+      <footer><button on.click={@is_open = false}>"Close"</button></footer>
+    </dialog.Dialog>
+  }
+}
+
+view Entries(entries: List<Entry>) {
+  <dl>
+    for entry in entries key entry.example {
+      <dt><code>{entry.example}</code></dt>
+      <dd>{entry.meaning}</dd>
+    }
+  </dl>
+}
