@@ -1,4 +1,4 @@
-.game-box { display: block; max-width: 100%; height: auto; shape-rendering: crispEdges }
+.game-box { display: block; max-width: 100%; height: auto }
 .definitions { position: absolute; width: 0; height: 0 }
 
 .outline { fill: #0a0c24 }

@@ -39,7 +39,8 @@ pub view GameBox(rows: List<Row>, frame: Frame, zoom: Int = 2) {
       }
       <path class="substituted" d={underlines(rows, :placeholder)}/>
       <path class="unknown" d={underlines(rows, :unknown)}/>
-      if rows.find_where(row => row.is_choice and not row.letters.is_empty()) is some(first_choice) {
+      if rows.find_where(row => row.is_choice and not row.letters.is_empty())
+          is some(first_choice) {
         <path
           class="cursor"
           d={glyph_of('▶').path(frame.choice_indent - 7, first_choice * line_height + 3, 5)}

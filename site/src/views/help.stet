@@ -5,22 +5,49 @@ import widgets/dialog
 data Entry { example: Text, meaning: Text }
 
 const script_notation: List<Entry> = [
-  Entry { example: "@inn_01 Marta", meaning: "Begins a message, with its id and speaker. A blank line begins one too." },
+  Entry {
+    example: "@inn_01 Marta",
+    meaning: "Begins a message, with its id and speaker. A blank line begins one too.",
+  },
   Entry { example: `{hero}`, meaning: "A placeholder, which is measured at its widest." },
-  Entry { example: "<gold>…</gold>", meaning: "A color. Any name works, as does <color=#f80>…</color>." },
-  Entry { example: "[wait 30]", meaning: "Anything else in square brackets is a control code, and takes no room." },
-  Entry { example: "> Yes", meaning: "An answer choice. It stays in one box with the question above it." },
-  Entry { example: `[box] [br] \n`, meaning: "Old breaks. They're removed, and so are the ends of your lines." },
+  Entry {
+    example: "<gold>…</gold>",
+    meaning: "A color. Any name works, as does <color=#f80>…</color>.",
+  },
+  Entry {
+    example: "[wait 30]",
+    meaning: "Anything else in square brackets is a control code, and takes no room.",
+  },
+  Entry {
+    example: "> Yes",
+    meaning: "An answer choice. It stays in one box with the question above it.",
+  },
+  Entry {
+    example: `[box] [br] \n`,
+    meaning: "Old breaks. They're removed, and so are the ends of your lines.",
+  },
   Entry { example: "[page]", meaning: "A break between boxes that you want to keep." },
   Entry { example: "// note", meaning: "A line that's a comment." },
   Entry { example: `\< \[ \{ \\`, meaning: "The sign itself." },
 ]
 
 const table_notation: List<Entry> = [
-  Entry { example: "ABC 6", meaning: "Each of these letters is 6 px wide, with its gap. A=6 and A,6 work too." },
-  Entry { example: "space 3", meaning: "The width of a space. Name another blank letter as U+00A0." },
-  Entry { example: "item = Potion | Ether", meaning: "A placeholder's values. The widest is found for you." },
-  Entry { example: "hero = up to 6 of A-Z a-z", meaning: "A value that the player types, which could be six of the widest letter." },
+  Entry {
+    example: "ABC 6",
+    meaning: "Each of these letters is 6 px wide, with its gap. A=6 and A,6 work too.",
+  },
+  Entry {
+    example: "space 3",
+    meaning: "The width of a space. Name another blank letter as U+00A0.",
+  },
+  Entry {
+    example: "item = Potion | Ether",
+    meaning: "A placeholder's values. The widest is found for you.",
+  },
+  Entry {
+    example: "hero = up to 6 of A-Z a-z",
+    meaning: "A value that the player types, which could be six of the widest letter.",
+  },
 ]
 
 pub view Help() {

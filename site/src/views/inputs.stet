@@ -30,8 +30,13 @@ pub view Inputs() {
           }
         }
       </tabs.Tabs>
-      <uploads.FileButton class="ghost small" multiple={false} on.files={open_first(value)}>
-        <Icon name={icons.folder_open}/>"Open a file"
+      <uploads.FileButton
+        class="ghost small"
+        aria-label="Open a file"
+        multiple={false}
+        on.files={open_first(value)}
+      >
+        <Icon name={icons.folder_open}/><span class="wide-only">"Open a file"</span>
       </uploads.FileButton>
     </div>
     <uploads.DropZone on.files={open_first(value)}>

@@ -82,6 +82,6 @@ test "each placeholder is listed with its widest value and its uses" {
   tab = open_with("\{hero} and \{pet}?\n> \{hero}")
   tab.click("Placeholders")
   tab.type("Table of placeholders", "hero = Ren | up to 5 of W\nitem = Hat | Sword\ncafe = Café")
-  expect tab.texts(css(".inputs tbody tr")).filter(row => not row.is_empty())
+  expect tab.texts(css(".inputs tbody tr"))
     == [`{hero} WWWWW 20 2`, `{item} Sword 20 0`, `{cafe} Café ? 0`, `{pet} No values ? 1`]
 }

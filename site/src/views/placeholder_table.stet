@@ -5,13 +5,13 @@ import ../workspace
 
 pub view PlaceholderTable() {
   live columns = [
-    data_table.column("name", "Placeholder", width: 120),
-    data_table.column("widest", "Widest value", width: 160),
-    data_table.column("width", "Pixels", width: 84, numeric: true),
-    data_table.column("uses", "Uses", width: 76, numeric: true),
+    data_table.column("name", "Name"),
+    data_table.column("widest", "Widest value"),
+    data_table.column("width", "px", numeric: true),
+    data_table.column("uses", "Uses", numeric: true),
   ]
   live usage = placeholder_usage(workspace.report, workspace.ruler)
-  live table = data_table.table(@usage, row => row.name, @columns, is_paged: false)
+  live table = data_table.table(@usage, row => row.name, @columns)
 
   <data_table.Table
     table={@table}
@@ -32,4 +32,5 @@ pub view PlaceholderTable() {
       }
     }
   </data_table.Table>
+  if @table.page_count > 1 { <data_table.Footer table={@table}/> }
 }

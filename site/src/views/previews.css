@@ -1,5 +1,5 @@
 .toolbar { display: flex; flex-wrap: wrap; align-items: center; gap: .5rem }
-.toolbar input { flex: 1 1 8rem; min-width: 0 }
+.toolbar input { flex: 1 1 11rem; min-width: 0 }
 
 .message { display: grid; grid-template-columns: minmax(0, 1fr); gap: .5rem; padding-block: .75rem 1rem; border-bottom: 1px solid var(--border) }
 .message > header { display: flex; align-items: center; gap: .75rem }

@@ -25,7 +25,7 @@ pub view Previews() {
     />
     <Toggle
       label="Names"
-      first="Widest names"
+      first="Widest"
       second="Everyday"
       is_first={@shows_widest}
       on.choose={@shows_widest = value}
@@ -39,7 +39,11 @@ pub view Previews() {
   </div>
   <p class="hint muted">
     <u>"Dotted words"</u>
-    if @shows_widest { " are placeholders, at the widest that they could ever be." } else { " are placeholders. The breaks and the figures still allow for the widest." }
+    if @shows_widest {
+      " are placeholders, at the widest that they could ever be."
+    } else {
+      " are placeholders. The breaks and the figures still allow for the widest."
+    }
   </p>
   if @found.is_empty() {
     <p class="empty">"No message has “{@search.trim()}” in it."</p>
@@ -65,7 +69,11 @@ view MessageCard(fitted: Fitted) {
       <span class="muted">{fitted.message.speaker()}</span>
       <div class="row end">
         if not fitted.boxes.is_empty() {
-          <PlayButton line={fitted.message.first_line} title={fitted.message.title()} values={@values}/>
+          <PlayButton
+            line={fitted.message.first_line}
+            title={fitted.message.title()}
+            values={@values}
+          />
         }
         <RewriteButton line={fitted.message.first_line} title={fitted.message.title()}/>
       </div>

@@ -18,10 +18,10 @@ var shown = Output.previews
 pub view Results() {
   <section class="results" aria-label="The result">
     if workspace.report.messages.is_empty() {
-      <p class="empty">
+      <div class="empty">
         <Icon name={icons.message_square_text}/>
-        "Paste a script or open one, and its boxes will appear here."
-      </p>
+        <p>"Paste a script or open one, and its boxes will appear here."</p>
+      </div>
     } else {
       <Stages/>
       <tabs.Tabs

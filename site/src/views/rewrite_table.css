@@ -1,2 +1,4 @@
 small { display: block }
 .advice { padding-block: .375rem; white-space: normal; overflow-wrap: anywhere }
+.tools { flex-wrap: nowrap }
+.tools button { flex: none }

@@ -1,11 +1,15 @@
 import browser
 import icons { Icon }
+import viewport
 import extra/data_table
 import ../rules/problems { Kind }
 import ../rules/rewrites { to_csv }
 import ../workspace
 import ./problem_list { KindBadge }
 import ./rewriter { RewriteButton }
+
+// In a narrower window than this, the advice has no room as a column, so rows may become cards.
+const roomy_from = 1200
 
 pub view RewriteTable() {
   live columns = [
@@ -19,11 +23,11 @@ pub view RewriteTable() {
     data_table.table(workspace.rewrites, row => "{row.line}", @columns, default_sort: "line")
 
   if workspace.rewrites.is_empty() {
-    <p class="empty">
-      <Icon name={icons.party_popper}/>"Every box fits, and nothing needs a rewrite."
-    </p>
+    <div class="empty">
+      <Icon name={icons.party_popper}/><p>"Every box fits, and nothing needs a rewrite."</p>
+    </div>
   } else {
-    <div class="row">
+    <div class="row tools">
       <data_table.Search table={@table} label="Search the list"/>
       <button
         class="end"
@@ -32,7 +36,11 @@ pub view RewriteTable() {
         <Icon name={icons.download}/>"Download the list"
       </button>
     </div>
-    <data_table.Table table={@table} label="Messages that need a rewrite">
+    <data_table.Table
+      table={@table}
+      label="Messages that need a rewrite"
+      class.in-pane={viewport.width < roomy_from}
+    >
       view cell(row, field) {
         match field {
           "message" => <div>{row.message}" "<small class="muted">{row.speaker}</small></div>

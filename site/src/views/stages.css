@@ -18,4 +18,7 @@ b { display: block; color: #fff; font-size: 1.125rem; font-variant-numeric: tabu
 .has-faults b { color: #ffd95e }
 .verdict.has-faults b { color: #ff8578 }
 
-@media (max-width: 600px) { .stages { grid-template-columns: 1fr 1fr; row-gap: .25rem } }
+@container results (max-width: 600px) {
+  .stages { grid-template-columns: 1fr 1fr; gap: .25rem }
+  .stages li { margin: 0; padding-inline: .75rem; clip-path: none }
+}
