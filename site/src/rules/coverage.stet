@@ -6,14 +6,15 @@ import ./ruler { Ruler }
 
 // The names of the letters that have no width, in the order that they first come up.
 pub fn missing_letters(report: Report) -> List<Text> {
-  var names = Set<Text>()
+  var missing = Set<Char>()
   for fitted in report.messages {
     for problem in fitted.problems {
-      if problem is :missing_width(letter) { names.add(name_of(letter)) }
+      :missing_widths(letters) = problem else continue
+      for letter in letters { missing.add(letter) }
     }
   }
 
-  names.keys()
+  missing.keys().map(name_of)
 }
 
 // A placeholder that's not in the table has no value or width.

@@ -21,7 +21,7 @@ pub type Problem =
   | tall_question(lines: Int, choices: Int, room: Int)
   | parted_question
   | unknown_placeholder(name: Text)
-  | missing_width(Char)
+  | missing_widths(List<Char>)
   | stray_sign(Char)
   | unopened_color(tag: Text)
   | unclosed_color(Color)
@@ -31,7 +31,7 @@ pub type Problem =
 pub fn Problem.kind(self) -> Kind {
   match self {
     :wide_word(..) | :wide_choice(..) | :tall_question(..) => :overflow
-    :unknown_placeholder(_) | :missing_width(_) => :unmeasured
+    :unknown_placeholder(_) | :missing_widths(_) => :unmeasured
     :parted_question | :stray_sign(_) | :unopened_color(_) | :unclosed_color(_) => :broken
     :split_clause(..) | :old_hyphen(_) => :awkward
   }
@@ -45,8 +45,7 @@ pub fn Problem.advice(self) -> Text {
     :tall_question(lines, choices, room) => tall_question_advice(lines, choices, room)
     :parted_question => "A [page] would part the question from its choices. Move it or remove it."
     :unknown_placeholder(name) => "\{{name}} has no values. Add it under Placeholders."
-    :missing_width(letter) =>
-      "“{name_of(letter)}” has no width. Add it under Letter widths, or replace it."
+    :missing_widths(letters) => missing_widths_advice(letters)
     :stray_sign(sign) =>
       "A “{sign}” doesn't begin a whole code. Finish it, or write \\{sign} for the sign itself."
     :unopened_color(tag) => "</{tag}> doesn't match the color that's open there."
@@ -56,6 +55,18 @@ pub fn Problem.advice(self) -> Text {
     :old_hyphen(word) =>
       "An old break came after “{word}”, and is now a space. Join the word up if it was split."
   }
+}
+
+// A line that was never translated has dozens of such letters.
+const most_named = 12
+
+fn missing_widths_advice(letters: [Char]) -> Text {
+  var names = letters.first_items(most_named).map(letter => "“{name_of(letter)}”").join(", ")
+  if letters.size > most_named {
+    names += " and {(letters.size - most_named).with_commas()} more"
+  }
+
+  "There's no width for {names}. Add to the letter widths, or change the text."
 }
 
 fn tall_question_advice(lines: Int, choices: Int, room: Int) -> Text {
@@ -76,17 +87,12 @@ pub fn problems_in(
 ) -> List<Problem> {
   pieces = boxes.flat_map(box => box.rows().flat_map(row => spaced(row)))
   found = boxes.flat_map(box => size_problems(box, frame, ruler))
-    + pieces.filter(piece => not ruler.knows(piece)).flat_map(piece => why_unknown(piece, ruler))
+    + unknowns(pieces, ruler)
     + color_problems(pieces)
     + split_clauses(boxes)
     + old_hyphens(old_tokens)
 
-  var problems = List<Problem>()
-  for problem in found {
-    if not problems.has(problem) { problems.push(problem) }
-  }
-
-  problems.sorted_by(problem => Int(problem.kind()))
+  Set.of(found).keys().sorted_by(problem => Int(problem.kind()))
 }
 
 fn size_problems(box: Contents, frame: Frame, ruler: Ruler) -> List<Problem> {
@@ -109,19 +115,23 @@ fn size_problems(box: Contents, frame: Frame, ruler: Ruler) -> List<Problem> {
   problems
 }
 
-fn why_unknown(piece: Piece, ruler: Ruler) -> List<Problem> {
-  match piece {
-    :letter(letter) => [:missing_width(letter)]
-    :stray(sign) => [:stray_sign(sign)]
-    :placeholder(name) => {
-      allowed = ruler.placeholders.get(name) else return [:unknown_placeholder(name)]
-      letters = allowed.flat_map(rule => rule.letters().list())
-      letters
-        .filter(letter => not ruler.font.has(letter))
-        .map(letter => Problem.missing_width(letter))
+fn unknowns(pieces: [Piece], ruler: Ruler) -> List<Problem> {
+  var problems = List<Problem>(), letters = List<Char>()
+  for piece in pieces.filter(piece => not ruler.knows(piece)) {
+    match piece {
+      :letter(letter) => letters.push(letter)
+      :stray(sign) => problems.push(:stray_sign(sign))
+      :placeholder(name) if ruler.placeholders.get(name) is some(allowed) => {
+        for rule in allowed { letters.extend(rule.letters()) }
+      }
+      :placeholder(name) => problems.push(:unknown_placeholder(name))
+      :open(_) | :close(_) | :code(_) => {}
     }
-    else => []
   }
+
+  missing = Set.of(letters).keys().filter(letter => not ruler.font.has(letter))
+  if not missing.is_empty() { problems.push(:missing_widths(missing)) }
+  problems
 }
 
 fn color_problems(pieces: [Piece]) -> List<Problem> {

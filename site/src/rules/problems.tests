@@ -23,10 +23,16 @@ test "a question that's too tall is told how many lines it can have" {
 }
 
 test "each gap in the tables is reported once" {
-  expect problems_of(`é {pet} é {pet}`) == [:missing_width('é'), :unknown_placeholder("pet")]
+  expect problems_of(`é {pet} é {pet}`) == [:unknown_placeholder("pet"), :missing_widths(['é'])]
   ruler = ruler_of("a 1", "pet = aß")
-  expect fit_script(`a {pet}`, frame, ruler).messages[0].problems
-    == [:missing_width(' '), :missing_width('ß')]
+  expect fit_script(`a {pet}`, frame, ruler).messages[0].problems == [:missing_widths([' ', 'ß'])]
+}
+
+test "a name that can hold thousands of unmeasured letters is one short problem" {
+  ruler = ruler_of("", "hero = up to 2 of \u{4e00}-\u{9fff}")
+  [problem] =
+    fit_script(`{hero}`, frame, ruler).messages[0].problems[..] else panic("not one problem")
+  expect problem.advice().contains("“下” and 20,980 more.")
 }
 
 test "broken codes are reported" {
