@@ -13,7 +13,17 @@ pub table Pause | is_natural: Bool | box_cost: Int | line_cost: Int {
   clinging      | false            | 400           | 900
 }
 
-const titles = "mr mrs ms dr st mt lt sgt capt prof lv no vs e.g i.e".words().list()
+const titles = """
+  mr mrs ms dr prof rev fr st mt lt sgt capt col gen maj cmdr adm gov lv vs e.g i.e
+  """.words()
+  .list()
+
+const sentence_starters = """
+  a an the this that it he she we they you there what who why how when where which will would shall
+  should can could may do does did is are was were have has
+  """.words()
+  .list()
+
 const clause_starters = "but because although though unless until while whereas".words().list()
 
 const phrase_starters = """
@@ -50,28 +60,34 @@ fn pause_after(word: Word, text: Str, next: Str) -> Pause {
 fn punctuated_pause(text: Str, next: Str) -> Pause? {
   next_letter = next.char_list().first_where(unicode.is_word_char) else 'A'
   if ends_with_any(text, ["...", "…"]) {
-    return if unicode.is_upper(next_letter) { :sentence } else { :clause }
+    // A capital isn't enough here, or `Will you marry... Celes?` would lose most of its question.
+    is_fresh_start = unicode.is_upper(next_letter) and sentence_starters.has(bare(next).cut('\'').0)
+    return if is_fresh_start { :sentence } else { :clause }
   }
 
-  if ends_with_any(text, [".", "!", "?", "♪", "♥"]) {
+  if ends_with_any(text, [".", "!", "?"]) {
     // The sentence goes on in `"Run!" she said` and in `Tea? Or coffee?`.
     goes_on = unicode.is_lower(next_letter) or (asks(text) and bare(next) == "or")
     return if goes_on { :clause } else { :sentence }
   }
 
-  if ends_with_any(text, [",", ";", ":", "—", "–", "--"]) { :clause } else { none }
+  if ends_with_any(text, [",", ";", ":", "—", "–", "--", "♪"]) { :clause } else { none }
 }
 
 fn is_abbreviation(text: Str, next: Str) -> Bool {
   if not text.ends_with(".") or text.ends_with("..") { return false }
-  if bare(text) == "no" { next[0].is_digit() } else { titles.has(bare(text)) }
+  name = bare(text)
+  if name == "no" { return next[0].is_digit() }
+  is_initial = name.split('.').all(part => part.size == 1 and part[0] is 'a'..='z')
+  titles.has(name)
+    or (is_initial and (next.ends_with(".") or not sentence_starters.has(bare(next))))
 }
 
 // Where the question begins, in a message that has choices. It's the last sentence on the last page
 // that asks something, along with whatever follows it. If none asks, it's the last sentence.
 pub fn question_start(words: [Word], pauses: [Pause]) -> Size {
   require pauses.size == words.size
-  claim result <= words.size
+  claim if words.is_empty() { result == 0 } else { result < words.size }
 
   last = words.find_last_where(word => word.is_visible()) else return 0
   page = after_last(pauses[..last], pause => pause is :page)

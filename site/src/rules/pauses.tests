@@ -14,7 +14,7 @@ test "a sentence ends at its punctuation, behind any quotes or codes" {
     `Who? {hero}`,
     "\"Go.\" Now",
     "<red>Go.</red> Now",
-    "Oh… Now",
+    "Oh… It's",
     "No. Go",
   )
   expect first_pause(text) is :sentence
@@ -46,6 +46,14 @@ test "the question is the last sentence that asks, with all that follows it" {
   expect question_in("Hello. Stay the night?! It's cheap.") == "Stay the night?! It's cheap."
   expect question_in("Hello. Did you see Dr. Voss?") == "Did you see Dr. Voss?"
   expect question_in("Sit. Tea? Or coffee?") == "Tea? Or coffee?"
+}
+
+test "a hesitation or an initial doesn't cut a question short" {
+  question =
+    each("Will you marry... Celes?", "Have you met J. A. Voss?", "Is Gen. Leo in the U.S. Army?")
+  expect question_in("Hello. {question}") == question
+  expect question_in("Well... Will you stay?") == "Will you stay?"
+  expect question_in("So do I. Will you stay?") == "Will you stay?"
 }
 
 test "with no question mark on the last page, it's the last sentence" {
