@@ -61,8 +61,7 @@ pub fn read_placeholders(table: Str) -> (Placeholders, List<Mistake>) {
   (values, mistakes)
 }
 
-const advice =
-  "Write a name and its values, as in “item = Potion | Ether” or “gold = up to 5 of 0-9”."
+const advice = "Write a name and its values in plain letters, as in “item = Potion | Ether” or “gold = up to 5 of 0-9”."
 
 fn read_values(list: Str) -> List<Allowed>? {
   var allowed = List<Allowed>()
@@ -71,7 +70,9 @@ fn read_values(list: Str) -> List<Allowed>? {
 }
 
 fn read_value(value: Str) -> Allowed? {
-  if value.is_empty() { return none }
+  // Another placeholder inside a value would be measured by its name, and not by what it stands
+  // for.
+  if value.is_empty() or value.has('{') { return none }
   ["up", "to", count, ..] =
     value.lower_ascii().words().list()[..] else return :exactly(value.char_list())
   if not count[0].is_digit() { return :exactly(value.char_list()) }

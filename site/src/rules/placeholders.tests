@@ -15,6 +15,7 @@ test "a row with a mistake is reported, and its placeholder is left undefined" {
     "a",
     "a =",
     "a = x |",
+    `a = {b}'s hat`,
     "a = up to 6",
     "a = up to 6 letters",
     "a = up to 6 of",
