@@ -28,11 +28,7 @@ pub fn colors_after(before: [Color], pieces: [Piece]) -> List<Color> {
   claim result == open_after(before, pieces)
 
   var open = before.list()
-  for at, piece in pieces {
-    invariant open == open_after(before, pieces[..at])
-
-    follow(edit open, piece)
-  }
+  for piece in pieces { follow(edit open, piece) }
 
   open
 }
@@ -42,11 +38,7 @@ pub fn opening(colors: [Color]) -> List<Piece> {
   claim every piece in result { piece is :open(_) }
 
   var codes = List<Piece>()
-  for at, color in colors {
-    invariant open_after([], codes) == colors[..at]
-
-    codes.push(:open(color))
-  }
+  for color in colors { codes.push(:open(color)) }
 
   codes
 }

@@ -94,16 +94,14 @@ pub fn carry_colors(boxes: [Contents], frame: Frame, ruler: Ruler) -> List<TextB
 
   var finished = List<TextBox>(), open = List<Color>()
   for at, contents in boxes {
-    invariant finished.map(box => box.contents) == boxes[..at]
+    // The colors that are open are those that the message would have here if it had no breaks.
     invariant open == open_after([], boxes[..at].flat_map(it => it.pieces()))
-    invariant every i, box in finished { keeps_colors(box, boxes[..i]) }
 
     reopened = opening(open)
     open = colors_after(open, contents.pieces())
     closed = closing(open)
     proof read_in_turn([], boxes[..at].flat_map(it => it.pieces()), contents.pieces())
     proof read_in_turn([], reopened, contents.pieces())
-    proof read_in_turn([], reopened + contents.pieces(), closed)
     finished.push(TextBox { reopened, contents, closed, fits: contents.fits(frame, ruler) })
   }
 

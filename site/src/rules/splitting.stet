@@ -24,6 +24,7 @@ pub fn cheapest_split<T: Copy + Equal>(
   ends = cheapest_ends(items.size, kept_from, offers)
   var parts = List<List<T>>(), start = 0
   while start < items.size {
+    // The parts so far are just the items so far, and only the last can reach the kept ones.
     invariant 0 <= start <= items.size and parts.flat_map(part => part) == items[..start]
     invariant start <= kept_from
       or (parts.size > 0
