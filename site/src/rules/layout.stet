@@ -7,7 +7,7 @@ import ./words { Word }
 
 pub type FrameWidth = Int where 32 <= it <= 1920, "Give a width from 32 to 1920."
 pub type LineCount = Int where 1 <= it <= 12, "Give from 1 to 12 lines."
-pub type Indent = Int where 0 <= it <= 24, "Give an indent from 0 to 24."
+pub type Indent = Int where 0 <= it <= 255, "Give an indent from 0 to 255."
 
 // The room for text in the game's box, in pixels. A choice is indented, to leave room for a cursor.
 pub data Frame { width: FrameWidth, lines: LineCount, choice_indent: Indent }
@@ -73,7 +73,8 @@ fn box_offers(
   offers
 }
 
-// Uses as few lines as it can. A word that's too wide for any line gets one to itself.
+// Each line counts as a fault, so as few are used as can be. A word that is too wide for any line
+// gets one to itself.
 pub fn split_lines(words: [Measured], frame: Frame, space: Int) -> List<List<Measured>> {
   cheapest_split(words, words.size, start => line_offers(words, start, frame, space))
 }

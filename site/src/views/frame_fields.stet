@@ -52,7 +52,7 @@ pub view FrameFields() {
           type="number"
           aria-label="Choice indent"
           min="0"
-          max="24"
+          max="255"
           value={@frame.choice_indent}
           on.change={workspace.set_frame(Frame { ..@frame, choice_indent: value })}
         />

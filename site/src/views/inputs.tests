@@ -18,6 +18,14 @@ test "the previews follow the size of the box" {
   expect tab.value("Box width") == "288"
 }
 
+test "a wide cursor leaves less room for a choice" {
+  tab = open_with("Stay?\n> " + "y".repeat(30))
+  set_number(tab, "Choice indent", 40)
+  expect tab.texts(css("figcaption")) == ["Fits · 160 of 160 px"]
+  set_number(tab, "Choice indent", 41)
+  expect tab.texts(css("figcaption")) == ["Doesn't fit · 161 of 160 px"]
+}
+
 test "a size that makes no sense is turned down" {
   tab = open_with(speech)
   set_number(tab, "Lines", 0)
