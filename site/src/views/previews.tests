@@ -67,3 +67,14 @@ test "a very long message is drawn a few boxes at a time" {
   tab.click("Show more of its 30 boxes")
   expect boxes_in(tab).size == 30
 }
+
+test "a box is drawn at the game's size and in its colors, and spills only past its last pixel" {
+  tab = open_with("<color=#102030>" + "x".repeat(40) + "</color>")
+  expect tab.count(css(".spill")) == 0
+  expect tab.attribute(css(".ink"), "fill") == "rgb(16 32 48)"
+
+  // The border is 160 px and two margins of 8 across, less its corners, whatever spills over it.
+  tab.type("Script text", "x".repeat(50))
+  expect tab.attribute(css(".game-box"), "viewBox") == "0 0 216 53"
+  expect tab.attribute(css(".outline"), "d") == "M1 0h174v1h1v51h-1v1h-174v-1h-1v-51h1z"
+}

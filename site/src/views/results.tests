@@ -64,3 +64,8 @@ test "with no script, the page says what to do" {
   expect tab.is_visible("Paste a script or open one, and its boxes will appear here.")
   expect tab.is_disabled("Download the fitted script")
 }
+
+test "a code by itself isn't counted as a word" {
+  tab = open_with("Bye now.[page][end]")
+  expect tab.texts(css(".stages li"))[1] == "2 words measured"
+}

@@ -56,6 +56,7 @@ test "a rewrite doesn't overwrite what another tab has changed meanwhile" {
 test "each word's width and pause can be looked at" {
   tab = open_with(`Oh, <red>{hero}</red>! Come in.`)
   tab.click("Rewrite line 1")
+  expect boxes_in(tab, within: "dialog") == ["Oh, WWWWWW! Come in."]
   tab.click("How it was measured")
   expect tab.texts(css(".words li")) == ["Oh, 12", `<red>{hero}</red>! 28`, "Come 16", "in. 12"]
   expect tab.texts(css(".words .before-clause span")) == ["Oh,"]
