@@ -1,6 +1,8 @@
+import ../project { sample }
 import ./font { read_font }
 import ./markup { tokens_of }
 import ./placeholders { read_placeholders }
+import ./report { Report, fit_script }
 import ./ruler { Ruler }
 import ./words { Word, words_of }
 
@@ -15,3 +17,8 @@ pub fn counting_ruler() -> Ruler {
 }
 
 pub fn words_in(text: Str) -> List<Word> { words_of(tokens_of(text)) }
+
+// Fits a script with the sample's tables, in its box of 160 px and 3 lines.
+pub fn fit_as_sample(source: Str) -> Report {
+  fit_script(source, sample.frame, ruler_of(sample.widths, sample.placeholders))
+}
