@@ -1,5 +1,6 @@
 // Plays fitted scripts as a game would, and checks the brief's rules on what a player would see.
 // The player below reads only the finished text, and shares no code with the fitter.
+import ./excerpt { Excerpt }
 import ./helpers { ruler_of }
 import ./layout { Frame }
 import ./report { fit_script }
@@ -136,4 +137,78 @@ test "a player sees the same words and colors, in boxes that hold them" (
   }
 
   expect fit_script(output, frame, ruler).script() == output
+}
+
+// A line that can come between a choice and the question or choice above it.
+table Filler | text: Str {
+  blank      | ""
+  comment    | "// note"
+  code       | "[goto 3]"
+  codes      | " [wait 5] <red></red>[end]"
+  line       | `\n`
+  box        | "[box]"
+  page       | "[page]"
+}
+
+// A line that can come directly under a choice, and the words that it adds.
+table Runover | text: Str                   | words: Str {
+  plain       | "river now"                 | " river now"
+  colored     | "[face sad]<red>well</red>" | " well"
+  hero        | `{hero}`                    | ` {hero}`
+  sign        | `\@`                        | " @"
+  comment     | "// note"                   | ""
+  code        | "[goto 3]"                  | ""
+  box         | "[box]"                     | ""
+  page        | "[page]"                    | ""
+}
+
+type Fillers = List<Filler> where it.size <= 4
+type Runovers = List<Runover> where it.size <= 3
+data Answer { above: Fillers, under: Runovers }
+type Answers = List<Answer> where it.size <= 3
+data Exchange { has_heading: Bool, answers: Answers }
+type Exchanges = List<Exchange> where it.size <= 3
+
+fn Exchange.source(self) -> Text {
+  var text = if @has_heading { "@inn\n" } else { "" }
+  text += "[face sad]\nSo. Stay or go?"
+  for answer in @answers {
+    for filler in answer.above { text += "\n{filler.text}" }
+    text += "\n> Yes"
+    for runover in answer.under { text += "\n{runover.text}" }
+  }
+
+  text
+}
+
+fn without_comments(script: Str) -> Text {
+  script.lines().filter(line => not line.starts_with("//")).join("\n")
+}
+
+test "a question is offered with all of its choices, whatever lies among them" (
+  exchanges: Exchanges,
+  width: Width,
+  lines: Lines,
+) {
+  source = exchanges.map(exchange => exchange.source()).join("\n\n")
+  (frame, ruler) = (Frame { width, lines, choice_indent: 6 }, ruler_of(widths, placeholders))
+  report = fit_script(source, frame, ruler)
+  output = report.script()
+  expect play(without_comments(output)) == play(without_comments(source))
+  expect fit_script(output, frame, ruler).script() == output
+
+  // The game is given one message for each question, and Rewrite opens all that was written of it.
+  messages = without_comments(output).split_text("\n\n").list()
+  expect report.messages.size == exchanges.size
+  for at, exchange in exchanges {
+    expect without_comments(Excerpt.of(source, report.messages[at].message).text())
+      == without_comments(exchange.source())
+
+    if exchange.answers.is_empty() { continue }
+    last_box = boxes_in(messages[at].replace("[page]\n>", "\n>")).last() else panic("no box")
+    shown = last_box.split_text("\n>").list().map(part => play(part).words.join(" "))
+    expect shown[0].ends_with("Stay or go?")
+    expect shown[1..]
+      == exchange.answers.map(answer => "Yes" + answer.under.map(it => "{it.words}").join(""))
+  }
 }
