@@ -16,6 +16,8 @@ test "the notation is explained" {
   tab = open_tab("/")
   tab.click("Notation")
   expect tab.is_visible("A break between boxes that you want to keep.")
+  expect tab.has_text(css("dialog"), "It ends at the next @, or at a blank line, unless a choice")
+  expect tab.has_text(css("dialog"), "goes on in the lines under it, up to a blank line")
   tab.press("escape")
   expect not tab.is_visible("A break between boxes that you want to keep.")
 }

@@ -61,7 +61,8 @@ data Played { marks: List<(Text, List<Text>)> = [], words: List<Text> = [], open
 
 fn play(text: Str) -> Played {
   var played = Played {}, shown = ""
-  var rest = text.replace("[br]", " ").replace("[box]", " ").replace("\n> ", "\n")
+  var rest =
+    text.replace("[br]", " ").replace(`\n`, " ").replace("[box]", " ").replace("\n> ", "\n")
   while not rest.is_empty() {
     first = rest.first_chars(1)
     mark = match first {
@@ -205,7 +206,11 @@ test "a question is offered with all of its choices, whatever lies among them" (
       == without_comments(exchange.source())
 
     if exchange.answers.is_empty() { continue }
-    last_box = boxes_in(messages[at].replace("[page]\n>", "\n>")).last() else panic("no box")
+
+    // A [page] among the choices stays inside its row, for the editor to move.
+    rows = messages[at].lines()
+    boxes = rows.split_where(row => row is "[box]" | "[page]")
+    last_box = boxes[boxes.size - 1].join("\n")
     shown = last_box.split_text("\n>").list().map(part => play(part).words.join(" "))
     expect shown[0].ends_with("Stay or go?")
     expect shown[1..]

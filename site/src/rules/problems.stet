@@ -81,6 +81,7 @@ fn tall_question_advice(lines: Int, choices: Int, room: Int) -> Text {
 // Each problem is listed once, and the worst come first.
 pub fn problems_in(
   old_tokens: [Token],
+  old_choices: [List<Token>],
   boxes: [Contents],
   frame: Frame,
   ruler: Ruler,
@@ -91,6 +92,7 @@ pub fn problems_in(
     + color_problems(pieces)
     + split_clauses(boxes)
     + old_hyphens(old_tokens)
+    + old_choices.flat_map(choice => old_hyphens(choice))
 
   Set.of(found).keys().sorted_by(problem => Int(problem.kind()))
 }

@@ -52,6 +52,11 @@ test "a hyphen at an old break is reported, but a dash isn't" {
     == [:old_hyphen("moun-"), :old_hyphen("well-")]
 }
 
+test "a hyphen or a page break under a choice is reported" {
+  expect problems_of("> A moun-\ntain\n> I-") == [:old_hyphen("moun-")]
+  expect problems_of("> Yes\n[page]\n> No") == [:parted_question]
+}
+
 table Scrap | text: Str {
   word      | "word "
   long      | "wwwwwwwwwwwwwww"

@@ -22,10 +22,11 @@ pub fn fit_script(source: Str, frame: Frame, ruler: Ruler) -> Report {
 
 fn fit_message(message: Message, frame: Frame, ruler: Ruler) -> Fitted {
   tokens = tokens_of(message.text())
-  choices = message.choices.map(choice => words_of(tokens_of(choice)))
-  boxes = fit(words_of(tokens), choices, frame, ruler)
-  problems = problems_in(tokens, boxes.map(box => box.contents), frame, ruler)
-  Fitted { message, old_breaks: count_old_breaks(tokens), boxes, problems }
+  choices = message.choices.map(choice => tokens_of(choice))
+  boxes = fit(words_of(tokens), choices.map(choice => words_of(choice)), frame, ruler)
+  problems = problems_in(tokens, choices, boxes.map(box => box.contents), frame, ruler)
+  old_breaks = count_old_breaks(tokens) + choices.sum(choice => count_old_breaks(choice))
+  Fitted { message, old_breaks, boxes, problems }
 }
 
 // A [box] on a line of its own is one break and not three, and a [page] isn't removed at all.

@@ -1,5 +1,6 @@
 // A script is a list of messages. Each has an optional "@id Speaker" line, its text, and any answer
 // choices, which begin with ">". A line that begins with "//" is a comment.
+import ./markup { tokens_of }
 
 pub data Script { messages: List<Message> = [], last_comments: List<Text> = [] }
 
@@ -9,7 +10,7 @@ pub data Message {
   comments: List<Text> = [],
   heading: Heading? = none,
   lines: List<Text> = [],
-  choices: List<Text> = [],
+  choices: List<Text> = [],  // A choice that was written on several lines keeps their breaks.
 }
 
 pub data Heading { id: Text, speaker: Text }
@@ -28,8 +29,9 @@ pub fn Message.title(self) -> Text {
 
 pub fn read_script(source: Str) -> Script {
   var messages = List<Message>(), comments = List<Text>(), is_after_blank = false
-  for index, untrimmed in source.lines() {
-    line = untrimmed.trim()
+  lines = source.lines().map(line => line.trim())
+  leads_to_choice = leading_to_choices(lines)
+  for index, line in lines {
     entry = entry_of(line)
     if entry is :blank {
       is_after_blank = true
@@ -41,7 +43,8 @@ pub fn read_script(source: Str) -> Script {
       continue
     }
 
-    if not (messages.last() is some(last) and last.goes_on_with(entry, is_after_blank)) {
+    is_parted = is_after_blank and not leads_to_choice[index]
+    if not (messages.last() is some(last) and last.goes_on_with(entry, is_parted)) {
       messages.push(Message { first_line: index + 1, last_line: index + 1 })
     }
 
@@ -52,7 +55,11 @@ pub fn read_script(source: Str) -> Script {
     match entry {
       :heading(heading) => message.heading = heading
       :choice(choice) => message.choices.push(choice)
-      else => message.lines.push(line)
+      else => if message.choices.is_empty() {
+        message.lines.push(line)
+      } else {
+        message.choices[message.choices.size - 1] += "\n{line}"
+      }
     }
   }
 
@@ -70,13 +77,32 @@ fn entry_of(line: Str) -> Entry {
 
 const blanks = ascii_set(" \t")
 
-// A blank line ends a message's text, but never parts a question from its choices.
-fn Message.goes_on_with(self, entry: Entry, is_after_blank: Bool) -> Bool {
-  match entry {
-    :heading(_) => false
-    :text => @choices.is_empty() and (@lines.is_empty() or not is_after_blank)
-    else => true
+// For each line, whether reading on from it comes to a choice before any word or heading. A blank
+// line above such a line doesn't end the message, since that would part the choice from its
+// question.
+fn leading_to_choices(lines: [Str]) -> List<Bool> {
+  var leads = List.filled(lines.size, false), is_choice_next = false
+  for at, line in reverse lines {
+    match entry_of(line) {
+      :choice(_) => is_choice_next = true
+      :heading(_) => is_choice_next = false
+      :text => is_choice_next = is_choice_next and not has_words(line)
+      :blank | :comment => {}
+    }
+
+    leads[at] = is_choice_next
   }
+
+  leads
+}
+
+fn has_words(line: Str) -> Bool {
+  tokens_of(line).any(token => token is :piece(piece) and piece.is_visible())
+}
+
+// A heading takes the text under it, even across a blank line.
+fn Message.goes_on_with(self, entry: Entry, is_parted: Bool) -> Bool {
+  entry is not :heading(_) and (not is_parted or (@lines.is_empty() and @choices.is_empty()))
 }
 
 // Whether a line of dialogue would be mistaken for a heading, a choice or a comment.

@@ -19,15 +19,31 @@ test "a message has a heading, text and choices" {
   ]
 }
 
-test "a blank line, a heading or the end of the choices begins a new message" {
-  expect outline("a\nb\n\nc\n@x\n\nd\n> e\nf") == [
+test "a blank line or a heading begins a new message" {
+  expect outline("a\nb\n\nc\n@x\n\nd\n> e\n\nf") == [
     ("line 1", ["a", "b"], []),
     ("line 4", ["c"], []),
     ("x", ["d"], ["e"]),
-    ("line 9", ["f"], []),
+    ("line 10", ["f"], []),
   ]
 }
 
 test "choices stay with their question across blank lines and comments" {
   expect outline("Stay?\n\n// Costs 10\n> Yes\n\n> No") == [("line 1", ["Stay?"], ["Yes", "No"])]
+}
+
+test "the lines under a choice go on with it, even past a comment" {
+  expect outline("a\n> b\nc\n// Note\n[d]\n> e\nf\n@x\ng")
+    == [("line 1", ["a"], ["b\nc\n[d]", "e\nf"]), ("x", ["g"], [])]
+}
+
+test "codes after a blank line stay with the message above only if a choice comes next" {
+  expect outline("a\n\n[b]\n\n[c]\n> d\n\n[e]\n// Note\n\n> f")
+    == [("line 1", ["a", "[b]", "[c]"], ["d\n[e]", "f"])]
+  expect outline("a\n> b\n\n[c]\n@x\n> d")
+    == [("line 1", ["a"], ["b"]), ("line 4", ["[c]"], []), ("x", [], ["d"])]
+
+  words = each("d", `{hero}`, "[d] ...", `\[d]`, "[d")
+  expect outline("a\n> b\n\n[c]\n{words}\n> e")
+    == [("line 1", ["a"], ["b"]), ("line 4", ["[c]", words], ["e"])]
 }

@@ -7,7 +7,7 @@ data Entry { example: Text, meaning: Text }
 const script_notation: List<Entry> = [
   Entry {
     example: "@inn_01 Marta",
-    meaning: "Begins a message, with its id and speaker. A blank line begins one too.",
+    meaning: "Begins a message, with its id and speaker. It ends at the next @, or at a blank line, unless a choice comes next with nothing but codes between.",
   },
   Entry { example: `{hero}`, meaning: "A placeholder, which is measured at its widest." },
   Entry {
@@ -20,7 +20,7 @@ const script_notation: List<Entry> = [
   },
   Entry {
     example: "> Yes",
-    meaning: "An answer choice. It stays in one box with the question above it.",
+    meaning: "An answer choice. It stays in one box with the question above it, and goes on in the lines under it, up to a blank line, a > or an @. So leave a blank line after the last choice.",
   },
   Entry {
     example: `[box] [br] \n`,

@@ -31,6 +31,18 @@ test "a message is rewritten from the list until it fits" {
   expect tab.is_visible("Every box fits, and nothing needs a rewrite.")
 }
 
+test "a rewrite opens and replaces the lines under the choices too" {
+  message = "@gate Guard\nSend him?\n\n[menu 2]\n> Yes, I would\nlike that\n> No\n[end]"
+  tab = open_with("Hello.\n\n{message}\n\nGoodbye.")
+  tab.click("Rewrite gate")
+  expect tab.value("Message text") == message
+  expect boxes_in(tab, within: "dialog") == ["Send him? / Yes, I would like that / No"]
+
+  tab.type("Message text", shorter)
+  tab.click("Save to the script")
+  expect tab.value("Script text") == "Hello.\n\n{shorter}\n\nGoodbye.\n"
+}
+
 test "a rewrite that's emptied can't be saved, and one that's canceled changes nothing" {
   tab = open_with(script)
   tab.click("Rewrite gate")
