@@ -64,7 +64,8 @@ The rest is only tested:
 - A message ends at a blank line or at the next `@`. Its comments are moved above it. But blank lines
   never part a choice from the question or choice above it, even with lines of nothing but codes between.
 - The lines under a choice go on with it, up to a blank line, a `>` or an `@`. All the old breaks in a
-  choice are removed, counted and checked for a hyphen, and a `[page]` there is reported.
+  choice are removed, counted and checked for a hyphen, and a `[page]` there is reported. Words under
+  the last choice are joined too, but listed as "Reads badly", in case they were meant as a new message.
 - Lines break only at spaces, and a run of spaces becomes one. A code that stands alone joins the next
   word, but a wait or the end of a color joins the one before.
 - A letter with no width, a placeholder with no values or a half-written code keeps its box from being

@@ -37,6 +37,16 @@ test "a blank line and a code don't part choices from their question" {
   expect fitted.problems == []
 }
 
+test "words under the last choice are joined to it, and listed" {
+  fitted = in_one_box(
+    "Will you stay?\n> Yes\n> No\nSuit yourself.",
+    "Will you stay?\n> Yes\n> No Suit yourself.",
+  )
+  expect fitted.problems.map(problem => "{problem.kind().label}: {problem.advice()}") == [
+    "Reads badly: “Suit yourself.” was joined to the last choice. A blank line above it would begin a new message.",
+  ]
+}
+
 test "a blank line after the last choice begins a new message" {
   source = "Will you stay?\n> Yes\n> No\n\n" + each("Suit yourself.", "[end]")
   report = fit_as_sample(source)

@@ -5,7 +5,7 @@ import ./font { name_of }
 import ./layout { Frame }
 import ./markup { Color, Piece, Token }
 import ./ruler { Ruler }
-import ./words { words_of }
+import ./words { Word, words_of }
 
 // The kinds of problem, worst first. An awkward message still works in the game.
 pub table Kind | label: Str {
@@ -27,13 +27,14 @@ pub type Problem =
   | unclosed_color(Color)
   | split_clause(before: Text, after: Text)
   | old_hyphen(word: Text)
+  | joined_to_last_choice(words: Text)
 
 pub fn Problem.kind(self) -> Kind {
   match self {
     :wide_word(..) | :wide_choice(..) | :tall_question(..) => :overflow
     :unknown_placeholder(_) | :missing_widths(_) => :unmeasured
     :parted_question | :stray_sign(_) | :unopened_color(_) | :unclosed_color(_) => :broken
-    :split_clause(..) | :old_hyphen(_) => :awkward
+    :split_clause(..) | :old_hyphen(_) | :joined_to_last_choice(_) => :awkward
   }
 }
 
@@ -54,6 +55,8 @@ pub fn Problem.advice(self) -> Text {
     :split_clause(before, after) => "A box has to end mid-clause, between “{before}” and “{after}”. Shorten the sentence, or give it a pause."
     :old_hyphen(word) =>
       "An old break came after “{word}”, and is now a space. Join the word up if it was split."
+    :joined_to_last_choice(words) =>
+      "“{words}” was joined to the last choice. A blank line above it would begin a new message."
   }
 }
 
@@ -78,10 +81,11 @@ fn tall_question_advice(lines: Int, choices: Int, room: Int) -> Text {
   "The question and its choices take {needed}, and a box has {room}. Cut the question to {(room - choices).with_noun("line", "lines")}."
 }
 
-// Each problem is listed once, and the worst come first.
+// Each problem is listed once, and the worst come first. The old texts are the message's own and
+// each choice's, as they were pasted.
 pub fn problems_in(
-  old_tokens: [Token],
-  old_choices: [List<Token>],
+  old_texts: [List<Token>],
+  under_choices: [Word],
   boxes: [Contents],
   frame: Frame,
   ruler: Ruler,
@@ -91,8 +95,8 @@ pub fn problems_in(
     + unknowns(pieces, ruler)
     + color_problems(pieces)
     + split_clauses(boxes)
-    + old_hyphens(old_tokens)
-    + old_choices.flat_map(choice => old_hyphens(choice))
+    + old_texts.flat_map(text => old_hyphens(text))
+    + joined_words(under_choices)
 
   Set.of(found).keys().sorted_by(problem => Int(problem.kind()))
 }
@@ -169,4 +173,10 @@ fn old_hyphens(tokens: [Token]) -> List<Problem> {
   }
 
   problems
+}
+
+// Words under the last choice may have been meant as a new message, but codes alone weren't.
+fn joined_words(under_choices: [Word]) -> List<Problem> {
+  words = under_choices.filter(word => word.is_visible())
+  if words.is_empty() { [] } else { [:joined_to_last_choice(quoted(words))] }
 }

@@ -57,6 +57,13 @@ test "a hyphen or a page break under a choice is reported" {
   expect problems_of("> Yes\n[page]\n> No") == [:parted_question]
 }
 
+test "all the words under the last choice are quoted, and no others" {
+  expect problems_of("> Yes\nplease\n> No[br]thanks\n[end]") == []
+  expect problems_of("> No\n[sound]\n<red>Go,</red>\n// Note\n[box]\n\{hero}.\n[end]")
+    == [:joined_to_last_choice(`Go, {hero}.`)]
+  expect problems_of("> No\n[page]\nGo.") == [:parted_question, :joined_to_last_choice("Go.")]
+}
+
 table Scrap | text: Str {
   word      | "word "
   long      | "wwwwwwwwwwwwwww"
@@ -70,6 +77,7 @@ table Scrap | text: Str {
   page      | "[page]"
   box       | "[box]"
   choice    | "\n> "
+  line      | "\n"
 }
 
 test "a message is listed for its fit just when one of its boxes doesn't fit" (

@@ -24,9 +24,10 @@ fn fit_message(message: Message, frame: Frame, ruler: Ruler) -> Fitted {
   tokens = tokens_of(message.text())
   choices = message.choices.map(choice => tokens_of(choice))
   boxes = fit(words_of(tokens), choices.map(choice => words_of(choice)), frame, ruler)
-  problems = problems_in(tokens, choices, boxes.map(box => box.contents), frame, ruler)
-  old_breaks = count_old_breaks(tokens) + choices.sum(choice => count_old_breaks(choice))
-  Fitted { message, old_breaks, boxes, problems }
+  old_texts = [tokens] + choices
+  under_choices = words_of(tokens_of(message.text_under_choices()))
+  problems = problems_in(old_texts, under_choices, boxes.map(box => box.contents), frame, ruler)
+  Fitted { message, old_breaks: old_texts.sum(text => count_old_breaks(text)), boxes, problems }
 }
 
 // A [box] on a line of its own is one break and not three, and a [page] isn't removed at all.

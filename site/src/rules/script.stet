@@ -19,6 +19,12 @@ type Entry = blank | comment | heading(Heading) | choice(Text) | text
 
 pub fn Message.text(self) -> Text { @lines.join("\n") }
 
+// The lines that go on with the last choice.
+pub fn Message.text_under_choices(self) -> Text {
+  last = @choices.last() else return ""
+  "{last.cut('\n').1 else ""}"
+}
+
 pub fn Message.speaker(self) -> Text { @heading?.speaker else "" }
 
 // What the message is called in lists.

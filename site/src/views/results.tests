@@ -46,6 +46,15 @@ test "the messages that need a rewrite are listed, and can be downloaded" {
   ]
 }
 
+test "words that were joined to the last choice are listed, and their old break is counted" {
+  tab = open_with("Stay?\n> Yes\n> No\nSuit yourself.")
+  expect tab.texts(css(".stages li"))[0] == "1 old breaks removed"
+  tab.click("Needs a rewrite 1")
+  expect tab.texts(css("tbody tr")) == [
+    "line 1 1 Reads badly “Suit yourself.” was joined to the last choice. A blank line above it would begin a new message. Rewrite",
+  ]
+}
+
 test "the fitted script that's shown is the one that's copied and downloaded" {
   tab = open_with("@a Tom\n<red>The north bridge is out.\nGo around\nby the mill.</red>\n\n\{pet}")
   set_number(tab, "Lines", 1)
