@@ -38,6 +38,15 @@ test "the old breaks can be shown, with what spills out of them" {
   expect (tab.attribute(css(".spill"), "x"), tab.attribute(css(".spill"), "width")) == ("160", "26")
 }
 
+test "a choice on two lines is drawn as one, but as two where it's shown as pasted" {
+  tab = open_with("Will you stay?\n> Yes, I would\nlike that\n> No")
+  expect boxes_in(tab) == ["Will you stay? / Yes, I would like that / No"]
+  expect tab.texts(css("figcaption")) == ["Fits · 96 of 160 px"]
+  tab.click("As pasted")
+  expect boxes_in(tab) == ["Will you stay? / Yes, I would / like that / No"]
+  expect tab.texts(css("figcaption")) == ["Doesn't fit · 56 of 160 px · 4 lines"]
+}
+
 test "everyday names change the picture, but not the breaks or the verdict" {
   tab = open_with(`{hero} ` + "x".repeat(34))
   tab.click("Everyday")
