@@ -54,3 +54,8 @@ test "page breaks are all written, even where they make no sense" {
 test "a message with no words keeps its place" {
   expect refitted("@a\n[box]\n\nHello.") == "@a\n[box]\n\nHello.\n"
 }
+
+test "a color is closed before a page break that ends the last choice" {
+  fitted = "<red>Stay?\n> Yes</red>[page]\n"
+  expect refitted(each("<red>Stay?\n> Yes\n[page]", "<red>Stay?\n> Yes[page]", fitted)) == fitted
+}
