@@ -217,3 +217,37 @@ test "a question is offered with all of its choices, whatever lies among them" (
       == exchange.answers.map(answer => "Yes" + answer.under.map(it => "{it.words}").join(""))
   }
 }
+
+table AnyLine | text: Str {
+  blank       | ""
+  heading     | "@inn"
+  comment     | "// note"
+  sentence    | "So well."
+  question    | "Stay or go?"
+  choice      | "> Yes"
+  bare_choice | ">"
+  code        | "[goto 3]"
+  wait        | "[wait 5]"
+  red         | "<red>"
+  end_red     | "</red>"
+  box         | "[box]"
+  page        | "[page]"
+}
+
+// What the game comes to, in order. Colors are left out, since each box closes and reopens them.
+fn marks_in(script: Str) -> List<Text> {
+  text = without_comments("\n{script}\n").replace("<red>", "").replace("</red>", "")
+  play(text.replace("\n>", "\n*")).marks.map(mark => mark.0)
+}
+
+test "whatever the order of a script's lines, nothing is lost, and a second fit changes nothing" (
+  script: List<AnyLine>,
+  width: Width,
+  lines: Lines,
+) {
+  source = script.map(line => "{line.text}").join("\n")
+  (frame, ruler) = (Frame { width, lines, choice_indent: 6 }, ruler_of(widths, placeholders))
+  output = fit_script(source, frame, ruler).script()
+  expect marks_in(output) == marks_in(source)
+  expect fit_script(output, frame, ruler).script() == output
+}
