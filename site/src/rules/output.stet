@@ -3,6 +3,7 @@ import ./boxes { Line }
 import ./fitting { TextBox }
 import ./markup { Piece }
 import ./script { Message, looks_special }
+import ./words { Word }
 
 pub fn write_message(message: Message, boxes: [TextBox]) -> Text {
   var lines = copy message.comments
@@ -20,9 +21,9 @@ fn write_box(box: TextBox, is_last: Bool = false) -> List<Text> {
   rows = contents.rows()
   var lines = List<Text>()
   for at, row in rows {
-    var text = write_line(row, shows_pages: has_choices)
+    line = if at + 1 == rows.size { ending_with(row, box.closed) } else { row }
+    var text = write_line(line, shows_pages: has_choices)
     if at == 0 { text = write_pieces(box.reopened) + text }
-    if at + 1 == rows.size { text += write_pieces(box.closed) }
 
     if at >= contents.lines.size {
       lines.push("> {text}".trim_end())
@@ -38,6 +39,12 @@ fn write_box(box: TextBox, is_last: Bool = false) -> List<Text> {
   }
 
   lines
+}
+
+// The codes join the last word, so that they come before any page break that follows it.
+fn ending_with(take line: Line, codes: [Piece]) -> Line {
+  last = line.pop() else Word { pieces: [] }
+  line + [Word { ..last, pieces: last.pieces + codes }]
 }
 
 // A page break usually ends its box. One that's caught up in a question is left where it was.
