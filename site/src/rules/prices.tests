@@ -1,0 +1,31 @@
+// Sentences that end in a price, such as "50 G."
+import ./helpers { fit_as_sample }
+
+// The script has to come out as two boxes that fit, parted at a sentence end, with nothing listed.
+fn in_two_boxes(source: Str) -> (Text, Text) {
+  report = fit_as_sample(source)
+  expect report.messages.map(fitted => fitted.problems) == [[]]
+  expect report.messages[0].boxes.map(box => (box.fits, box.contents.pause))
+    == [(true, :sentence), (true, :sentence)]
+
+  script = report.script()
+  (first, second) = script.trim().cut_text("\n[box]\n")
+  (first, second else panic("no second box"))
+}
+
+test "a price isn't taken for part of the question after it" {
+  expect in_two_boxes("@inn Marta\nA room for the night is 50 G. Stay the night?\n> Yes\n> No")
+    == ("@inn Marta\nA room for the night is 50 G.", "Stay the night?\n> Yes\n> No")
+}
+
+test "a price can be a placeholder, in a color" {
+  offer = `For that old sword I can give you <gold>{price} G</gold>.`
+  expect in_two_boxes("{offer} Sell it?\n> Yes\n> No").1 == "Sell it?\n> Yes\n> No"
+}
+
+test "a box ends after a price, and not mid-clause" {
+  (first, _) = in_two_boxes(
+    "The ferry to the northern islands will cost you 1,200 G. Come back when you have the money and the weather is fair."
+  )
+  expect first.ends_with("1,200 G.")
+}
