@@ -62,3 +62,56 @@ test "with no question mark on the last page, it's the last sentence" {
   expect question_in("Hello. Stay?[page][sound]") == "Stay? [sound]"
   expect question_in("") == ""
 }
+
+table Before | text: Str  | is_amount: Bool {
+  number     | "50"       | true
+  thousands  | "1,200"    | true
+  full_width | "５０"     | true
+  counted    | "x3"       | true
+  price      | `{price}`  | true
+  signed     | `+{bonus}` | true
+  name       | "Sir"      | false
+  ordinal    | "3rd"      | false
+  listed     | "50,"      | false
+  owner      | `{hero}'s` | false
+  kanji      | "名"       | false
+}
+
+table Code | text: Str {
+  nothing  | ""
+  open     | "<color=#f80>"
+  close    | "</gold>"
+  wait     | "[wait 5]"
+  face     | "[face 2]"
+}
+
+table Next | text: Str | is_fresh_start: Bool {
+  verb     | "Stay?"   | false
+  starter  | "Will"    | true
+  lower    | "each"    | false
+  initial  | "A."      | false
+  number   | "10"      | false
+  hero     | `{hero}`  | false
+}
+
+type Capital = u8 where 'A' <= it <= 'Z'
+
+test "after an amount, a capital and a full stop pause as any word would, and only there" (
+  before: Before,
+  capital: Capital,
+  next: Next,
+  codes: (Code, Code, Code, Code),
+) {
+  start = "Pay {before.text}{codes.0.text} {codes.1.text} "
+  end = "{codes.2.text}.{codes.3.text} {next.text} now."
+  pauses = pauses_in(words_in("{start}{Char(capital)}{end}"))
+  if before.is_amount {
+    expect pauses == pauses_in(words_in("{start}gold{end}"))
+  } else {
+    expect pauses[2] == if next.is_fresh_start { :sentence } else { :clinging }
+  }
+}
+
+test "other abbreviations after an amount still cling to the next word" {
+  expect pauses_in(words_in("50 {each("g.", "U.S.", "Mt.", "(G.")} Rice"))[1] is :clinging
+}
