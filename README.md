@@ -61,6 +61,8 @@ The rest is only tested:
 
 - The question is the last sentence with a question mark, along with all that follows it. If there's
   none, it's the last sentence. It never reaches back past a `[page]`, so that can mark where it starts.
+- A single capital and a full stop, after a word that ends in a digit or a placeholder, is read as a
+  price. So the stop in `50 G.` counts as it would in `50 gold.`, whatever colors or codes are there.
 - A message ends at a blank line or at the next `@`. Its comments are moved above it. But blank lines
   never part a choice from the question or choice above it, even with lines of nothing but codes between.
 - The lines under a choice go on with it, up to a blank line, a `>` or an `@`. All the old breaks in a

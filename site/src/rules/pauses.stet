@@ -40,13 +40,16 @@ pub fn pauses_in(words: [Word]) -> List<Pause> {
   claim result.size == words.size
 
   texts = words.map(plain_text)
-  List.filled_by(words.size, at => pause_after(words[at], texts[at], texts.get(at + 1) else ""))
+  List.filled_by(
+    words.size,
+    at => pause_after(words[..at], words[at], texts[at], texts.get(at + 1) else ""),
+  )
 }
 
-fn pause_after(word: Word, text: Str, next: Str) -> Pause {
+fn pause_after(earlier: [Word], word: Word, text: Str, next: Str) -> Pause {
   if word.ends_page { return :page }
   if next.is_empty() { return :sentence }
-  if is_abbreviation(text, next) { return :clinging }
+  if is_abbreviation(text, next) and not is_unit(earlier, text) { return :clinging }
   if punctuated_pause(text, next) is some(pause) { return pause }
   if word.pieces.last_where(piece => piece.is_visible() or piece.is_wait()) is some(:code(_)) {
     return :clause
@@ -81,6 +84,17 @@ fn is_abbreviation(text: Str, next: Str) -> Bool {
   is_initial = name.split('.').all(part => part.size == 1 and part[0] is 'a'..='z')
   titles.has(name)
     or (is_initial and (next.ends_with(".") or not sentence_starters.has(bare(next))))
+}
+
+// The "G." of "50 G." or "{price} G." isn't an initial.
+fn is_unit(earlier: [Word], text: Str) -> Bool {
+  if text.size != 2 or text[0] is not 'A'..='Z' or text[1] != '.' { return false }
+  before = earlier.last_where(word => word.is_visible()) else return false
+  match before.pieces.last_where(piece => piece.is_visible()) {
+    some(:placeholder(_)) => true
+    some(:letter(letter)) => unicode.is_digit(letter)
+    else => false
+  }
 }
 
 // Where the question begins, in a message that has choices. It's the last sentence on the last page
