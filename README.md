@@ -46,13 +46,15 @@ in [fitting.stet](site/src/rules/fitting.stet).
 - **A color that crosses boxes is closed and reopened.** No color is left open at the end of a box,
   and each box begins in the colors that the unbroken message has there.
 - **A question stays with its answer choices,** all in the message's last box, even if that box then
-  doesn't fit. Finding where the question begins is only tested.
+  doesn't fit. Finding where the question begins, and which choices belong to the message, is only
+  tested.
 
 The rest is only tested:
 
 - Reading the script and the tables, and writing the fitted script. A separate player reads back the
   output for generated scripts, and checks the words, colors, widths and questions. Fitting that output
-  again has to change nothing.
+  again has to change nothing. Deciding which lines make up a message is part of this: generated
+  questions have to keep all their choices, whatever old breaks, codes and blank lines lie among them.
 - That the breaks are good ones. On short generated messages, they're compared with every possible
   split: if any fits then the chosen one does, with the fewest boxes that end mid-clause.
 - Which places count as pauses, the list of rewrites, and all that the page shows.
@@ -61,6 +63,8 @@ The rest is only tested:
 
 - The question is the last sentence with a question mark, along with all that follows it. If there's
   none, it's the last sentence. It never reaches back past a `[page]`, so that can mark where it starts.
+- After a lone capital or an ellipsis, the end of a sentence is a guess. So advice to cut a question
+  quotes the first three words of what was taken for it.
 - A single capital and a full stop, after a word that ends in a digit or a placeholder, is read as a
   price. So the stop in `50 G.` counts as it would in `50 gold.`, whatever colors or codes are there.
 - A message ends at a blank line or at the next `@`. Its comments are moved above it. But blank lines

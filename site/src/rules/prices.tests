@@ -1,4 +1,4 @@
-// Sentences that end in a price, such as "50 G."
+// Sentences that end in a price, such as "50 G.", and those whose end is still a guess.
 import ./helpers { fit_as_sample }
 
 // The script has to come out as two boxes that fit, parted at a sentence end, with nothing listed.
@@ -28,4 +28,22 @@ test "a box ends after a price, and not mid-clause" {
     "The ferry to the northern islands will cost you 1,200 G. Come back when you have the money and the weather is fair."
   )
   expect first.ends_with("1,200 G.")
+}
+
+test "where a sentence's end is a guess, the advice shows what was taken for the question" {
+  (question, opening) = each(
+    ("Will you take this letter to Professor J. Voss?", "Will you take"),
+    ("The ship leaves at dawn tomorrow... Want to come?", "The ship leaves"),
+  )
+  fitted = fit_as_sample("{question}\n> Yes\n> No").messages[0]
+  expect fitted.boxes.map(box => (box.contents.rows().size, box.fits)) == [(4, false)]
+  expect fitted.problems.map(problem => problem.advice()) == [
+    "The question and its choices take 4 lines, and a box has 3. Cut the question to 1 line. It was taken to begin at “{opening}”, and a [page] can mark a later start.",
+  ]
+}
+
+test "a page break marks a later start, as the advice says" {
+  source = "The ship leaves at dawn tomorrow...\n[page]\nWant to come?\n> Yes\n> No\n"
+  report = fit_as_sample(source)
+  expect report.script() == source and report.messages[0].problems == []
 }

@@ -18,7 +18,7 @@ pub table Kind | label: Str {
 pub type Problem =
   | wide_word(word: Text, over: Int)
   | wide_choice(choice: Text, over: Int)
-  | tall_question(lines: Int, choices: Int, room: Int)
+  | tall_question(opening: Text, lines: Int, choices: Int, room: Int)
   | parted_question
   | unknown_placeholder(name: Text)
   | missing_widths(List<Char>)
@@ -43,7 +43,8 @@ pub fn Problem.advice(self) -> Text {
     :wide_word(word, over) =>
       "“{word}” is {over} px too wide for a line, and a word is never split."
     :wide_choice(choice, over) => "The choice “{choice}” is {over} px too wide for its line."
-    :tall_question(lines, choices, room) => tall_question_advice(lines, choices, room)
+    :tall_question(opening, lines, choices, room) =>
+      tall_question_advice(opening, lines, choices, room)
     :parted_question => "A [page] would part the question from its choices. Move it or remove it."
     :unknown_placeholder(name) => "\{{name}} has no values. Add it under Placeholders."
     :missing_widths(letters) => missing_widths_advice(letters)
@@ -72,13 +73,14 @@ fn missing_widths_advice(letters: [Char]) -> Text {
   "There's no width for {names}. Add to the letter widths, or change the text."
 }
 
-fn tall_question_advice(lines: Int, choices: Int, room: Int) -> Text {
+fn tall_question_advice(opening: Str, lines: Int, choices: Int, room: Int) -> Text {
   needed = (lines + choices).with_noun("line", "lines")
   if choices > room or (choices == room and lines > 0) {
     return "The question and its choices take {needed}, and a box has {room}. Offer fewer choices."
   }
 
   "The question and its choices take {needed}, and a box has {room}. Cut the question to {(room - choices).with_noun("line", "lines")}."
+    + " It was taken to begin at “{opening}”, and a [page] can mark a later start."
 }
 
 // Each problem is listed once, and the worst come first. The old texts are the message's own and
@@ -114,7 +116,9 @@ fn size_problems(box: Contents, frame: Frame, ruler: Ruler) -> List<Problem> {
   }
 
   if box.lines.size + box.choices.size > frame.lines {
-    problems.push(:tall_question(box.lines.size, box.choices.size, frame.lines))
+    // A box only has too many lines when it holds nothing but a question and its choices.
+    opening = quoted(box.lines.flatten().filter(word => word.is_visible()).first_items(3))
+    problems.push(:tall_question(opening, box.lines.size, box.choices.size, frame.lines))
   }
 
   if box.parts_question() { problems.push(:parted_question) }

@@ -17,9 +17,20 @@ test "what's too wide is named, with the pixels to cut" {
 
 test "a question that's too tall is told how many lines it can have" {
   advice = problems_of("Will you stay the night with us here?\n> Yes").map(it => it.advice())
-  expect advice
-    == ["The question and its choices take 3 lines, and a box has 2. Cut the question to 1 line."]
+  expect advice == [
+    "The question and its choices take 3 lines, and a box has 2. Cut the question to 1 line. It was taken to begin at “Will you stay”, and a [page] can mark a later start.",
+  ]
   expect problems_of("Stay?\n> Yes\n> No")[0].advice().ends_with("Offer fewer choices.")
+}
+
+test "a question is quoted from its own start, without codes or choices, however few its words" {
+  long = "x".repeat(29)
+  expect problems_of(
+    "Hi. Sit. [face 2]<red>\{hero},</red> may we have the room for the night?\n> Yes"
+  ) == [:tall_question(`{hero}, may we`, 2, 1, 2)]
+  expect problems_of("Hi. Stay {long}?\n> Yes") == [:tall_question("Stay {long}?", 2, 1, 2)]
+  expect problems_of("Hi. Stay {long}?[page][end]\n> Yes")[0]
+    == :tall_question("Stay {long}?", 2, 1, 2)
 }
 
 test "each gap in the tables is reported once" {

@@ -21,6 +21,7 @@ test "a message is rewritten from the list until it fits" {
   tab.click("Needs a rewrite 1")
   tab.click("Rewrite gate")
   expect tab.has_text(css("dialog [role=status]"), "Cut the question to 1 line.")
+  expect tab.has_text(css("dialog [role=status]"), "begin at “Would you like”, and a [page] can")
 
   tab.type("Message text", shorter)
   expect boxes_in(tab, within: "dialog") == ["Shall I send a runner? / Yes / No"]
