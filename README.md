@@ -76,6 +76,8 @@ The rest is only tested:
   word, but a wait or the end of a color joins the one before.
 - A letter with no width, a placeholder with no values or a half-written code keeps its box from being
   marked as fitting. A letter that's given two widths gets the greater.
+- A code has to end on its own line. One that an old break cuts in two is listed as "Broken code", and
+  its halves are fitted as words. If they land on one line, a second fit reads them as a code.
 - An old break after a hyphen becomes a space, and is listed for a person to look at.
 - The pauses are those of English. There's no kerning, and a `[code]` takes no room, so make a
   placeholder of one that draws something.
