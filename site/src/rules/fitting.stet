@@ -25,6 +25,11 @@ pub fn fit(words: [Word], choices: [Line], frame: Frame, ruler: Ruler) -> List<T
   // The last box has all of the choices, and all of their question.
   claim if not choices.is_empty() { ends_with_question(all_contents, words, choices) }
 
+  // A [page] ends its box, unless it's caught up among a question and its choices.
+  claim every box in result {
+    ends_at_its_page(box.contents) or not box.contents.choices.is_empty()
+  }
+
   // No color leaks out of a box, and each box begins in the colors that the writer meant.
   claim every at, box in result { keeps_colors(box, all_contents[..at]) }
 
@@ -32,6 +37,13 @@ pub fn fit(words: [Word], choices: [Line], frame: Frame, ruler: Ruler) -> List<T
 }
 
 spec fn text_of(contents: Contents) -> [Word] { contents.lines.flat_map(line => line) }
+
+spec fn ends_at_its_page(contents: Contents) -> Bool {
+  text = text_of(contents)
+  text.size > 0
+    and (every at in 0..text.size - 1 { not text[at].ends_page })
+    and (contents.pause is :page) == text[text.size - 1].ends_page
+}
 
 spec fn ends_with_question(boxes: [Contents], words: [Word], choices: [Line]) -> Bool {
   boxes.last() is some(last)
@@ -51,6 +63,7 @@ fn pour(words: [Word], choices: [Line], frame: Frame, ruler: Ruler) -> List<Cont
   claim result.flat_map(text_of) == words
   claim result.flat_map(contents => contents.choices) == choices
   claim if not choices.is_empty() { ends_with_question(result, words, choices) }
+  claim every box in result { ends_at_its_page(box) or not box.choices.is_empty() }
 
   space = ruler.font.width_of(' ')
   question = if choices.is_empty() { words.size } else { question_start(words, pauses_in(words)) }
@@ -61,8 +74,17 @@ fn pour(words: [Word], choices: [Line], frame: Frame, ruler: Ruler) -> List<Cont
     invariant boxes.flat_map(contents => contents.choices) == []
     invariant boxes.size == at
       and every i, box in boxes { text_of(box) == parts[i].map(it => it.word) }
+    invariant every i, box in boxes { box.pause == parts[i][parts[i].size - 1].pause }
 
     boxes.push(wrap(part, frame, space))
+  }
+
+  prove every part in parts {
+    every it in part { (it.pause is :page) == it.word.ends_page }
+  }
+
+  prove every i, box in boxes {
+    ends_at_its_page(box) or (i + 1 == boxes.size and not choices.is_empty())
   }
 
   if not choices.is_empty() {
@@ -75,6 +97,7 @@ fn pour(words: [Word], choices: [Line], frame: Frame, ruler: Ruler) -> List<Cont
 
 fn wrap(words: [Measured], frame: Frame, space: Int) -> Contents {
   claim text_of(result) == words.map(it => it.word) and result.choices.is_empty()
+  claim if words.last() is some(last) { result.pause == last.pause }
 
   parts = split_lines(words, frame, space)
   var lines = List<Line>()

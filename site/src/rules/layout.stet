@@ -17,6 +17,7 @@ pub data Measured { word: Word, width: Int, pause: Pause }
 
 pub fn measure(words: [Word], ruler: Ruler) -> List<Measured> {
   claim result.map(it => it.word) == words
+  claim every it in result { (it.pause is :page) == it.word.ends_page }
 
   pauses = pauses_in(words)
   List.filled_by(words.size, at => Measured {
@@ -34,6 +35,18 @@ pub fn split_boxes(
   frame: Frame,
   space: Int,
 ) -> List<List<Measured>> {
+  claim result.flat_map(part => part) == words
+  claim every part in result { part.size > 0 }
+  claim if question < words.size {
+    result.size > 0 and result[result.size - 1].ends_with(words[question..])
+  }
+
+  // Only the question, in a box to itself, can run on past a page break.
+  claim every at, part in result {
+    (at + 1 == result.size and part.size <= words.size - question)
+      or every i in 0..part.size - 1 { part[i].pause is not :page }
+  }
+
   cheapest_split(words, question, start => box_offers(words, start, choices, frame, space))
 }
 
@@ -46,8 +59,16 @@ fn box_offers(
   frame: Frame,
   space: Int,
 ) -> List<Offer> {
+  require start >= 0
+  claim every offer in result {
+    offer.end <= words.size and every at in start..offer.end - 1 { words[at].pause is not :page }
+  }
+
   var offers = List<Offer>(), lines = 0, line_width = 0, filled = 0
   for at in start..words.size {
+    invariant every i in start..at { words[i].pause is not :page }
+    invariant every offer in offers { offer.end <= at }
+
     word = words[at]
     if lines > 0 and line_width + space + word.width <= frame.width {
       line_width += space + word.width

@@ -38,6 +38,7 @@ const clinging_words = "a an the my your our their his its of to".words().list()
 // The pause after each word.
 pub fn pauses_in(words: [Word]) -> List<Pause> {
   claim result.size == words.size
+  claim every at, word in words { (result[at] is :page) == word.ends_page }
 
   texts = words.map(plain_text)
   List.filled_by(
@@ -47,6 +48,8 @@ pub fn pauses_in(words: [Word]) -> List<Pause> {
 }
 
 fn pause_after(earlier: [Word], word: Word, text: Str, next: Str) -> Pause {
+  claim (result is :page) == word.ends_page
+
   if word.ends_page { return :page }
   if next.is_empty() { return :sentence }
   if is_abbreviation(text, next) and not is_unit(earlier, text) { return :clinging }

@@ -21,6 +21,17 @@ pub fn cheapest_split<T: Copy + Equal>(
     result.size > 0 and result[result.size - 1].ends_with(items[kept_from..])
   }
 
+  // Each part was offered, or else is as short as it's allowed to be.
+  claim every at, part in result {
+    part.size == 1
+      or (at + 1 == result.size and part.size <= items.size - kept_from)
+      or any start in 0..items.size {
+        any offer in offers(start) {
+          start < offer.end <= items.size and part == items[start..offer.end]
+        }
+      }
+  }
+
   ends = cheapest_ends(items.size, kept_from, offers)
   var parts = List<List<T>>(), start = 0
   while start < items.size {
@@ -43,6 +54,10 @@ pub fn cheapest_split<T: Copy + Equal>(
 fn cheapest_ends(count: Size, kept_from: Size, offers: fn(Int) -> List<Offer>) -> List<Int> {
   claim result.size == count
   claim every start, end in result { can_cut(start, end, count, kept_from) }
+  claim every start, end in result {
+    end == (if start < kept_from { start + 1 } else { count })
+      or any offer in offers(start) { offer.end == end }
+  }
 
   var ends = List.filled(count, count), costs = List.filled(count + 1, Cost {})
   for start in reverse 0..count {
