@@ -58,6 +58,27 @@ pub spec fn Contents.never_spills(self, frame: Frame, ruler: Ruler) -> Bool {
   }
 }
 
+// Whether the box should be marked as fitting: it can be measured, it holds its text, and no [page]
+// clears a question away from its choices.
+pub spec fn Contents.deserves_mark(self, frame: Frame, ruler: Ruler) -> Bool {
+  @is_measurable(ruler) and @never_spills(frame, ruler) and not @has_page_among_choices()
+}
+
+spec fn Contents.is_measurable(self, ruler: Ruler) -> Bool {
+  (every line in @lines { is_covered(line, ruler) })
+    and every choice in @choices { is_covered(choice, ruler) }
+}
+
+spec fn Contents.has_page_among_choices(self) -> Bool {
+  @choices.size > 0 and any row in @lines + @choices {
+    any word in row { word.ends_page }
+  }
+}
+
+spec fn is_covered(line: [Word], ruler: Ruler) -> Bool {
+  every piece in spaced(line) { ruler.covers(piece) }
+}
+
 // How far the longest row reaches, with each placeholder at its widest.
 pub fn Contents.width(self, frame: Frame, ruler: Ruler) -> Int {
   lines = @lines.map(line => ruler.width(spaced(line)))
@@ -67,11 +88,13 @@ pub fn Contents.width(self, frame: Frame, ruler: Ruler) -> Int {
 
 // Whether a [page] would have the game clear the question away from its choices.
 pub fn Contents.parts_question(self) -> Bool {
+  claim result == @has_page_among_choices()
+
   not @choices.is_empty() and @words().any(word => word.ends_page)
 }
 
 pub fn Contents.fits(self, frame: Frame, ruler: Ruler) -> Bool {
-  claim if result { @never_spills(frame, ruler) and not @parts_question() }
+  claim result == @deserves_mark(frame, ruler)
 
   @lines.size + @choices.size <= frame.lines
     and not @parts_question()
@@ -80,6 +103,7 @@ pub fn Contents.fits(self, frame: Frame, ruler: Ruler) -> Bool {
 }
 
 fn line_fits(line: [Word], room: Int, ruler: Ruler) -> Bool {
+  claim result == (is_covered(line, ruler) and is_within(line, room, ruler, ruler.widest))
   claim every values: Values {
     if result and ruler.permits(values) { is_within(line, room, ruler, values) }
   }

@@ -22,6 +22,9 @@ pub fn fit(words: [Word], choices: [Line], frame: Frame, ruler: Ruler) -> List<T
     if box.fits { box.contents.never_spills(frame, ruler) }
   }
 
+  // And one that holds its text is marked so, unless it can't be measured or parts a question.
+  claim every box in result { box.fits == box.contents.deserves_mark(frame, ruler) }
+
   // The last box has all of the choices, and all of their question.
   claim if not choices.is_empty() { ends_with_question(all_contents, words, choices) }
 
@@ -112,7 +115,7 @@ fn wrap(words: [Measured], frame: Frame, space: Int) -> Contents {
 
 pub fn carry_colors(boxes: [Contents], frame: Frame, ruler: Ruler) -> List<TextBox> {
   claim result.map(box => box.contents) == boxes
-  claim every box in result { box.fits == box.contents.fits(frame, ruler) }
+  claim every box in result { box.fits == box.contents.deserves_mark(frame, ruler) }
   claim every at, box in result { keeps_colors(box, boxes[..at]) }
 
   var finished = List<TextBox>(), open = List<Color>()

@@ -8,7 +8,8 @@ pub type Letters = List<Char> where it.size > 0
 // A value from the game's own lists, or one that the player types or earns.
 pub type Allowed = exactly(List<Char>) | up_to(length: Length, letters: Letters)
 
-pub type Placeholders = Map<Text, List<Allowed>>
+pub type Rules = List<Allowed> where it.size > 0
+pub type Placeholders = Map<Text, Rules>
 
 pub spec fn Allowed.permits(self, value: [Char]) -> Bool {
   match self {
@@ -42,15 +43,35 @@ pub fn Allowed.letters(self) -> [Char] {
   }
 }
 
+// Whether the font has every letter that such a value could have.
+pub fn Allowed.is_in(self, font: Font) -> Bool {
+  claim result == every value: List<Char> {
+    if @permits(value) {
+      every letter in value { font.widths.has(letter) }
+    }
+  }
+
+  prove if self is :exactly(text) { @permits(text) }
+  prove if self is :up_to(_, letters) {
+    every letter in letters { @permits([letter]) }
+  }
+
+  @letters().all(letter => font.has(letter))
+}
+
 // A name that's on several rows is allowed the values from all of them. One with a row that can't
 // be read is left out altogether, since the missing value might have been its widest.
 pub fn read_placeholders(table: Str) -> (Placeholders, List<Mistake>) {
-  var values = Map<Text, List<Allowed>>(), spoiled = Set<Text>(), mistakes = List<Mistake>()
+  var values = Map<Text, Rules>(), spoiled = Set<Text>(), mistakes = List<Mistake>()
   for row in rows_of(table) {
     (before, after) = row.text.cut('=')
     name = before.trim().trim_prefix("\{").trim_suffix("}")
     if not name.is_empty() and after is some(list) and read_values(list) is some(allowed) {
-      values.get_or_insert(name, []).append(allowed)
+      if edit values.get(name) is some(rules) {
+        rules.append(allowed)
+      } else {
+        values[name] = allowed
+      }
     } else {
       spoiled.add(name)
       mistakes.push(Mistake { line: row.number, message: advice })
@@ -63,10 +84,10 @@ pub fn read_placeholders(table: Str) -> (Placeholders, List<Mistake>) {
 
 const advice = "Write a name and its values in plain letters, as in “item = Potion | Ether” or “gold = up to 5 of 0-9”."
 
-fn read_values(list: Str) -> List<Allowed>? {
+fn read_values(list: Str) -> Rules? {
   var allowed = List<Allowed>()
   for value in list.split('|') { allowed.push(try read_value(value.trim())) }
-  allowed
+  Rules.of(allowed)
 }
 
 fn read_value(value: Str) -> Allowed? {

@@ -1,7 +1,7 @@
 // The second stage measures text, with each placeholder at its widest.
 import ./font { Font }
 import ./markup { Piece }
-import ./placeholders { Allowed, Placeholders }
+import ./placeholders { Allowed, Placeholders, Rules }
 
 // What each placeholder stands for in one playthrough.
 pub type Values = Map<Text, List<Char>>
@@ -13,6 +13,9 @@ pub type Ruler {
 }
   claim every name, allowed in @placeholders {
     @widest.get(name) is some(value) and is_upper_bound(@font, allowed, value)
+  }
+  claim every name, value in @widest {
+    @placeholders.get(name) is some(allowed) and any rule in allowed { rule.permits(value) }
   }
 
 spec fn is_upper_bound(font: Font, allowed: [Allowed], widest: [Char]) -> Bool {
@@ -31,12 +34,18 @@ pub fn Ruler.new(take font: Font, take placeholders: Placeholders) -> Ruler {
   Ruler { font, placeholders, widest }
 }
 
-fn widest_of(font: Font, allowed: [Allowed]) -> List<Char> {
+fn widest_of(font: Font, allowed: Rules) -> List<Char> {
   claim is_upper_bound(font, allowed, result)
-  claim result.is_empty() or any rule in allowed { rule.permits(result) }
+  claim any rule in allowed { rule.permits(result) }
 
   var widest = List<Char>()
-  for rule in allowed {
+  for at, rule in allowed {
+    invariant if at == 0 {
+      widest.is_empty()
+    } else {
+      any earlier in allowed { earlier.permits(widest) }
+    }
+
     value = rule.widest(font)
     if font.measure(value) >= font.measure(widest) { widest = value }
   }
@@ -72,8 +81,25 @@ pub spec fn drawn(piece: Piece, values: Values) -> [Char] {
   }
 }
 
+// Whether the piece is whole, and the tables have every letter that it could be drawn with.
+pub spec fn Ruler.covers(self, piece: Piece) -> Bool {
+  match piece {
+    :letter(letter) => @font.widths.has(letter)
+    :placeholder(name) => @placeholders.get(name) is some(allowed) and every rule in allowed {
+      every value: List<Char> {
+        if rule.permits(value) {
+          every letter in value { @font.widths.has(letter) }
+        }
+      }
+    }
+    :stray(_) => false
+    :open(_) | :close(_) | :code(_) => true
+  }
+}
+
 // Whether the tables say enough to be sure of this piece's width.
 pub fn Ruler.knows(self, piece: Piece) -> Bool {
+  claim result == @covers(piece)
   claim every values: Values {
     if result and @permits(values) {
       every letter in drawn(piece, values) { @font.has(letter) }
@@ -84,7 +110,7 @@ pub fn Ruler.knows(self, piece: Piece) -> Bool {
     :letter(letter) => @font.has(letter)
     :placeholder(name) => {
       allowed = @placeholders.get(name) else return false
-      allowed.all(rule => rule.letters().all(letter => @font.has(letter)))
+      allowed.all(rule => rule.is_in(@font))
     }
     :stray(_) => false
     :open(_) | :close(_) | :code(_) => true
@@ -96,6 +122,7 @@ pub const unknown_value: List<Char> = "??????".char_list()
 
 pub fn Ruler.piece_width(self, piece: Piece) -> Int {
   claim result >= 0
+  claim if @knows(piece) { result == @font.span(drawn(piece, @widest)) }
   claim every values: Values {
     if @knows(piece) and @permits(values) { @font.span(drawn(piece, values)) <= result }
   }
@@ -108,6 +135,10 @@ pub fn Ruler.piece_width(self, piece: Piece) -> Int {
 }
 
 pub fn Ruler.width(self, pieces: [Piece]) -> Int {
+  claim if pieces.all(piece => @knows(piece)) {
+    result == pieces.sum(piece => @font.span(drawn(piece, @widest)))
+  }
+
   claim every values: Values {
     if pieces.all(piece => @knows(piece)) and @permits(values) {
       pieces.sum(piece => @font.span(drawn(piece, values))) <= result
