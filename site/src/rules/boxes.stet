@@ -33,6 +33,26 @@ pub fn spaced(line: [Word]) -> List<Piece> {
   pieces
 }
 
+// All that's measured in the box, with the spaces between its words.
+pub fn Contents.spaced_pieces(self) -> List<Piece> {
+  claim every ruler: Ruler {
+    @is_measurable(ruler) == every piece in result { ruler.covers(piece) }
+  }
+
+  var pieces = List<Piece>()
+  rows = @rows()
+  for at, row in rows {
+    invariant every ruler: Ruler {
+      (every piece in pieces { ruler.covers(piece) })
+        == every i in 0..at { is_covered(rows[i], ruler) }
+    }
+
+    pieces.append(spaced(row))
+  }
+
+  pieces
+}
+
 // Some words as a reader would quote them, with no colors or control codes.
 pub fn quoted(line: [Word]) -> Text {
   spaced(line).filter(piece => piece.is_visible()).map(piece => piece.written()).join("")
@@ -46,16 +66,20 @@ spec fn is_within(line: [Word], room: Int, ruler: Ruler, values: Values) -> Bool
     }
 }
 
+// The same, in every playthrough that the tables allow.
+pub spec fn is_always_within(line: [Word], room: Int, ruler: Ruler) -> Bool {
+  every values: Values {
+    if ruler.permits(values) { is_within(line, room, ruler, values) }
+  }
+}
+
 // Whatever the player is called and whatever they've found, nothing spills out of the box.
 pub spec fn Contents.never_spills(self, frame: Frame, ruler: Ruler) -> Bool {
-  @lines.size + @choices.size <= frame.lines and every values: Values {
-    if ruler.permits(values) {
-      (every line in @lines { is_within(line, frame.width, ruler, values) })
-        and every choice in @choices {
-          is_within(choice, frame.width - frame.choice_indent, ruler, values)
-        }
+  @lines.size + @choices.size <= frame.lines
+    and (every line in @lines { is_always_within(line, frame.width, ruler) })
+    and every choice in @choices {
+      is_always_within(choice, frame.width - frame.choice_indent, ruler)
     }
-  }
 }
 
 // Whether the box should be marked as fitting: it can be measured, it holds its text, and no [page]
@@ -64,7 +88,7 @@ pub spec fn Contents.deserves_mark(self, frame: Frame, ruler: Ruler) -> Bool {
   @is_measurable(ruler) and @never_spills(frame, ruler) and not @has_page_among_choices()
 }
 
-spec fn Contents.is_measurable(self, ruler: Ruler) -> Bool {
+pub spec fn Contents.is_measurable(self, ruler: Ruler) -> Bool {
   (every line in @lines { is_covered(line, ruler) })
     and every choice in @choices { is_covered(choice, ruler) }
 }
@@ -103,11 +127,17 @@ pub fn Contents.fits(self, frame: Frame, ruler: Ruler) -> Bool {
 }
 
 fn line_fits(line: [Word], room: Int, ruler: Ruler) -> Bool {
-  claim result == (is_covered(line, ruler) and is_within(line, room, ruler, ruler.widest))
-  claim every values: Values {
-    if result and ruler.permits(values) { is_within(line, room, ruler, values) }
-  }
+  claim result == (is_covered(line, ruler) and is_always_within(line, room, ruler))
 
+  prove ruler.permits(ruler.widest)
   pieces = spaced(line)
   pieces.all(piece => ruler.knows(piece)) and ruler.width(pieces) <= room
+}
+
+// By how many pixels a line is too wide, with each placeholder at its widest.
+pub fn excess(line: [Word], room: Int, ruler: Ruler) -> Int {
+  claim if is_covered(line, ruler) { (result <= 0) == is_always_within(line, room, ruler) }
+
+  prove ruler.permits(ruler.widest)
+  ruler.width(spaced(line)) - room
 }

@@ -1,5 +1,5 @@
 // Why a message needs a rewrite, in words that say what to do about it.
-import ./boxes { Contents, quoted, spaced }
+import ./boxes { Contents, excess, is_always_within, quoted }
 import ./colors { follow }
 import ./font { name_of }
 import ./layout { Frame }
@@ -36,6 +36,11 @@ pub fn Problem.kind(self) -> Kind {
     :parted_question | :stray_sign(_) | :unopened_color(_) | :unclosed_color(_) => :broken
     :split_clause(..) | :old_hyphen(_) | :joined_to_last_choice(_) => :awkward
   }
+}
+
+// Whether this is a reason for a box not to be marked as fitting.
+pub spec fn Problem.is_misfit(self) -> Bool {
+  @kind() is :overflow | :unmeasured or self is :stray_sign(_) | :parted_question
 }
 
 pub fn Problem.advice(self) -> Text {
@@ -92,26 +97,51 @@ pub fn problems_in(
   frame: Frame,
   ruler: Ruler,
 ) -> List<Problem> {
-  pieces = boxes.flat_map(box => box.rows().flat_map(row => spaced(row)))
-  found = boxes.flat_map(box => size_problems(box, frame, ruler))
-    + unknowns(pieces, ruler)
+  claim (any problem in result { problem.is_misfit() })
+    == any box in boxes { not box.deserves_mark(frame, ruler) }
+  claim every problem in result { Int(result[0].kind()) <= Int(problem.kind()) }
+
+  pieces = boxes.flat_map(box => box.spaced_pieces())
+  misfits = boxes.flat_map(box => size_problems(box, frame, ruler)) + unknowns(pieces, ruler)
+  prove (every piece in pieces { ruler.covers(piece) })
+    == every box in boxes { box.is_measurable(ruler) }
+  prove misfits.is_empty() == every box in boxes { box.deserves_mark(frame, ruler) }
+  prove misfits.is_empty() or misfits[0].is_misfit()
+
+  found = misfits
     + color_problems(pieces)
     + split_clauses(boxes)
     + old_texts.flat_map(text => old_hyphens(text))
     + joined_words(under_choices)
 
+  prove (any problem in found { problem.is_misfit() })
+    == any box in boxes { not box.deserves_mark(frame, ruler) }
   Set.of(found).keys().sorted_by(problem => Int(problem.kind()))
 }
 
 fn size_problems(box: Contents, frame: Frame, ruler: Ruler) -> List<Problem> {
+  claim every problem in result { problem.is_misfit() }
+  claim if box.is_measurable(ruler) { result.is_empty() == box.deserves_mark(frame, ruler) }
+
   var problems = List<Problem>()
-  for line in box.lines {
-    over = ruler.width(spaced(line)) - frame.width
+  for at, line in box.lines {
+    invariant if box.is_measurable(ruler) {
+      problems.is_empty() == every i in 0..at { is_always_within(box.lines[i], frame.width, ruler) }
+    }
+
+    over = excess(line, frame.width, ruler)
     if over > 0 { problems.push(:wide_word(quoted(line), over)) }
   }
 
-  for choice in box.choices {
-    over = frame.choice_indent + ruler.width(spaced(choice)) - frame.width
+  spec do_lines_fit = problems.is_empty()
+  room = frame.width - frame.choice_indent
+  for at, choice in box.choices {
+    invariant if box.is_measurable(ruler) {
+      problems.is_empty()
+        == (do_lines_fit and every i in 0..at { is_always_within(box.choices[i], room, ruler) })
+    }
+
+    over = excess(choice, room, ruler)
     if over > 0 { problems.push(:wide_choice(quoted(choice), over)) }
   }
 
@@ -126,13 +156,27 @@ fn size_problems(box: Contents, frame: Frame, ruler: Ruler) -> List<Problem> {
 }
 
 fn unknowns(pieces: [Piece], ruler: Ruler) -> List<Problem> {
+  claim every problem in result { problem.is_misfit() }
+  claim result.is_empty() == every piece in pieces { ruler.covers(piece) }
+
   var problems = List<Problem>(), letters = List<Char>()
-  for piece in pieces.filter(piece => not ruler.knows(piece)) {
+  for at, piece in pieces {
+    invariant (problems.is_empty() and every letter in letters { ruler.font.has(letter) })
+      == every i in 0..at { ruler.covers(pieces[i]) }
+
+    if ruler.knows(piece) { continue }
     match piece {
       :letter(letter) => letters.push(letter)
       :stray(sign) => problems.push(:stray_sign(sign))
       :placeholder(name) if ruler.placeholders.get(name) is some(allowed) => {
-        for rule in allowed { letters.extend(rule.letters()) }
+        spec before = letters
+        for i, rule in allowed {
+          invariant (every letter in letters { ruler.font.has(letter) })
+            == ((every letter in before { ruler.font.has(letter) })
+              and every j in 0..i { allowed[j].is_in(ruler.font) })
+
+          letters.extend(rule.letters())
+        }
       }
       :placeholder(name) => problems.push(:unknown_placeholder(name))
       :open(_) | :close(_) | :code(_) => {}
@@ -145,6 +189,8 @@ fn unknowns(pieces: [Piece], ruler: Ruler) -> List<Problem> {
 }
 
 fn color_problems(pieces: [Piece]) -> List<Problem> {
+  claim every problem in result { not problem.is_misfit() }
+
   var problems = List<Problem>(), open = List<Color>()
   for piece in pieces {
     if piece is :close(tag) and open.last()?.tag != tag { problems.push(:unopened_color(tag)) }
@@ -155,6 +201,8 @@ fn color_problems(pieces: [Piece]) -> List<Problem> {
 }
 
 fn split_clauses(boxes: [Contents]) -> List<Problem> {
+  claim every problem in result { not problem.is_misfit() }
+
   var problems = List<Problem>()
   for at in 1..boxes.size {
     if boxes[at - 1].pause.is_natural { continue }
@@ -167,6 +215,8 @@ fn split_clauses(boxes: [Contents]) -> List<Problem> {
 
 // Nobody can tell "moun-" + "tain" from "well-" + "known", so a person has to look.
 fn old_hyphens(tokens: [Token]) -> List<Problem> {
+  claim every problem in result { not problem.is_misfit() }
+
   var problems = List<Problem>()
   lines = tokens.split_where(token => token is :line_break | :box_break)
   for line in lines[..lines.size - 1] {
@@ -181,6 +231,8 @@ fn old_hyphens(tokens: [Token]) -> List<Problem> {
 
 // Words under the last choice may have been meant as a new message, but codes alone weren't.
 fn joined_words(under_choices: [Word]) -> List<Problem> {
+  claim every problem in result { not problem.is_misfit() }
+
   words = under_choices.filter(word => word.is_visible())
   if words.is_empty() { [] } else { [:joined_to_last_choice(quoted(words))] }
 }

@@ -10,7 +10,15 @@ import ./ruler { Ruler }
 import ./script { Message, read_script }
 import ./words { words_of }
 
-pub data Fitted { message: Message, old_breaks: Int, boxes: List<TextBox>, problems: List<Problem> }
+pub type Fitted {
+  pub readonly message: Message,
+  pub readonly old_breaks: Int,
+  pub readonly boxes: List<TextBox>,
+  pub readonly problems: List<Problem>,
+}
+  // A box that doesn't fit always has its reason among the problems, and no other box does.
+  claim (any box in @boxes { not box.fits }) == any problem in @problems { problem.is_misfit() }
+  claim every problem in @problems { Int(@problems[0].kind()) <= Int(problem.kind()) }
 
 pub data Report { messages: List<Fitted>, last_comments: List<Text> }
 

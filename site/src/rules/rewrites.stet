@@ -8,6 +8,21 @@ pub data Rewrite { line: Int, message: Text, speaker: Text, problem: Text, advic
 pub Rewrite is fields.Fields
 
 pub fn rewrites_in(report: Report) -> List<Rewrite> {
+  // The list has one row for each message with a problem, and no others.
+  claim result.map(row => row.line)
+    == report.messages
+      .filter(fitted => fitted.problems.size > 0)
+      .map(fitted => Int(fitted.message.first_line))
+
+  // A message with a box that doesn't fit is listed, and never as one that only reads badly.
+  claim every fitted in report.messages {
+    if any box in fitted.boxes { not box.fits } {
+      any row in result {
+        row.line == fitted.message.first_line and row.problem != "Reads badly"
+      }
+    }
+  }
+
   var rewrites = List<Rewrite>()
   for fitted in report.messages {
     worst = fitted.problems.first() else continue
