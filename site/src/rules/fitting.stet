@@ -3,7 +3,7 @@ import ./boxes { Contents, Line }
 import ./colors { closing, colors_after, open_after, opening, read_in_turn }
 import ./layout { Frame, Measured, measure, split_boxes, split_lines }
 import ./markup { Color, Piece }
-import ./pauses { pauses_in, question_start }
+import ./question { leaves_question_whole, question_start }
 import ./ruler { Ruler }
 import ./words { Word }
 
@@ -51,7 +51,8 @@ spec fn ends_at_its_page(contents: Contents) -> Bool {
 spec fn ends_with_question(boxes: [Contents], words: [Word], choices: [Line]) -> Bool {
   boxes.last() is some(last)
     and last.choices == choices
-    and text_of(last).ends_with(words[question_start(words, pauses_in(words))..])
+    and text_of(last).ends_with(words[question_start(words)..])
+    and leaves_question_whole(words, question_start(words))
 }
 
 spec fn keeps_colors(box: TextBox, earlier: [Contents]) -> Bool {
@@ -69,7 +70,7 @@ fn pour(words: [Word], choices: [Line], frame: Frame, ruler: Ruler) -> List<Cont
   claim every box in result { ends_at_its_page(box) or not box.choices.is_empty() }
 
   space = ruler.font.width_of(' ')
-  question = if choices.is_empty() { words.size } else { question_start(words, pauses_in(words)) }
+  question = if choices.is_empty() { words.size } else { question_start(words) }
   parts = split_boxes(measure(words, ruler), question, choices.size, frame, space)
   var boxes = List<Contents>()
   for at, part in parts {

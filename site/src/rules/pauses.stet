@@ -35,10 +35,25 @@ const phrase_starters = """
 
 const clinging_words = "a an the my your our their his its of to".words().list()
 
+spec fn is_stop(point: Int) -> Bool {
+  point == Int('.') or point == Int('!') or point == Int('?') or point == Int('…')
+}
+
+pub spec fn has_stop(word: Word) -> Bool {
+  any piece in word.pieces {
+    piece is :letter(letter) | :stray(letter) and is_stop(Int(letter))
+  }
+}
+
 // The pause after each word.
 pub fn pauses_in(words: [Word]) -> List<Pause> {
   claim result.size == words.size
   claim every at, word in words { (result[at] is :page) == word.ends_page }
+
+  // Whatever the guesses below, a sentence never ends where the writer put no stop.
+  claim every at in 0..words.size - 1 {
+    if result[at] is :sentence { has_stop(words[at]) or not words[at + 1].is_visible() }
+  }
 
   texts = words.map(plain_text)
   List.filled_by(
@@ -49,11 +64,12 @@ pub fn pauses_in(words: [Word]) -> List<Pause> {
 
 fn pause_after(earlier: [Word], word: Word, text: Str, next: Str) -> Pause {
   claim (result is :page) == word.ends_page
+  claim if result is :sentence { next.is_empty() or utf8_chars(text).any(is_stop) }
 
   if word.ends_page { return :page }
   if next.is_empty() { return :sentence }
   if is_abbreviation(text, next) and not is_unit(earlier, text) { return :clinging }
-  if punctuated_pause(text, next) is some(pause) { return pause }
+  if punctuated_pause(word, text, next) is some(pause) { return pause }
   if word.pieces.last_where(piece => piece.is_visible() or piece.is_wait()) is some(:code(_)) {
     return :clause
   }
@@ -63,7 +79,10 @@ fn pause_after(earlier: [Word], word: Word, text: Str, next: Str) -> Pause {
   if phrase_starters.has(bare(next)) { :phrase } else { :word }
 }
 
-fn punctuated_pause(text: Str, next: Str) -> Pause? {
+fn punctuated_pause(word: Word, text: Str, next: Str) -> Pause? {
+  claim result != :page
+  claim if result == :sentence { utf8_chars(text).any(is_stop) }
+
   next_letter = next.char_list().first_where(unicode.is_word_char) else 'A'
   if ends_with_any(text, ["...", "…"]) {
     // A capital isn't enough here, or `Will you marry... Celes?` would lose most of its question.
@@ -73,7 +92,7 @@ fn punctuated_pause(text: Str, next: Str) -> Pause? {
 
   if ends_with_any(text, [".", "!", "?"]) {
     // The sentence goes on in `"Run!" she said` and in `Tea? Or coffee?`.
-    goes_on = unicode.is_lower(next_letter) or (asks(text) and bare(next) == "or")
+    goes_on = unicode.is_lower(next_letter) or (word.asks() and bare(next) == "or")
     return if goes_on { :clause } else { :sentence }
   }
 
@@ -100,28 +119,11 @@ fn is_unit(earlier: [Word], text: Str) -> Bool {
   }
 }
 
-// Where the question begins, in a message that has choices. It's the last sentence on the last page
-// that asks something, along with whatever follows it. If none asks, it's the last sentence.
-pub fn question_start(words: [Word], pauses: [Pause]) -> Size {
-  require pauses.size == words.size
-  claim if words.is_empty() { result == 0 } else { result < words.size }
-
-  last = words.find_last_where(word => word.is_visible()) else return 0
-  page = after_last(pauses[..last], pause => pause is :page)
-  asking = words[page..].find_last_where(word => asks(plain_text(word))) else (last - page)
-  after_last(pauses[..page + asking], pause => pause is :page | :sentence)
-}
-
-fn after_last(pauses: [Pause], is_wanted: fn(Pause) -> Bool) -> Size {
-  if pauses.find_last_where(is_wanted) is some(at) { at + 1 } else { 0 }
-}
-
-fn asks(text: Str) -> Bool {
-  unicode.split_suffix_where(text, c => not unicode.is_word_char(c)).1.has('?')
-}
-
 // A word as it's read. A placeholder becomes a letter that's neither upper nor lower case.
 fn plain_text(word: Word) -> Text {
+  claim result.is_empty() == not word.is_visible()
+  claim if utf8_chars(result).any(is_stop) { has_stop(word) }
+
   var text = ""
   for piece in word.pieces {
     if piece is :letter(letter) | :stray(letter) { text.push_char(letter) }
@@ -137,6 +139,32 @@ fn bare(text: Str) -> Text {
 
 // Closing quotes and brackets don't hide the punctuation before them.
 fn ends_with_any(text: Str, endings: [Str]) -> Bool {
+  claim if result {
+    any ending in endings { has_all_of(text, ending) }
+  }
+
   (kept, _) = unicode.split_suffix_where(text, c => c is '"' | '\'' | '”' | '’' | ')' | '»' | '*')
+  prove text.starts_with(kept)
+  prove every ending in endings {
+    if kept.ends_with(ending) { has_all_of(text, ending) }
+  } by {
+    has_inner_letters(text, kept, ending)
+  }
+
   endings.any(ending => kept.ends_with(ending))
+}
+
+spec fn has_all_of(text: Str, part: Str) -> Bool {
+  every point in utf8_chars(part) { utf8_chars(text).has(point) }
+}
+
+proof fn has_inner_letters(text: Str, start: Str, part: Str) {
+  require text.starts_with(start) and start.ends_with(part)
+  claim has_all_of(text, part)
+
+  utf8_chars_join(start, text.bytes[start.size..])
+  if part.size > 0 {
+    utf8_match(start, part, start.size - part.size)
+    utf8_chars_cut(start, start.size - part.size)
+  }
 }

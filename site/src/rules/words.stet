@@ -1,10 +1,31 @@
 // The first stage removes the old breaks, and leaves words. Later stages never look for a break
 // inside a word, and a word carries the codes that touch it.
+import unicode
 import ./markup { Piece, Token }
 
 pub data Word { pieces: List<Piece>, ends_page: Bool = false }
 
 pub fn Word.is_visible(self) -> Bool { @pieces.any(piece => piece.is_visible()) }
+
+// Whether a question mark follows the last letter, digit or placeholder in the word.
+pub fn Word.asks(self) -> Bool {
+  claim result == @has_final_question_mark()
+
+  @pieces.last_where(piece => piece is :letter('?') or is_spoken(piece)) is some(:letter('?'))
+}
+
+pub spec fn Word.has_final_question_mark(self) -> Bool {
+  any at in 0..@pieces.size {
+    @pieces[at] is :letter('?') and every later in at + 1..@pieces.size {
+      @pieces[later] is not :placeholder(_)
+        and not (@pieces[later] is :letter(letter) and unicode.is_word_char(letter))
+    }
+  }
+}
+
+fn is_spoken(piece: Piece) -> Bool {
+  piece is :placeholder(_) or (piece is :letter(letter) and unicode.is_word_char(letter))
+}
 
 pub fn Word.written(self) -> Text { @pieces.map(piece => piece.written()).join("") }
 
