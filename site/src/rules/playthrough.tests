@@ -39,7 +39,8 @@ type Step = bit(Bit) | red | gold | close
 type Width = Int where 32 <= it <= 140
 type Lines = Int where 1 <= it <= 4
 
-fn script_of(steps: [Step], has_choices: Bool) -> Text {
+// The colors that the steps leave open run on through the ending.
+fn script_of(steps: [Step], ending: Str = "") -> Text {
   var text = "So ", open = List<Text>()
   for step in steps {
     match step {
@@ -52,8 +53,9 @@ fn script_of(steps: [Step], has_choices: Bool) -> Text {
     }
   }
 
+  text += ending
   for tag in reverse open { text += "</{tag}>" }
-  if has_choices { text + " end. Stay or go?\n> Yes\n> No" } else { text }
+  text
 }
 
 // Each letter or code that the game comes to, with the colors that are open there.
@@ -104,13 +106,8 @@ fn row_width(row: Str) -> Int {
     + if row.starts_with(">") { 6 } else { 0 }
 }
 
-test "a player sees the same words and colors, in boxes that hold them" (
-  steps: List<Step>,
-  has_choices: Bool,
-  width: Width,
-  lines: Lines,
-) {
-  source = script_of(steps, has_choices)
+// `asked` is the question and its choices, as they're written at the end of the source.
+fn check_playthrough(source: Str, asked: Str, width: Width, lines: Lines) {
   (frame, ruler) = (Frame { width, lines, choice_indent: 6 }, ruler_of(widths, placeholders))
   report = fit_script(source, frame, ruler)
   output = report.script()
@@ -123,21 +120,117 @@ test "a player sees the same words and colors, in boxes that hold them" (
     holds = rows.size <= lines and rows.all(row => row_width(row) <= width)
     expect box.fits == holds
 
-    // Nothing is turned down but a word that's too wide, or a question.
+    // Nothing is turned down but a word or a choice that's too wide, or a question.
     for row in rows {
-      if row_width(row) > width { expect words_in_row(row).size == 1 }
+      if row_width(row) > width { expect words_in_row(row).size == 1 or row.starts_with(">") }
     }
 
-    if rows.size > lines {
-      expect play(boxes[at]).words == ["Stay", "or", "go?", "Yes", "No"]
-    }
+    if rows.size > lines { expect play(boxes[at]).words == play(asked).words }
   }
 
-  if has_choices {
-    expect play(boxes[boxes.size - 1]).words.ends_with(["Stay", "or", "go?", "Yes", "No"])
-  }
-
+  last_box = boxes[boxes.size - 1]
+  expect play(last_box).words.ends_with(play(asked).words)
+  expect choices_in(last_box) == choices_in(asked)
   expect fit_script(output, frame, ruler).script() == output
+}
+
+fn choices_in(text: Str) -> List<List<Text>> {
+  text.lines().filter(row => row.starts_with(">")).map(words_in_row)
+}
+
+test "a player sees the same words and colors, in boxes that hold them" (
+  steps: List<Step>,
+  has_choices: Bool,
+  width: Width,
+  lines: Lines,
+) {
+  asked = if has_choices { "Stay or go?\n> Yes\n> No" } else { "" }
+  source = script_of(steps) + if has_choices { " end. {asked}" } else { "" }
+  check_playthrough(source, asked, width, lines)
+}
+
+// What a question, a remark or a choice can begin with.
+table Opening | text: Str {
+  plain       | "Yes"
+  colored     | "<red>Yes</red>"
+  nested      | "<gold><red>Y</red>es</gold>"
+  hero        | `{hero}`
+  lit_hero    | `<gold>{hero}</gold>`
+  code        | "[face sad] Yes"
+}
+
+// What can come in the middle of a sentence. Many look like its end.
+table Middle | text: Str {
+  word       | " river"
+  comma      | ", well"
+  clause     | " but"
+  hero       | ` {hero}`
+  colored    | " <red>a river</red>"
+  title      | " St. Ned"
+  initial    | " Sir N. Yew"
+  hesitation | "... Ned"
+  outburst   | "! so"
+  either     | "? or"
+  wait       | " [wait 5] so"
+  line       | "\nso"
+  box        | "\n[box]\nSo"
+}
+
+table Mark | text: Str {
+  plain    | "?"
+  loud     | "?!"
+  trailing | "...?"
+  spaced   | " ?"
+  colored  | "<red>?</red>"
+  code     | "? [menu 2]"
+}
+
+type Middles = List<Middle> where it.size <= 4
+type Remarks = List<Opening> where it.size <= 2
+data Choice { opening: Opening, is_long: Bool }
+type Choices = List<Choice> where 1 <= it.size <= 3
+
+// With no mark, nothing is asked outright, and the last sentence is the question.
+data Question {
+  opening: Opening,
+  middles: Middles,
+  mark: Mark?,
+  remarks: Remarks,
+  choices: Choices,
+}
+
+fn Question.source(self) -> Text {
+  var text = @opening.text + @middles.map(middle => "{middle.text}").join("")
+  if @mark is some(mark) {
+    text += mark.text
+    for remark in @remarks { text += " {remark.text} river." }
+  } else {
+    text += " now."
+  }
+
+  for choice in @choices {
+    text += "\n> {choice.opening.text}{if choice.is_long { ", a river" } else { "" }}"
+  }
+
+  text
+}
+
+test "any question is kept whole with its choices, in the colors that run through them" (
+  steps: List<Step>,
+  question: Question,
+  width: Width,
+  lines: Lines,
+) {
+  asked = question.source()
+
+  // An earlier question mark would be taken for the question, if this has none of its own.
+  before = each(
+    " end. ",
+    " end![box]",
+    " end[page]",
+    if question.mark is none { " end?[page]" } else { " end? " },
+  )
+  check_playthrough(script_of(steps, ending: before + asked), asked, width, lines)
 }
 
 // A line that can come between a choice and the question or choice above it.
@@ -165,7 +258,7 @@ table Runover | text: Str                   | words: Str {
 
 type Fillers = List<Filler> where it.size <= 4
 type Runovers = List<Runover> where it.size <= 3
-data Answer { above: Fillers, under: Runovers }
+data Answer { above: Fillers, opening: Opening, under: Runovers }
 type Answers = List<Answer> where it.size <= 3
 data Exchange { has_heading: Bool, answers: Answers }
 type Exchanges = List<Exchange> where it.size <= 3
@@ -175,7 +268,7 @@ fn Exchange.source(self) -> Text {
   text += "[face sad]\nSo. Stay or go?"
   for answer in @answers {
     for filler in answer.above { text += "\n{filler.text}" }
-    text += "\n> Yes"
+    text += "\n> {answer.opening.text}"
     for runover in answer.under { text += "\n{runover.text}" }
   }
 
@@ -213,8 +306,9 @@ test "a question is offered with all of its choices, whatever lies among them" (
     last_box = boxes[boxes.size - 1].join("\n")
     shown = last_box.split_text("\n>").list().map(part => play(part).words.join(" "))
     expect shown[0].ends_with("Stay or go?")
-    expect shown[1..]
-      == exchange.answers.map(answer => "Yes" + answer.under.map(it => "{it.words}").join(""))
+    expect shown[1..] == exchange.answers.map(
+      answer => play(answer.opening.text).words[0] + answer.under.map(it => "{it.words}").join("")
+    )
   }
 }
 
@@ -226,6 +320,8 @@ table AnyLine | text: Str {
   question    | "Stay or go?"
   choice      | "> Yes"
   bare_choice | ">"
+  red_choice  | "><red>Yes"
+  hero_choice | `> {hero}`
   code        | "[goto 3]"
   wait        | "[wait 5]"
   red         | "<red>"

@@ -26,3 +26,8 @@ test "with no question mark on the last page, it's the last sentence" {
   expect question_in("Hello. Stay?[page][sound]") == "Stay? [sound]"
   expect question_in("") == ""
 }
+
+// README.md gives this rule, which can't tell a name's placeholder from an amount's.
+test "an initial straight after a placeholder is read as a price, and ends its sentence" {
+  expect question_in(`Are you {hero} J. Voss?`) == "Voss?"
+}
