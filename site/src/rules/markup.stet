@@ -1,4 +1,7 @@
 // The script's notation: {placeholders}, <colors>…</colors>, [control codes] and breaks.
+import ./notation {
+  begins_with, between, has_no_brackets, is_name, is_whole, reads_as, spelling, spells,
+}
 
 // <gold> has no value, and <color=gold> has one. A color is closed by its tag alone.
 pub data Color { tag: Text, value: Text? = none }
@@ -27,17 +30,31 @@ pub fn Piece.is_wait(self) -> Bool {
 }
 
 pub fn tokens_of(text: Str) -> List<Token> {
+  // Every byte of the text belongs to one token, and a whole code is read as just that code.
+  claim reads_as(text, text.size, result)
+
   var tokens = List<Token>(), rest = text
-  while rest.next_char() is some(first) {
-    if scan_code(first, rest) is some(scanned) {
-      tokens.push(scanned.token)
-      rest = scanned.rest
-    } else {
-      tokens.push(plain_token(first))
-    }
+  while scan(rest) is some(scanned) {
+    invariant rest.size <= text.size and rest == text.bytes[text.size - rest.size..]
+    invariant reads_as(text, text.size - rest.size, tokens)
+
+    tokens.push(scanned.token)
+    rest = scanned.rest
   }
 
   tokens
+}
+
+fn scan(text: Str) -> Scanned? {
+  claim (result is none) == text.is_empty()
+  claim if result is some(scanned) {
+    text.ends_with(scanned.rest) and begins_with(text, scanned.token, text.size - scanned.rest.size)
+  }
+
+  var rest = text
+  first = try rest.next_char()
+  prove text == "{first}".bytes + rest.bytes
+  scan_code(first, rest) else Scanned { token: plain_token(first), rest }
 }
 
 table plain_token(letter: Char) -> Token {
@@ -48,6 +65,24 @@ table plain_token(letter: Char) -> Token {
 }
 
 fn scan_code(first: Char, rest: Str) -> Scanned? {
+  spec text = "{first}".bytes + rest.bytes
+  claim if result is some(scanned) {
+    scanned.rest.size < rest.size
+      and rest.ends_with(scanned.rest)
+      and is_whole(scanned.token)
+      and spells(text[..text.size - scanned.rest.size], scanned.token)
+  }
+
+  claim every meant: Token {
+    every length in 1..=text.size {
+      if first is '{' | '[' | '<' | '\\' and is_whole(meant) and spells(text[..length], meant) {
+        result is some(scanned)
+          and scanned.token == meant
+          and scanned.rest.size == text.size - length
+      }
+    }
+  }
+
   match first {
     '\\' => scan_escape(rest)
     '{' => {
@@ -78,12 +113,29 @@ const code_ends = ascii_set("\{}[]<>\n")
 
 // A code ends on its own line and holds no other, so a missing bracket can't swallow any text.
 fn enclosed(text: Str, closer: Ascii) -> (Str, Str)? {
+  proved require closer is '}' | ']' | '>'
+  claim if result is some((inside, after)) {
+    inside.size > 0 and has_no_brackets(inside) and text == inside.bytes + [closer] + after.bytes
+  }
+
+  claim every end in 1..text.size {
+    if has_no_brackets(text.bytes[..end]) and text[end] == closer {
+      result is some((inside, _)) and inside.size == end
+    }
+  }
+
   end = try text.bytes.find_in(code_ends)
   if text[end] != closer or end == 0 { return none }
   (text[..end], text[end + 1..])
 }
 
 fn bracket_token(code: Str) -> Token {
+  proved require code.size > 0 and has_no_brackets(code)
+  claim is_whole(result) and spells(between('[', code, ']'), result)
+  claim every meant: Token {
+    if is_whole(meant) and spells(between('[', code, ']'), meant) { result == meant }
+  }
+
   match code.lower_ascii() {
     "br" => :line_break
     "box" => :box_break
@@ -93,12 +145,35 @@ fn bracket_token(code: Str) -> Token {
 }
 
 fn angle_token(inside: Str) -> Token? {
+  proved require has_no_brackets(inside)
+  claim if result is some(token) { is_whole(token) and spells(between('<', inside, '>'), token) }
+  claim every meant: Token {
+    if is_whole(meant) and spells(between('<', inside, '>'), meant) { result == meant }
+  }
+
   if inside.lower_ascii() is "br" | "br/" | "br /" { return :line_break }
   if inside.strip_prefix("/") is some(tag) {
     return if is_tag(tag) { :piece(:close(tag)) } else { none }
   }
 
   (tag, value) = inside.cut('=')
+  prove every color: Color {
+    if is_whole(:piece(:open(color)))
+        and spelling(:piece(:open(color))) == between('<', inside, '>') {
+      tag == color.tag and value == color.value
+    }
+  } by {
+    prove not color.tag.bytes.has('=')
+    prove inside == between('<', inside, '>')[1..inside.size + 1]
+    if color.value is some(meant) {
+      prove inside == color.tag.bytes + ['='] + meant.bytes
+      cut_join(color.tag, '=', meant)
+    } else {
+      prove inside == color.tag
+      cut_join(color.tag, '=', [])
+    }
+  }
+
   if not is_tag(tag) { return none }
   :piece(:open(Color { tag, value }))
 }
@@ -106,11 +181,15 @@ fn angle_token(inside: Str) -> Token? {
 const tag_letters = ascii_set_where(c => c is 'a'..='z' | 'A'..='Z' | '0'..='9' | '_' | '-' | '#')
 
 fn is_tag(text: Str) -> Bool {
+  claim result == is_name(text)
+
   not text.is_empty() and text.bytes.all(c => tag_letters.has(c))
 }
 
 // The piece as a script spells it.
 pub fn Piece.written(self) -> Text {
+  claim result == spelling(:piece(self))
+
   match self {
     :letter(letter) if letter is '{' | '[' | '<' | '\\' => "\\{letter}"
     :letter(letter) | :stray(letter) => "{letter}"
