@@ -58,10 +58,10 @@ fn scan(text: Str) -> Scanned? {
 }
 
 table plain_token(letter: Char) -> Token {
-  '\n'                      => :line_break
-  ' ' or '\t' or '\r'       => :space
-  '{' or '[' or '<' or '\\' => :piece(:stray(letter))
-  else                      => :piece(:letter(letter))
+  '\n'                           => :line_break
+  ' ' or '\t' or '\r' or '\u{c}' => :space
+  '{' or '[' or '<' or '\\'      => :piece(:stray(letter))
+  else                           => :piece(:letter(letter))
 }
 
 fn scan_code(first: Char, rest: Str) -> Scanned? {

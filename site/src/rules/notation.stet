@@ -34,7 +34,7 @@ spec fn is_sign(letter: Char) -> Bool { letter is '{' | '[' | '<' | '\\' }
 pub spec fn spells(text: [u8], token: Token) -> Bool {
   text == spelling(token) or match token {
     :piece(:letter(letter)) => letter is '>' | '@' | '/' and text == "\\{letter}"
-    :space => text == "\t" or text == "\r"
+    :space => text == "\t" or text == "\r" or text == "\u{c}"
     :line_break => text == `\n`
       or is_named(text, '[', "br", ']')
       or is_named(text, '<', "br", '>')
@@ -59,7 +59,7 @@ pub spec fn lowered(text: [u8]) -> [u8] { text.map(byte => byte.lower_ascii()) }
 pub spec fn is_whole(token: Token) -> Bool {
   :piece(piece) = token else return true
   match piece {
-    :letter(letter) => letter is not ' ' | '\t' | '\r' | '\n'
+    :letter(letter) => letter is not ' ' | '\t' | '\r' | '\u{c}' | '\n'
     :stray(_) => false
     :placeholder(name) => name.size > 0 and has_no_brackets(name)
     :open(color) => is_name(color.tag)

@@ -59,3 +59,8 @@ test "a color is closed before a page break that ends the last choice" {
   fitted = "<red>Stay?\n> Yes</red>[page]\n"
   expect refitted(each("<red>Stay?\n> Yes\n[page]", "<red>Stay?\n> Yes[page]", fitted)) == fitted
 }
+
+test "a form feed is a space, and can't hide the sign that a line begins with" {
+  sign = each("@", ">", "//")
+  expect refitted("a[page]\u{c}{sign}b\u{c}c") == "a\n[page]\n\\{sign}b c\n"
+}
