@@ -29,18 +29,47 @@ fn is_spoken(piece: Piece) -> Bool {
 
 pub fn Word.written(self) -> Text { @pieces.map(piece => piece.written()).join("") }
 
-spec fn spelled(word: Word) -> [Token] {
+pub spec fn spelled(word: Word) -> [Token] {
   word.pieces.map(piece => Token.piece(piece))
     + if word.ends_page { [Token.page_break] } else { [] }
+}
+
+// What a reader sees of a word, after the space that parts it from the one before.
+spec fn seen_in(word: Word) -> [Token] {
+  seen = word.pieces.filter(piece => piece.is_visible()).map(piece => Token.piece(piece))
+  if seen.is_empty() { [] } else { [Token.space] + seen }
+}
+
+// What a reader sees of some text, with one space before each word.
+spec fn seen_of(tokens: [Token]) -> [Token] {
+  last = tokens.last() else return []
+  earlier = tokens[..tokens.size - 1]
+  if not (last is :piece(piece) and piece.is_visible()) { return seen_of(earlier) }
+  seen_of(earlier) + if ends_in_word(earlier) { [last] } else { [Token.space, last] }
+}
+
+// Whether something has been seen since the last space or break. Codes make no difference.
+spec fn ends_in_word(tokens: [Token]) -> Bool {
+  some(:piece(last)) = tokens.last() else return false
+  last.is_visible() or ends_in_word(tokens[..tokens.size - 1])
 }
 
 pub fn words_of(tokens: [Token]) -> List<Word> {
   // Only spaces and old breaks are dropped. All else is kept, in its order.
   claim result.flat_map(spelled) == tokens.filter(token => token is :piece(_) | :page_break)
 
+  // Words are parted just where the writer put a space or a break between them.
+  claim result.flat_map(seen_in) == seen_of(tokens)
+
   var words = List<Word>(), pieces = List<Piece>()
   var has_text = false, is_after_gap = false
   for at, token in tokens {
+    invariant words.flat_map(spelled) + spelled(Word { pieces })
+      == tokens[..at].filter(it => it is :piece(_) | :page_break)
+    invariant words.flat_map(seen_in) + seen_in(Word { pieces }) == seen_of(tokens[..at])
+    invariant has_text == Word { pieces }.is_visible() and (has_text or not is_after_gap)
+    invariant ends_in_word(tokens[..at]) == (has_text and not is_after_gap)
+
     match token {
       :space | :line_break | :box_break => is_after_gap = has_text
       :page_break => {
@@ -66,6 +95,8 @@ pub fn words_of(tokens: [Token]) -> List<Word> {
 // A code between two words goes with the second, as a new portrait should. But the end of a color
 // and a wait belong to the first, and so does any code that has no word left to go with.
 fn begins_word(piece: Piece, ahead: [Token]) -> Bool {
+  claim if piece.is_visible() and ahead.first() == Token.piece(piece) { result }
+
   if piece is :close(_) or piece.is_wait() { return false }
   for token in ahead {
     if token is :page_break { return false }
