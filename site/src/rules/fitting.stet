@@ -39,23 +39,25 @@ pub fn fit(words: [Word], choices: [Line], frame: Frame, ruler: Ruler) -> List<T
   carry_colors(pour(words, choices, frame, ruler), frame, ruler)
 }
 
-spec fn text_of(contents: Contents) -> [Word] { contents.lines.flat_map(line => line) }
+pub spec fn text_of(contents: Contents) -> [Word] { contents.lines.flat_map(line => line) }
 
-spec fn ends_at_its_page(contents: Contents) -> Bool {
+pub spec fn ends_at_its_page(contents: Contents) -> Bool {
   text = text_of(contents)
   text.size > 0
     and (every at in 0..text.size - 1 { not text[at].ends_page })
     and (contents.pause is :page) == text[text.size - 1].ends_page
 }
 
-spec fn ends_with_question(boxes: [Contents], words: [Word], choices: [Line]) -> Bool {
-  boxes.last() is some(last)
-    and last.choices == choices
-    and text_of(last).ends_with(words[question_start(words)..])
-    and leaves_question_whole(words, question_start(words))
+pub spec fn ends_with_question(boxes: [Contents], words: [Word], choices: [Line]) -> Bool {
+  last = boxes.last() else return false
+  (text, start) = (text_of(last), question_start(words))
+  last.choices == choices
+    and leaves_question_whole(words, start)
+    and words.size - start <= text.size
+    and text[text.size - (words.size - start)..] == words[start..]
 }
 
-spec fn keeps_colors(box: TextBox, earlier: [Contents]) -> Bool {
+pub spec fn keeps_colors(box: TextBox, earlier: [Contents]) -> Bool {
   open_after([], box.reopened + box.contents.pieces() + box.closed) == []
     and open_after([], box.reopened)
       == open_after([], earlier.flat_map(contents => contents.pieces()))

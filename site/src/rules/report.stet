@@ -1,14 +1,15 @@
 // Runs the pipeline over a whole script.
 import text_search
 import ./boxes { quoted }
-import ./fitting { TextBox, fit }
+import ./fitting { TextBox, ends_at_its_page, ends_with_question, fit, keeps_colors, text_of }
 import ./layout { Frame }
 import ./markup { Token, tokens_of }
+import ./notation { reads_as }
 import ./output { write_message }
 import ./problems { Problem, problems_in }
 import ./ruler { Ruler }
 import ./script { Message, read_script }
-import ./words { words_of }
+import ./words { Word, are_words_of, words_of }
 
 pub type Fitted {
   pub readonly message: Message,
@@ -23,15 +24,54 @@ pub type Fitted {
 pub data Report { messages: List<Fitted>, last_comments: List<Text> }
 
 pub fn fit_script(source: Str, frame: Frame, ruler: Ruler) -> Report {
+  // Every message that was read is fitted, in its order, and keeps the rules.
+  claim result.messages.map(fitted => fitted.message) == read_script(source).messages
+  claim result.last_comments == read_script(source).last_comments
+  claim every fitted in result.messages { fitted.keeps_rules(frame, ruler) }
+
   script = read_script(source)
-  messages = script.messages.map(message => fit_message(message, frame, ruler))
+  var messages = List<Fitted>()
+  for message in script.messages { messages.push(fit_message(message, frame, ruler)) }
   Report { messages, last_comments: script.last_comments }
 }
 
+spec fn Fitted.keeps_rules(self, frame: Frame, ruler: Ruler) -> Bool {
+  opaque
+  contents = @boxes.map(box => box.contents)
+  choices = contents.flat_map(it => it.choices)
+
+  (any words: List<Word> {
+    is_wording_of(words, @message.lines.join("\n"))
+      and contents.flat_map(text_of) == words
+      and (choices.is_empty() or ends_with_question(contents, words, choices))
+  })
+    and choices.size == @message.choices.size
+    and (every at, choice in choices { is_wording_of(choice, @message.choices[at]) })
+    and every at, box in @boxes {
+      box.fits == box.contents.deserves_mark(frame, ruler)
+        and (ends_at_its_page(box.contents) or not box.contents.choices.is_empty())
+        and keeps_colors(box, contents[..at])
+    }
+}
+
+spec fn is_wording_of(words: [Word], text: [u8]) -> Bool {
+  any tokens: List<Token> {
+    reads_as(text, text.size, tokens) and are_words_of(words, tokens)
+  }
+}
+
 fn fit_message(message: Message, frame: Frame, ruler: Ruler) -> Fitted {
+  claim result.message == message and result.keeps_rules(frame, ruler)
+
   tokens = tokens_of(message.text())
   choices = message.choices.map(choice => tokens_of(choice))
-  boxes = fit(words_of(tokens), choices.map(choice => words_of(choice)), frame, ruler)
+  (words, answers) = (words_of(tokens), choices.map(choice => words_of(choice)))
+  prove is_wording_of(words, message.lines.join("\n"))
+  prove every at, answer in answers { is_wording_of(answer, message.choices[at]) } by {
+    prove are_words_of(answer, choices[at])
+  }
+
+  boxes = fit(words, answers, frame, ruler)
   old_texts = [tokens] + choices
   under_choices = words_of(tokens_of(message.text_under_choices()))
   problems = problems_in(old_texts, under_choices, boxes.map(box => box.contents), frame, ruler)

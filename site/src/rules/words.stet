@@ -54,12 +54,15 @@ spec fn ends_in_word(tokens: [Token]) -> Bool {
   last.is_visible() or ends_in_word(tokens[..tokens.size - 1])
 }
 
-pub fn words_of(tokens: [Token]) -> List<Word> {
-  // Only spaces and old breaks are dropped. All else is kept, in its order.
-  claim result.flat_map(spelled) == tokens.filter(token => token is :piece(_) | :page_break)
+// Only spaces and old breaks are dropped, and all else is kept in its order. The words are parted
+// just where the writer put a space or a break between them.
+pub spec fn are_words_of(words: [Word], tokens: [Token]) -> Bool {
+  words.flat_map(spelled) == tokens.filter(token => token is :piece(_) | :page_break)
+    and words.flat_map(seen_in) == seen_of(tokens)
+}
 
-  // Words are parted just where the writer put a space or a break between them.
-  claim result.flat_map(seen_in) == seen_of(tokens)
+pub fn words_of(tokens: [Token]) -> List<Word> {
+  claim are_words_of(result, tokens)
 
   var words = List<Word>(), pieces = List<Piece>()
   var has_text = false, is_after_gap = false
