@@ -203,3 +203,15 @@ pub fn Piece.written(self) -> Text {
     :code(code) => "[{code}]"
   }
 }
+
+pub fn Token.written(self) -> Text {
+  claim result == spelling(self)
+
+  match self {
+    :piece(piece) => piece.written()
+    :space => " "
+    :line_break => "\n"
+    :box_break => "[box]"
+    :page_break => "[page]"
+  }
+}

@@ -1,57 +1,92 @@
 // Writes fitted boxes in the script's own notation, so that the result can be fitted again.
 import ./boxes { Line }
 import ./fitting { TextBox }
-import ./markup { Piece }
+import ./markup { Piece, Token }
 import ./script { Message, looks_special }
-import ./words { Word }
 
 pub fn write_message(message: Message, boxes: [TextBox]) -> Text {
-  var lines = copy message.comments
-  if message.heading is some(heading) { lines.push("@{heading.id} {heading.speaker}".trim_end()) }
-  for at, box in boxes { lines.append(write_box(box, is_last: at + 1 == boxes.size)) }
-
-  // With nothing under it, a heading would take the next message's text for its own.
-  if boxes.is_empty() { lines.extend(message.lines) }
-  lines.join("\n")
-}
-
-fn write_box(box: TextBox, is_last: Bool = false) -> List<Text> {
-  contents = box.contents
-  has_choices = not contents.choices.is_empty()
-  rows = contents.rows()
-  var lines = List<Text>()
-  for at, row in rows {
-    line = if at + 1 == rows.size { ending_with(row, box.closed) } else { row }
-    var text = write_line(line, shows_pages: has_choices)
-    if at == 0 { text = write_pieces(box.reopened) + text }
-
-    if at >= contents.lines.size {
-      lines.push("> {text}".trim_end())
-    } else if not text.is_empty() {
-      lines.push(if looks_special(text) { "\\{text}" } else { text })
+  var text = write_lines(message.comments)
+  if message.heading is some(heading) {
+    text += if heading.speaker.is_empty() {
+      "@{heading.id}\n"
+    } else {
+      "@{heading.id} {heading.speaker}\n"
     }
   }
 
-  if contents.pause is :page and not has_choices {
-    lines.push("[page]")
-  } else if not is_last {
-    lines.push("[box]")
+  for at, box in boxes { text += write_box(box, is_last: at + 1 == boxes.size) }
+
+  // With nothing under it, a heading would take the next message's text for its own.
+  if boxes.is_empty() { text += write_lines(message.lines) }
+  text
+}
+
+pub fn write_lines(lines: [Text]) -> Text {
+  var text = ""
+  for line in lines { text += "{line}\n" }
+  text
+}
+
+fn write_box(box: TextBox, is_last: Bool = false) -> Text {
+  rows = box.contents.rows()
+
+  // A page break ends its box. One that's caught up in a question is left where it was.
+  is_page = box.contents.choices.is_empty() and rows.last() is some(last) and ends_page(last)
+  var text = ""
+  for at, row in rows {
+    is_last_row = at + 1 == rows.size
+    var tokens = if at == 0 { as_tokens(box.reopened) } else { List<Token>() }
+    tokens.append(line_tokens(row))
+
+    // The colors are closed before any page break that follows the last word.
+    if is_last_row { tokens.append(as_tokens(box.closed)) }
+    if ends_page(row) and not (is_last_row and is_page) { tokens.push(:page_break) }
+    text += write_row(write_tokens(tokens), is_choice: at >= box.contents.lines.size)
   }
 
-  lines
+  if is_page { text += "[page]\n" } else if not is_last { text += "[box]\n" }
+
+  text
 }
 
-// The codes join the last word, so that they come before any page break that follows it.
-fn ending_with(take line: Line, codes: [Piece]) -> Line {
-  last = line.pop() else Word { pieces: [] }
-  line + [Word { ..last, pieces: last.pieces + codes }]
+fn ends_page(line: Line) -> Bool { line.last() is some(last) and last.ends_page }
+
+fn as_tokens(pieces: [Piece]) -> List<Token> { pieces.map(piece => Token.piece(piece)) }
+
+// This leaves out any page break after the last word.
+fn line_tokens(line: Line) -> List<Token> {
+  var tokens = List<Token>()
+  for at, word in line {
+    tokens.append(as_tokens(word.pieces))
+    if at + 1 < line.size {
+      if word.ends_page { tokens.push(:page_break) }
+      tokens.push(:space)
+    }
+  }
+
+  tokens
 }
 
-// A page break usually ends its box. One that's caught up in a question is left where it was.
-fn write_line(line: Line, shows_pages: Bool = false) -> Text {
-  line
-    .map(word => word.written() + if shows_pages and word.ends_page { "[page]" } else { "" })
-    .join(" ")
+fn write_row(text: Str, is_choice: Bool = false) -> Text {
+  if is_choice {
+    return if text.is_empty() { ">\n" } else { "> {text}\n" }
+  }
+
+  if text.is_empty() { return "" }
+  if looks_special(text) { "\\{text}\n" } else { "{text}\n" }
 }
 
-fn write_pieces(pieces: [Piece]) -> Text { pieces.map(piece => piece.written()).join("") }
+fn write_tokens(tokens: [Token]) -> Text {
+  var text = ""
+  for at, token in tokens {
+    // A stray backslash would turn a code that's been moved up against it into letters.
+    if at > 0 and tokens[at - 1] is :piece(:stray('\\')) and is_code(token) { text += " " }
+    text += token.written()
+  }
+
+  text
+}
+
+fn is_code(token: Token) -> Bool {
+  token is :piece(:open(_) | :close(_) | :code(_)) | :page_break
+}

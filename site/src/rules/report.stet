@@ -5,7 +5,7 @@ import ./fitting { TextBox, ends_at_its_page, ends_with_question, fit, keeps_col
 import ./layout { Frame }
 import ./markup { Token, tokens_of }
 import ./notation { reads_as }
-import ./output { write_message }
+import ./output { write_lines, write_message }
 import ./problems { Problem, problems_in }
 import ./ruler { Ruler }
 import ./script { Message, read_script }
@@ -86,8 +86,8 @@ fn count_old_breaks(tokens: [Token]) -> Int {
 
 pub fn Report.script(self) -> Text {
   var blocks = @messages.map(fitted => write_message(fitted.message, fitted.boxes))
-  if not @last_comments.is_empty() { blocks.push(@last_comments.join("\n")) }
-  blocks.map(block => block + "\n").join("\n")
+  if not @last_comments.is_empty() { blocks.push(write_lines(@last_comments)) }
+  blocks.join("\n")
 }
 
 // Whether someone who searched for these words would want this message. Old breaks and color codes

@@ -64,3 +64,12 @@ test "a form feed is a space, and can't hide the sign that a line begins with" {
   sign = each("@", ">", "//")
   expect refitted("a[page]\u{c}{sign}b\u{c}c") == "a\n[page]\n\\{sign}b c\n"
 }
+
+test "a stray backslash doesn't swallow a code that's moved up to it" {
+  (source, fitted) = each(
+    (`a\ [wait 5] b`, `a\ [wait 5] b`),
+    (`<red>a\`, `<red>a\ </red>`),
+    ("> a\\\n[page]", `> a\ [page]`),
+  )
+  expect refitted(source) == "{fitted}\n" and refitted(fitted) == "{fitted}\n"
+}
