@@ -3,8 +3,14 @@ import ./boxes { Line }
 import ./fitting { TextBox }
 import ./markup { Piece, Token }
 import ./script { Message, looks_special }
+import ./transcript {
+  box_text, lines_text, message_text, row_text, row_tokens, rows_text, tokens_text, word_tokens,
+}
+import ./words { spelled }
 
 pub fn write_message(message: Message, boxes: [TextBox]) -> Text {
+  claim result == message_text(message, boxes)
+
   var text = write_lines(message.comments)
   if message.heading is some(heading) {
     text += if heading.speaker.is_empty() {
@@ -14,7 +20,13 @@ pub fn write_message(message: Message, boxes: [TextBox]) -> Text {
     }
   }
 
-  for at, box in boxes { text += write_box(box, is_last: at + 1 == boxes.size) }
+  spec head = text
+  for at, box in boxes {
+    invariant text
+      == head.bytes + range_list(0, at).flat_map(i => box_text(boxes[i], i + 1 == boxes.size))
+
+    text += write_box(box, is_last: at + 1 == boxes.size)
+  }
 
   // With nothing under it, a heading would take the next message's text for its own.
   if boxes.is_empty() { text += write_lines(message.lines) }
@@ -22,18 +34,24 @@ pub fn write_message(message: Message, boxes: [TextBox]) -> Text {
 }
 
 pub fn write_lines(lines: [Text]) -> Text {
+  claim result == lines_text(lines)
+
   var text = ""
   for line in lines { text += "{line}\n" }
   text
 }
 
 fn write_box(box: TextBox, is_last: Bool = false) -> Text {
+  claim result == box_text(box, is_last)
+
   rows = box.contents.rows()
 
   // A page break ends its box. One that's caught up in a question is left where it was.
   is_page = box.contents.choices.is_empty() and rows.last() is some(last) and ends_page(last)
   var text = ""
   for at, row in rows {
+    invariant text == rows_text(box, at)
+
     is_last_row = at + 1 == rows.size
     var tokens = if at == 0 { as_tokens(box.reopened) } else { List<Token>() }
     tokens.append(line_tokens(row))
@@ -41,6 +59,7 @@ fn write_box(box: TextBox, is_last: Bool = false) -> Text {
     // The colors are closed before any page break that follows the last word.
     if is_last_row { tokens.append(as_tokens(box.closed)) }
     if ends_page(row) and not (is_last_row and is_page) { tokens.push(:page_break) }
+    prove tokens == row_tokens(box, at)
     text += write_row(write_tokens(tokens), is_choice: at >= box.contents.lines.size)
   }
 
@@ -55,8 +74,17 @@ fn as_tokens(pieces: [Piece]) -> List<Token> { pieces.map(piece => Token.piece(p
 
 // This leaves out any page break after the last word.
 fn line_tokens(line: Line) -> List<Token> {
+  claim result == word_tokens(line)
+
   var tokens = List<Token>()
   for at, word in line {
+    invariant tokens
+      == if at == line.size {
+        word_tokens(line)
+      } else {
+        line[..at].flat_map(it => spelled(it) + [Token.space])
+      }
+
     tokens.append(as_tokens(word.pieces))
     if at + 1 < line.size {
       if word.ends_page { tokens.push(:page_break) }
@@ -68,6 +96,8 @@ fn line_tokens(line: Line) -> List<Token> {
 }
 
 fn write_row(text: Str, is_choice: Bool = false) -> Text {
+  claim result == row_text(text, is_choice)
+
   if is_choice {
     return if text.is_empty() { ">\n" } else { "> {text}\n" }
   }
@@ -77,8 +107,12 @@ fn write_row(text: Str, is_choice: Bool = false) -> Text {
 }
 
 fn write_tokens(tokens: [Token]) -> Text {
+  claim result == tokens_text(tokens)
+
   var text = ""
   for at, token in tokens {
+    invariant text == tokens_text(tokens[..at])
+
     // A stray backslash would turn a code that's been moved up against it into letters.
     if at > 0 and tokens[at - 1] is :piece(:stray('\\')) and is_code(token) { text += " " }
     text += token.written()

@@ -9,6 +9,7 @@ import ./output { write_lines, write_message }
 import ./problems { Problem, problems_in }
 import ./ruler { Ruler }
 import ./script { Message, read_script }
+import ./transcript { lines_text, message_text }
 import ./words { Word, are_words_of, words_of }
 
 pub type Fitted {
@@ -85,6 +86,13 @@ fn count_old_breaks(tokens: [Token]) -> Int {
 }
 
 pub fn Report.script(self) -> Text {
+  // Each message is written once and in its order, with a blank line before the next.
+  claim result
+    == (
+      @messages.map(fitted => message_text(fitted.message, fitted.boxes))
+        + if @last_comments.is_empty() { [] } else { [lines_text(@last_comments)] }
+    ).join("\n")
+
   var blocks = @messages.map(fitted => write_message(fitted.message, fitted.boxes))
   if not @last_comments.is_empty() { blocks.push(write_lines(@last_comments)) }
   blocks.join("\n")

@@ -1,6 +1,7 @@
 // A script is a list of messages. Each has an optional "@id Speaker" line, its text, and any answer
 // choices, which begin with ">". A line that begins with "//" is a comment.
 import ./markup { tokens_of }
+import ./transcript { marks_line }
 
 pub data Script { messages: List<Message> = [], last_comments: List<Text> = [] }
 
@@ -244,4 +245,8 @@ fn Message.goes_on_with(self, entry: Entry, is_parted: Bool) -> Bool {
 }
 
 // Whether a line of dialogue would be mistaken for a heading, a choice or a comment.
-pub fn looks_special(line: Str) -> Bool { entry_of(line) is not :text | :blank }
+pub fn looks_special(line: Str) -> Bool {
+  claim result == marks_line(line)
+
+  entry_of(line) is not :text | :blank
+}
