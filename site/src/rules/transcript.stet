@@ -78,7 +78,7 @@ pub spec fn word_tokens(line: Line) -> [Token] {
   line[..line.size - 1].flat_map(word => spelled(word) + [Token.space]) + piece_tokens(last.pieces)
 }
 
-spec fn last_page(line: Line) -> [Token] {
+pub spec fn last_page(line: Line) -> [Token] {
   if line.last() is some(last) and last.ends_page { [Token.page_break] } else { [] }
 }
 
