@@ -18,11 +18,7 @@ pub fn Contents.pieces(self) -> List<Piece> { @words().flat_map(word => word.pie
 
 // A line as it's measured, written and drawn: its words, with one space between each two.
 pub fn spaced(line: [Word]) -> List<Piece> {
-  claim if line.is_empty() {
-    result.is_empty()
-  } else {
-    [Piece.letter(' ')] + result == line.flat_map(word => [Piece.letter(' ')] + word.pieces)
-  }
+  claim result == with_spaces(line)
 
   var pieces = List<Piece>()
   for at, word in line {
@@ -31,6 +27,11 @@ pub fn spaced(line: [Word]) -> List<Piece> {
   }
 
   pieces
+}
+
+pub spec fn with_spaces(line: [Word]) -> [Piece] {
+  first = line.first() else return []
+  first.pieces + line[1..].flat_map(word => [Piece.letter(' ')] + word.pieces)
 }
 
 // All that's measured in the box, with the spaces between its words.
@@ -60,8 +61,8 @@ pub fn quoted(line: [Word]) -> Text {
 
 // In a playthrough with these values, the font has every letter of the line, and they fit the room.
 spec fn is_within(line: [Word], room: Int, ruler: Ruler, values: Values) -> Bool {
-  spaced(line).sum(piece => ruler.font.span(drawn(piece, values))) <= room
-    and every piece in spaced(line) {
+  with_spaces(line).sum(piece => ruler.font.span(drawn(piece, values))) <= room
+    and every piece in with_spaces(line) {
       every letter in drawn(piece, values) { ruler.font.has(letter) }
     }
 }
@@ -100,7 +101,7 @@ spec fn Contents.has_page_among_choices(self) -> Bool {
 }
 
 spec fn is_covered(line: [Word], ruler: Ruler) -> Bool {
-  every piece in spaced(line) { ruler.covers(piece) }
+  every piece in with_spaces(line) { ruler.covers(piece) }
 }
 
 // How far the longest row reaches, with each placeholder at its widest.

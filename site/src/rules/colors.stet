@@ -5,6 +5,8 @@ import ./markup { Color, Piece }
 // The colors that are open after some pieces, outermost first. An end tag that doesn't match the
 // innermost color does nothing.
 pub spec fn open_after(open: [Color], pieces: [Piece]) -> [Color] {
+  claim every color in result { open.has(color) or pieces.has(:open(color)) }
+
   last = pieces.last() else return open
   before = open_after(open, pieces[..pieces.size - 1])
   match last {
@@ -35,7 +37,7 @@ pub fn colors_after(before: [Color], pieces: [Piece]) -> List<Color> {
 
 pub fn opening(colors: [Color]) -> List<Piece> {
   claim open_after([], result) == colors
-  claim every piece in result { piece is :open(_) }
+  claim result == colors.map(color => Piece.open(color))
 
   var codes = List<Piece>()
   for color in colors { codes.push(:open(color)) }
@@ -45,11 +47,12 @@ pub fn opening(colors: [Color]) -> List<Piece> {
 
 pub fn closing(colors: [Color]) -> List<Piece> {
   claim open_after(colors, result) == []
-  claim every piece in result { piece is :close(_) }
+  claim result == colors.reversed().map(color => Piece.close(color.tag))
 
   var codes = List<Piece>()
   for at, color in reverse colors {
     invariant open_after(colors, codes) == colors[..at]
+    invariant codes == colors[at..].reversed().map(it => Piece.close(it.tag))
 
     codes.push(:close(color.tag))
   }

@@ -36,7 +36,20 @@ pub fn fit(words: [Word], choices: [Line], frame: Frame, ruler: Ruler) -> List<T
   // No color leaks out of a box, and each box begins in the colors that the writer meant.
   claim every at, box in result { keeps_colors(box, all_contents[..at]) }
 
+  // Those on each box, in one piece for callers to pass on.
+  claim are_finished(result, frame, ruler)
+
   carry_colors(pour(words, choices, frame, ruler), frame, ruler)
+}
+
+// The rules of `fit` that are about each box's mark, page and colors.
+pub spec fn are_finished(boxes: [TextBox], frame: Frame, ruler: Ruler) -> Bool {
+  opaque
+  every at, box in boxes {
+    box.fits == box.contents.deserves_mark(frame, ruler)
+      and (ends_at_its_page(box.contents) or not box.contents.choices.is_empty())
+      and keeps_colors(box, boxes.map(it => it.contents)[..at])
+  }
 }
 
 pub spec fn text_of(contents: Contents) -> [Word] { contents.lines.flat_map(line => line) }
@@ -44,6 +57,7 @@ pub spec fn text_of(contents: Contents) -> [Word] { contents.lines.flat_map(line
 pub spec fn ends_at_its_page(contents: Contents) -> Bool {
   text = text_of(contents)
   text.size > 0
+    and (every line in contents.lines { line.size > 0 })
     and (every at in 0..text.size - 1 { not text[at].ends_page })
     and (contents.pause is :page) == text[text.size - 1].ends_page
 }
@@ -58,11 +72,16 @@ pub spec fn ends_with_question(boxes: [Contents], words: [Word], choices: [Line]
 }
 
 pub spec fn keeps_colors(box: TextBox, earlier: [Contents]) -> Bool {
-  open_after([], box.reopened + box.contents.pieces() + box.closed) == []
-    and open_after([], box.reopened)
-      == open_after([], earlier.flat_map(contents => contents.pieces()))
-    and (every piece in box.reopened { piece is :open(_) })
-    and every piece in box.closed { piece is :close(_) }
+  at_start = open_after([], earlier.flat_map(pieces_in))
+  at_end = open_after(at_start, pieces_in(box.contents))
+  open_after([], box.reopened + pieces_in(box.contents) + box.closed) == []
+    and open_after([], box.reopened) == at_start
+    and box.reopened == at_start.map(color => Piece.open(color))
+    and box.closed == at_end.reversed().map(color => Piece.close(color.tag))
+}
+
+pub spec fn pieces_in(contents: Contents) -> [Piece] {
+  (contents.lines + contents.choices).flat_map(row => row).flat_map(word => word.pieces)
 }
 
 fn pour(words: [Word], choices: [Line], frame: Frame, ruler: Ruler) -> List<Contents> {
@@ -80,6 +99,10 @@ fn pour(words: [Word], choices: [Line], frame: Frame, ruler: Ruler) -> List<Cont
     invariant boxes.flat_map(contents => contents.choices) == []
     invariant boxes.size == at
       and every i, box in boxes { text_of(box) == parts[i].map(it => it.word) }
+    invariant every box in boxes {
+      every line in box.lines { line.size > 0 }
+    }
+
     invariant every i, box in boxes { box.pause == parts[i][parts[i].size - 1].pause }
 
     boxes.push(wrap(part, frame, space))
@@ -103,6 +126,7 @@ fn pour(words: [Word], choices: [Line], frame: Frame, ruler: Ruler) -> List<Cont
 
 fn wrap(words: [Measured], frame: Frame, space: Int) -> Contents {
   claim text_of(result) == words.map(it => it.word) and result.choices.is_empty()
+  claim every line in result.lines { line.size > 0 }
   claim if words.last() is some(last) { result.pause == last.pause }
 
   parts = split_lines(words, frame, space)
@@ -124,12 +148,12 @@ pub fn carry_colors(boxes: [Contents], frame: Frame, ruler: Ruler) -> List<TextB
   var finished = List<TextBox>(), open = List<Color>()
   for at, contents in boxes {
     // The colors that are open are those that the message would have here if it had no breaks.
-    invariant open == open_after([], boxes[..at].flat_map(it => it.pieces()))
+    invariant open == open_after([], boxes[..at].flat_map(pieces_in))
 
     reopened = opening(open)
     open = colors_after(open, contents.pieces())
     closed = closing(open)
-    proof read_in_turn([], boxes[..at].flat_map(it => it.pieces()), contents.pieces())
+    proof read_in_turn([], boxes[..at].flat_map(pieces_in), contents.pieces())
     proof read_in_turn([], reopened, contents.pieces())
     finished.push(TextBox { reopened, contents, closed, fits: contents.fits(frame, ruler) })
   }

@@ -131,7 +131,7 @@ pub spec fn is_written_as(meant: [Token], escape: [u8], text: [u8]) -> Bool {
 
 proof fn reads_back_up_to(meant: [Token], escape: [u8], text: [u8], end: Int, tokens: [Token]) {
   require is_written_as(meant, escape, text) and reads_as(text, end, tokens)
-  claim meant.starts_with(tokens)
+  claim tokens.is_prefix_of(meant)
   claim tokens.is_empty() or end == escape.size + tokens.flat_map(spelling).size
   decreases tokens.size
 
@@ -139,7 +139,7 @@ proof fn reads_back_up_to(meant: [Token], escape: [u8], text: [u8], end: Int, to
   earlier = tokens[..tokens.size - 1]
   prove every start in 0..end {
     if reads_as(text, start, earlier) and begins_with(text[start..], last, end - start) {
-      meant.starts_with(tokens) and end == escape.size + tokens.flat_map(spelling).size
+      tokens.is_prefix_of(meant) and end == escape.size + tokens.flat_map(spelling).size
     }
   } by {
     reads_back_up_to(meant, escape, text, start, earlier)

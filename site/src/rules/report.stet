@@ -1,7 +1,7 @@
 // Runs the pipeline over a whole script.
 import text_search
-import ./boxes { quoted }
-import ./fitting { TextBox, ends_at_its_page, ends_with_question, fit, keeps_colors, text_of }
+import ./boxes { Contents, quoted }
+import ./fitting { TextBox, are_finished, ends_with_question, fit, text_of }
 import ./layout { Frame }
 import ./markup { Token, tokens_of }
 import ./notation { reads_as }
@@ -36,26 +36,26 @@ pub fn fit_script(source: Str, frame: Frame, ruler: Ruler) -> Report {
   Report { messages, last_comments: script.last_comments }
 }
 
-spec fn Fitted.keeps_rules(self, frame: Frame, ruler: Ruler) -> Bool {
+// The rules of `fit`, for the text that the message was written with.
+pub spec fn Fitted.keeps_rules(self, frame: Frame, ruler: Ruler) -> Bool {
   opaque
-  contents = @boxes.map(box => box.contents)
-  choices = contents.flat_map(it => it.choices)
+  has_wording(@boxes.map(box => box.contents), @message) and are_finished(@boxes, frame, ruler)
+}
 
-  (any words: List<Word> {
-    is_wording_of(words, @message.lines.join("\n"))
-      and contents.flat_map(text_of) == words
-      and (choices.is_empty() or ends_with_question(contents, words, choices))
-  })
-    and choices.size == @message.choices.size
-    and (every at, choice in choices { is_wording_of(choice, @message.choices[at]) })
-    and every at, box in @boxes {
-      box.fits == box.contents.deserves_mark(frame, ruler)
-        and (ends_at_its_page(box.contents) or not box.contents.choices.is_empty())
-        and keeps_colors(box, contents[..at])
+// The boxes have just the message's words and choices, and the last has its question.
+spec fn has_wording(boxes: [Contents], message: Message) -> Bool {
+  opaque
+  choices = boxes.flat_map(box => box.choices)
+  choices.size == message.choices.size
+    and (every at, choice in choices { is_wording_of(choice, message.choices[at]) })
+    and any words: List<Word> {
+      is_wording_of(words, message.lines.join("\n"))
+        and boxes.flat_map(text_of) == words
+        and (choices.is_empty() or ends_with_question(boxes, words, choices))
     }
 }
 
-spec fn is_wording_of(words: [Word], text: [u8]) -> Bool {
+pub spec fn is_wording_of(words: [Word], text: [u8]) -> Bool {
   any tokens: List<Token> {
     reads_as(text, text.size, tokens) and are_words_of(words, tokens)
   }
@@ -73,6 +73,10 @@ fn fit_message(message: Message, frame: Frame, ruler: Ruler) -> Fitted {
   }
 
   boxes = fit(words, answers, frame, ruler)
+  spec contents = boxes.map(box => box.contents)
+  prove contents.flat_map(text_of) == words and contents.flat_map(it => it.choices) == answers
+  prove has_wording(contents, message)
+
   old_texts = [tokens] + choices
   under_choices = words_of(tokens_of(message.text_under_choices()))
   problems = problems_in(old_texts, under_choices, boxes.map(box => box.contents), frame, ruler)
