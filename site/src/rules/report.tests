@@ -73,3 +73,52 @@ test "a stray backslash doesn't swallow a code that's moved up to it" {
   )
   expect refitted(source) == "{fitted}\n" and refitted(fitted) == "{fitted}\n"
 }
+
+table Scrap  | text: Str {
+  word       | "no"
+  long       | "xxxxxxxxxxxxxxxxxxxxxxxxxxxxxx"
+  space      | " "
+  tab        | "\t"
+  form_feed  | "\u{c}"
+  line       | "\n"
+  windows    | "\r\n"
+  break_code | "[BR]"
+  at_sign    | "@"
+  arrow      | ">"
+  slashes    | "//"
+  backslash  | "\\"
+  brace      | `{`
+  bracket    | "["
+  hero       | `{hero}`
+  wait       | "[wait 5]"
+  red        | "<red>"
+  end_red    | "</red>"
+  page       | "[page]"
+}
+
+// Each message's heading, its number of choices, and its letters, codes and pages without colors.
+fn outline(report: Report) -> List<(Text, Int, List<Text>)> {
+  report.messages.map(fitted => {
+    var marks = List<Text>()
+    for word in fitted.boxes.flat_map(box => box.contents.words()) {
+      for piece in word.pieces {
+        if piece is not :open(_) | :close(_) { marks.push(piece.written()) }
+      }
+
+      if word.ends_page { marks.push("[page]") }
+    }
+
+    (fitted.message.heading?.id else "none", Int(fitted.message.choices.size), marks)
+  })
+}
+
+test "however garbled a script is, the fitted one is read as the same messages" (
+  scraps: List<Scrap>,
+) {
+  source = scraps.map(scrap => "{scrap.text}").join("")
+  frame = Frame { width: 32, lines: 2, choice_indent: 2 }
+  first = fit_script(source, frame, counting_ruler())
+  second = fit_script(first.script(), frame, counting_ruler())
+  expect outline(second) == outline(first)
+  expect second.script() == first.script()
+}
