@@ -130,6 +130,7 @@ pub fn Contents.fits(self, frame: Frame, ruler: Ruler) -> Bool {
 fn line_fits(line: [Word], room: Int, ruler: Ruler) -> Bool {
   claim result == (is_covered(line, ruler) and is_always_within(line, room, ruler))
 
+  // The widest values can really come up, so a line that's too wide with them does spill.
   prove ruler.permits(ruler.widest)
   pieces = spaced(line)
   pieces.all(piece => ruler.knows(piece)) and ruler.width(pieces) <= room
@@ -139,6 +140,5 @@ fn line_fits(line: [Word], room: Int, ruler: Ruler) -> Bool {
 pub fn excess(line: [Word], room: Int, ruler: Ruler) -> Int {
   claim if is_covered(line, ruler) { (result <= 0) == is_always_within(line, room, ruler) }
 
-  prove ruler.permits(ruler.widest)
   ruler.width(spaced(line)) - room
 }

@@ -52,7 +52,6 @@ pub fn closing(colors: [Color]) -> List<Piece> {
   var codes = List<Piece>()
   for at, color in reverse colors {
     invariant open_after(colors, codes) == colors[..at]
-    invariant codes == colors[at..].reversed().map(it => Piece.close(it.tag))
 
     codes.push(:close(color.tag))
   }

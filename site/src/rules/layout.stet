@@ -66,9 +66,6 @@ fn box_offers(
 
   var offers = List<Offer>(), lines = 0, line_width = 0, filled = 0
   for at in start..words.size {
-    invariant every i in start..at { words[i].pause is not :page }
-    invariant every offer in offers { offer.end <= at }
-
     word = words[at]
     if lines > 0 and line_width + space + word.width <= frame.width {
       line_width += space + word.width

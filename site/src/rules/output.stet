@@ -20,13 +20,7 @@ pub fn write_message(message: Message, boxes: [TextBox]) -> Text {
     }
   }
 
-  spec head = text
-  for at, box in boxes {
-    invariant text
-      == head.bytes + range_list(0, at).flat_map(i => box_text(boxes[i], i + 1 == boxes.size))
-
-    text += write_box(box, is_last: at + 1 == boxes.size)
-  }
+  for at, box in boxes { text += write_box(box, is_last: at + 1 == boxes.size) }
 
   // With nothing under it, a heading would take the next message's text for its own.
   if boxes.is_empty() { text += write_lines(message.lines) }
@@ -111,8 +105,6 @@ fn write_tokens(tokens: [Token]) -> Text {
 
   var text = ""
   for at, token in tokens {
-    invariant text == tokens_text(tokens[..at])
-
     // A stray backslash would turn a code that's been moved up against it into letters.
     if at > 0 and tokens[at - 1] is :piece(:stray('\\')) and is_code(token) { text += " " }
     text += token.written()

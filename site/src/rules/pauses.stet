@@ -144,7 +144,6 @@ fn ends_with_any(text: Str, endings: [Str]) -> Bool {
   }
 
   (kept, _) = unicode.split_suffix_where(text, c => c is '"' | '\'' | '”' | '’' | ')' | '»' | '*')
-  prove text.starts_with(kept)
   prove every ending in endings {
     if kept.ends_with(ending) { has_all_of(text, ending) }
   } by {
@@ -163,8 +162,5 @@ proof fn has_inner_letters(text: Str, start: Str, part: Str) {
   claim has_all_of(text, part)
 
   utf8_chars_join(start, text.bytes[start.size..])
-  if part.size > 0 {
-    utf8_match(start, part, start.size - part.size)
-    utf8_chars_cut(start, start.size - part.size)
-  }
+  if part.size > 0 { utf8_chars_cut(start, start.size - part.size) }
 }

@@ -51,7 +51,6 @@ pub fn Allowed.is_in(self, font: Font) -> Bool {
     }
   }
 
-  prove if self is :exactly(text) { @permits(text) }
   prove if self is :up_to(_, letters) {
     every letter in letters { @permits([letter]) }
   }

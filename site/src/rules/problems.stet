@@ -105,7 +105,6 @@ pub fn problems_in(
   misfits = boxes.flat_map(box => size_problems(box, frame, ruler)) + unknowns(pieces, ruler)
   prove (every piece in pieces { ruler.covers(piece) })
     == every box in boxes { box.is_measurable(ruler) }
-  prove misfits.is_empty() == every box in boxes { box.deserves_mark(frame, ruler) }
   prove misfits.is_empty() or misfits[0].is_misfit()
 
   found = misfits

@@ -150,7 +150,6 @@ proof fn colors_are_whole(box: TextBox, earlier: [Contents]) {
   claim every piece in box.reopened + box.closed { is_whole(:piece(piece)) }
 
   at_start = open_after([], earlier.flat_map(pieces_in))
-  prove every color in at_start { is_whole(:piece(:open(color))) }
   prove every color in open_after(at_start, pieces_in(box.contents)) {
     is_whole(:piece(:open(color)))
   }

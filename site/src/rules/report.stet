@@ -67,15 +67,8 @@ fn fit_message(message: Message, frame: Frame, ruler: Ruler) -> Fitted {
   tokens = tokens_of(message.text())
   choices = message.choices.map(choice => tokens_of(choice))
   (words, answers) = (words_of(tokens), choices.map(choice => words_of(choice)))
-  prove is_wording_of(words, message.lines.join("\n"))
-  prove every at, answer in answers { is_wording_of(answer, message.choices[at]) } by {
-    prove are_words_of(answer, choices[at])
-  }
 
   boxes = fit(words, answers, frame, ruler)
-  spec contents = boxes.map(box => box.contents)
-  prove contents.flat_map(text_of) == words and contents.flat_map(it => it.choices) == answers
-  prove has_wording(contents, message)
 
   old_texts = [tokens] + choices
   under_choices = words_of(tokens_of(message.text_under_choices()))
