@@ -20,7 +20,11 @@ pub type Token = piece(Piece) | space | line_break | box_break | page_break
 // The text after a token.
 data Scanned { token: Token, rest: Str }
 
-pub fn Piece.is_visible(self) -> Bool { self is :letter(_) | :placeholder(_) | :stray(_) }
+pub fn Piece.is_visible(self) -> Bool {
+  claim result == (self is not :open(_) | :close(_) | :code(_))
+
+  self is :letter(_) | :placeholder(_) | :stray(_)
+}
 
 // Whether this is a code such as [wait 30], at which the game holds the text for a moment.
 pub fn Piece.is_wait(self) -> Bool {

@@ -1,6 +1,7 @@
 // A script is a list of messages. Each has an optional "@id Speaker" line, its text, and any answer
 // choices, which begin with ">". A line that begins with "//" is a comment.
-import ./markup { tokens_of }
+import ./markup { Token, tokens_of }
+import ./notation { reads_as }
 import ./transcript { marks_line }
 
 pub data Script { messages: List<Message> = [], last_comments: List<Text> = [] }
@@ -236,6 +237,11 @@ spec fn leads_on(line: Str, is_choice_next: Bool) -> Bool {
 }
 
 fn has_words(line: Str) -> Bool {
+  claim any tokens: List<Token> {
+    reads_as(line, line.size, tokens)
+      and result == any token in tokens { token is :piece(piece) and piece.is_visible() }
+  }
+
   tokens_of(line).any(token => token is :piece(piece) and piece.is_visible())
 }
 

@@ -55,10 +55,19 @@ spec fn ends_in_word(tokens: [Token]) -> Bool {
 }
 
 // Only spaces and old breaks are dropped, and all else is kept in its order. The words are parted
-// just where the writer put a space or a break between them.
+// just where the writer put a space or a break between them, and codes only stand alone at the
+// start of a page.
 pub spec fn are_words_of(words: [Word], tokens: [Token]) -> Bool {
   words.flat_map(spelled) == tokens.filter(token => token is :piece(_) | :page_break)
     and words.flat_map(seen_in) == seen_of(tokens)
+    and every at in 1..words.size { words[at].is_visible() or words[at - 1].ends_page }
+}
+
+// Whether there's something to see before the next page break.
+spec fn has_text_ahead(tokens: [Token]) -> Bool {
+  first = tokens.first() else return false
+  first is not :page_break
+    and ((first is :piece(piece) and piece.is_visible()) or has_text_ahead(tokens[1..]))
 }
 
 pub fn words_of(tokens: [Token]) -> List<Word> {
@@ -71,6 +80,11 @@ pub fn words_of(tokens: [Token]) -> List<Word> {
       == tokens[..at].filter(it => it is :piece(_) | :page_break)
     invariant words.flat_map(seen_in) + seen_in(Word { pieces }) == seen_of(tokens[..at])
     invariant has_text == Word { pieces }.is_visible() and (has_text or not is_after_gap)
+    invariant every i in 1..words.size { words[i].is_visible() or words[i - 1].ends_page }
+    invariant if words.last() is some(last) {
+      last.ends_page or has_text or has_text_ahead(tokens[at..])
+    }
+
     invariant ends_in_word(tokens[..at]) == (has_text and not is_after_gap)
 
     match token {
@@ -99,9 +113,12 @@ pub fn words_of(tokens: [Token]) -> List<Word> {
 // and a wait belong to the first, and so does any code that has no word left to go with.
 fn begins_word(piece: Piece, ahead: [Token]) -> Bool {
   claim if piece.is_visible() and ahead.first() == Token.piece(piece) { result }
+  claim if result { has_text_ahead(ahead) }
 
   if piece is :close(_) or piece.is_wait() { return false }
-  for token in ahead {
+  for at, token in ahead {
+    invariant has_text_ahead(ahead) == has_text_ahead(ahead[at..])
+
     if token is :page_break { return false }
     if token is :piece(next) and next.is_visible() { return true }
   }
