@@ -34,30 +34,49 @@ The page opens on a sample. On the left, set the size of the game's box, and pas
 
 ## The rules, and how they're checked
 
-These are proved for every message, once it has been read into words. Most of the claims are on `fit`,
-in [fitting.stet](site/src/rules/fitting.stet).
+These are proved for every script, from its text to the fitted script, with the two tables as they
+were read. Start with the claims on `fit`, in [fitting.stet](site/src/rules/fitting.stet), and on
+`fit_script` and `Report.script`, in [report.stet](site/src/rules/report.stet).
+[promises.stet](site/src/rules/promises.stet) has those on the text that ships.
 
-- **A box that's marked as fitting holds its text.** It has no more lines than the game's box, the
-  font has every letter, and no line is too wide, for any values that the placeholders are allowed.
-  Each finished box is measured to decide its mark, and the proof is that this measure can be trusted.
-- **No word or control code is lost, split or reordered.** Removing the old breaks drops only those
-  and spaces, and the boxes hold exactly the words and choices that went in. Deciding where one word
-  ends and the next begins is only tested.
-- **A color that crosses boxes is closed and reopened.** No color is left open at the end of a box,
-  and each box begins in the colors that the unbroken message has there.
+- **A box is marked as fitting just when it holds its text.** It has no more lines than the game's
+  box, the font has every letter, and no line is too wide, for any values that the placeholders are
+  allowed. The only others turned down have a half-written code, a placeholder with no values, or a
+  `[page]` among a question and its choices. Each finished box is measured to decide its mark, and
+  one that fits is written with just the letters and spaces that were measured. Choosing breaks so
+  that boxes do fit is only tested.
+- **A box that doesn't fit puts its message on the list of rewrites,** and never as one that only
+  reads badly. What the advice says, and the problems of boxes that do fit, are only tested.
+- **No word or control code is lost, split or reordered.** Each line of dialogue and each choice goes
+  into one message, and a whole code is always read as that code. Only spaces and old breaks are
+  dropped, and words are parted just where the writer parted them. Every box is written, in order,
+  with all of its letters, codes and `[page]`s. The text of a row in a box that fits can't be read
+  back as anything else, and a line of dialogue is never written so that it begins like a heading,
+  a choice or a comment. Which word a lone code joins is only tested.
+- **A `[page]` ends its box,** and comes after the colors are closed. One in a box with choices stays
+  where it was, and that box is never marked as fitting.
+- **A color that crosses boxes is closed and reopened.** Each box is written to begin in the colors
+  that the unbroken message has there, and to leave none open. No other code is added.
 - **A question stays with its answer choices,** all in the message's last box, even if that box then
-  doesn't fit. Finding where the question begins, and which choices belong to the message, is only
-  tested.
+  doesn't fit. Only a heading or a blank line begins a message, and a blank line never leaves choices
+  with no words above them. The last box has the last word on the last page that ends in a question
+  mark, or if none does, the last word. It has the rest of that word's sentence too, back to a
+  `[page]` or a word with `.`, `!`, `?` or `…` in it. Whether such a stop really ends a sentence is a
+  guess, which is only tested.
 
 The rest is only tested:
 
-- Reading the script and the tables, and writing the fitted script. A separate player reads back the
-  output for generated scripts, and checks the words, colors, widths and questions. Fitting that output
-  again has to change nothing. Deciding which lines make up a message is part of this: generated
-  questions have to keep all their choices, whatever old breaks, codes and blank lines lie among them.
+- Reading the two tables. Generated tables are checked against every value that their text allows.
+- That a blank line does end a message, and how a heading is cut into an id and a speaker.
+- That the fitted script as a whole is read back as the same messages, and that fitting it again
+  changes nothing. The exception is a half-written code whose parts come together (see below). A
+  separate player reads back the output for generated scripts and questions, and checks the words,
+  colors, widths and choices.
 - That the breaks are good ones. On short generated messages, they're compared with every possible
   split: if any fits then the chosen one does, with the fewest boxes that end mid-clause.
-- Which places count as pauses, the list of rewrites, and all that the page shows.
+- Which places count as pauses, and all that the page shows, saves and downloads.
+
+The proofs are about runs that finish, and don't rule out a panic.
 
 ## Where the brief was silent
 
@@ -67,15 +86,18 @@ The rest is only tested:
   quotes the first three words of what was taken for it.
 - A single capital and a full stop, after a word that ends in a digit or a placeholder, is read as a
   price. So the stop in `50 G.` counts as it would in `50 gold.`, whatever colors or codes are there.
+  So does the initial in `{hero} J. Voss`, which can cut a question short.
 - A message ends at a blank line or at the next `@`. Its comments are moved above it. But blank lines
   never part a choice from the question or choice above it, even with lines of nothing but codes between.
 - The lines under a choice go on with it, up to a blank line, a `>` or an `@`. All the old breaks in a
   choice are removed, counted and checked for a hyphen, and a `[page]` there is reported. Words under
   the last choice are joined too, but listed as "Reads badly", in case they were meant as a new message.
-- Lines break only at spaces, and a run of spaces becomes one. A code that stands alone joins the next
-  word, but a wait or the end of a color joins the one before.
+- Lines break only at spaces, and a run of spaces, tabs or form feeds becomes one. A code that
+  stands alone joins the next word, but a wait or the end of a color joins the one before.
 - A letter with no width, a placeholder with no values or a half-written code keeps its box from being
   marked as fitting. A letter that's given two widths gets the greater.
+- A stray backslash is kept a space away from a code after it, which it would otherwise turn into
+  letters.
 - A code has to end on its own line. One that an old break cuts in two is listed as "Broken code", and
   its halves are fitted as words. If they land on one line, a second fit reads them as a code.
 - An old break after a hyphen becomes a space, and is listed for a person to look at.
@@ -86,7 +108,9 @@ The rest is only tested:
 ## The code
 
 In site/src, rules/ has the pipeline as plain functions, drawing/ turns boxes into pixels, and views/
-has the page. workspace.stet holds the state.
+has the page. workspace.stet holds the state. In rules/, notation.stet, transcript.stet and
+promises.stet are only for the proofs. They repeat some of the reader and the writer on purpose, so
+keep them apart.
 
 The page uses Stet's look, panes, code_view, data_table, uploads, icons, tabs, menus, dialog and
 toasts. It leaves out these parts:
