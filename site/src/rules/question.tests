@@ -20,6 +20,18 @@ test "a hesitation or an initial doesn't cut a question short" {
   expect question_in("So do I. Will you stay?") == "Will you stay?"
 }
 
+test "a full stop that can't end a sentence doesn't cut a question short" {
+  question = each(
+    "Will you take this to the old . . . wizard?",
+    "Have you come all this way to see...Dr. Voss?",
+    "Will you carry this to my old friend—Mr. Voss?",
+    "Will you carry this to Madame É. Voss?",
+    "Would you like to borrow and read Vol. 2?",
+    "Will you sell it for approx. 50 G?",
+  )
+  expect question_in("Hello. {question}") == question
+}
+
 test "with no question mark on the last page, it's the last sentence" {
   expect question_in("Hello. Pick a door.") == "Pick a door."
   expect question_in("Lost?[page]I see. Pick a door.") == "Pick a door."
