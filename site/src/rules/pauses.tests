@@ -88,3 +88,44 @@ test "after an amount, a capital and a full stop pause as any word would, and on
 test "other abbreviations after an amount still cling to the next word" {
   expect pauses_in(words_in("50 {each("g.", "U.S.", "Mt.", "(G.")} Rice"))[1] is :clinging
 }
+
+table Joint | text: Str {
+  dash      | "—"
+  short     | "–"
+  hyphens   | "--"
+  dots      | "..."
+  ellipsis  | "…"
+}
+
+table Shortened | text: Str {
+  title         | "Dr."
+  quoted        | "\"Mrs."
+  number        | "No."
+  initial       | "J."
+  initials      | "U.S."
+  whole_word    | "Ned."
+}
+
+test "a full stop pauses the same, with or without a space after the dash or ellipsis before it" (
+  joint: Joint,
+  word: Shortened,
+  next: Next,
+  code: Code,
+) {
+  rest = "{code.text}{word.text} {next.text} now."
+  expect pauses_in(words_in("See{joint.text}{rest}"))
+    == pauses_in(words_in("See{joint.text} {rest}"))[1..]
+}
+
+test "a spaced ellipsis holds together, and pauses as any other would" (next: Next, code: Code) {
+  (start, end) = (each("Well", "Well ", "Dr. No "), "{each("", "\"")}{code.text} {next.text} now.")
+  spaced = pauses_in(words_in("{start}. . .{end}"))
+  expect spaced.last_items(3) == pauses_in(words_in("{start}...{end}")).last_items(3)
+  expect spaced[..spaced.size - 3].all(pause => pause is :clinging)
+}
+
+test "a capital of any alphabet pauses as an English one does" (before: Before, next: Next) {
+  (start, end) = ("Pay {before.text} ", ". {next.text} now.")
+  expect pauses_in(words_in("{start}{each("É", "Ø", "Ł", "Ω", "Ж", "Ｇ")}{end}"))
+    == pauses_in(words_in("{start}E{end}"))
+}
