@@ -13,8 +13,10 @@ pub table Pause | is_natural: Bool | box_cost: Int | line_cost: Int {
   clinging      | false            | 400           | 900
 }
 
+// These seldom end a sentence. Those that often do, such as "Jr." and "Exp.", are left out.
 const titles = """
-  mr mrs ms dr prof rev fr st mt lt sgt capt col gen maj cmdr adm gov lv vs e.g i.e
+  mr mrs ms mme mlle dr prof rev fr st mt pvt cpl lt sgt capt cpt col gen maj cmdr adm gov lv lvl
+  vol ch approx vs e.g i.e
   """.words()
   .list()
 
@@ -68,23 +70,24 @@ fn pause_after(earlier: [Word], word: Word, text: Str, next: Str) -> Pause {
 
   if word.ends_page { return :page }
   if next.is_empty() { return :sentence }
-  if is_abbreviation(text, next) and not is_unit(earlier, text) { return :clinging }
-  if punctuated_pause(word, text, next) is some(pause) { return pause }
+  if text.ends_with(".") and is_spaced_dot(next) { return :clinging }
+  if is_abbreviation(last_part(text), next) and not is_unit(earlier, text) { return :clinging }
+  if punctuated_pause(earlier, word, text, next) is some(pause) { return pause }
   if word.pieces.last_where(piece => piece.is_visible() or piece.is_wait()) is some(:code(_)) {
     return :clause
   }
 
   if clause_starters.has(bare(next)) or next.starts_with("—") { return :clause }
-  if clinging_words.has(bare(text)) { return :clinging }
+  if clinging_words.has(bare(text)) or is_spaced_dot(next) { return :clinging }
   if phrase_starters.has(bare(next)) { :phrase } else { :word }
 }
 
-fn punctuated_pause(word: Word, text: Str, next: Str) -> Pause? {
+fn punctuated_pause(earlier: [Word], word: Word, text: Str, next: Str) -> Pause? {
   claim result != :page
   claim if result == :sentence { utf8_chars(text).any(is_stop) }
 
   next_letter = next.char_list().first_where(unicode.is_word_char) else 'A'
-  if ends_with_any(text, ["...", "…"]) {
+  if ends_with_any(text, ["...", "…"]) or ends_spaced_ellipsis(earlier, text) {
     // A capital isn't enough here, or `Will you marry... Celes?` would lose most of its question.
     is_fresh_start = unicode.is_upper(next_letter) and sentence_starters.has(bare(next).cut('\'').0)
     return if is_fresh_start { :sentence } else { :clause }
@@ -99,18 +102,41 @@ fn punctuated_pause(word: Word, text: Str, next: Str) -> Pause? {
   if ends_with_any(text, [",", ";", ":", "—", "–", "--", "♪"]) { :clause } else { none }
 }
 
+// Whether a word begins with one of the dots of ". . .".
+fn is_spaced_dot(text: Str) -> Bool { text.starts_with(".") and not text.starts_with("..") }
+
+fn ends_spaced_ellipsis(earlier: [Word], text: Str) -> Bool {
+  is_spaced_dot(text)
+    and ends_with_any(text, ["."])
+    and bare(text).is_empty()
+    and earlier.last() is some(before)
+    and plain_text(before).ends_with(".")
+}
+
+// A dash or an ellipsis often has no space after it, as in "see...Dr. Voss".
+fn last_part(text: Str) -> Str {
+  var part = text
+  for joint in ["—", "–", "--", "...", "…"] {
+    while part.cut_text(joint).1 is some(rest) { part = rest }
+  }
+
+  part
+}
+
 fn is_abbreviation(text: Str, next: Str) -> Bool {
   if not text.ends_with(".") or text.ends_with("..") { return false }
   name = bare(text)
   if name == "no" { return next[0].is_digit() }
-  is_initial = name.split('.').all(part => part.size == 1 and part[0] is 'a'..='z')
+  is_initial = name.split('.').all(
+    part => part.char_list()[..] is [letter] and (letter is 'a'..='z' or unicode.is_upper(letter))
+  )
   titles.has(name)
     or (is_initial and (next.ends_with(".") or not sentence_starters.has(bare(next))))
 }
 
 // The "G." of "50 G." or "{price} G." isn't an initial.
 fn is_unit(earlier: [Word], text: Str) -> Bool {
-  if text.size != 2 or text[0] is not 'A'..='Z' or text[1] != '.' { return false }
+  if not (text.char_list()[..] is [letter, '.'] and unicode.is_upper(letter)) { return false }
   before = earlier.last_where(word => word.is_visible()) else return false
   match before.pieces.last_where(piece => piece.is_visible()) {
     some(:placeholder(_)) => true
