@@ -32,6 +32,16 @@ test "a full stop that can't end a sentence doesn't cut a question short" {
   expect question_in("Hello. {question}") == question
 }
 
+test "a question mark counts though something is written straight after it" {
+  question = each(`Will you stay?{heart} It's cheap. Really.`, "Will you stay?...No rush. Really.")
+  expect question_in("Hello. {question}") == question
+}
+
+test "question marks that stand for a name don't ask anything" {
+  expect question_in("Hello. Will you go in? It's ???'s house.")
+    == "Will you go in? It's ???'s house."
+}
+
 test "with no question mark on the last page, it's the last sentence" {
   expect question_in("Hello. Pick a door.") == "Pick a door."
   expect question_in("Lost?[page]I see. Pick a door.") == "Pick a door."
