@@ -183,6 +183,9 @@ table Mark | text: Str {
   spaced   | " ?"
   colored  | "<red>?</red>"
   code     | "? [menu 2]"
+  symbol   | `?{hero}`
+  run_on   | "?...so"
+  aside    | "?(Y/N)"
 }
 
 type Middles = List<Middle> where it.size <= 4

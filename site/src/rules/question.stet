@@ -37,17 +37,17 @@ pub spec fn leaves_question_whole(words: [Word], start: Int) -> Bool {
       or not words[start].is_visible())
 }
 
-// The last word on the last page that ends in a question mark, or if none does, the last word.
+// The last word on the last page that has a question mark, or if none does, the last word.
 spec fn is_key_word(words: [Word], at: Int) -> Bool {
   require 0 <= at < words.size
 
   is_on_last_page(words, at)
-    and if words[at].has_final_question_mark() {
-      every later in at + 1..words.size { not words[later].has_final_question_mark() }
+    and if words[at].has_question_mark() {
+      every later in at + 1..words.size { not words[later].has_question_mark() }
     } else {
       (every later in at + 1..words.size { not words[later].is_visible() })
         and every other in 0..words.size {
-          not (is_on_last_page(words, other) and words[other].has_final_question_mark())
+          not (is_on_last_page(words, other) and words[other].has_question_mark())
         }
     }
 }

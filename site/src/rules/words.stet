@@ -7,19 +7,22 @@ pub data Word { pieces: List<Piece>, ends_page: Bool = false }
 
 pub fn Word.is_visible(self) -> Bool { @pieces.any(piece => piece.is_visible()) }
 
-// Whether a question mark follows the last letter, digit or placeholder in the word.
+// Whether the word has a question mark, other than in front of it, as in "???'s".
 pub fn Word.asks(self) -> Bool {
-  claim result == @has_final_question_mark()
+  claim result == @has_question_mark()
 
   @pieces.last_where(piece => piece is :letter('?') or is_spoken(piece)) is some(:letter('?'))
 }
 
-pub spec fn Word.has_final_question_mark(self) -> Bool {
+pub spec fn Word.has_question_mark(self) -> Bool {
   any at in 0..@pieces.size {
-    @pieces[at] is :letter('?') and every later in at + 1..@pieces.size {
-      @pieces[later] is not :placeholder(_)
-        and not (@pieces[later] is :letter(letter) and unicode.is_word_char(letter))
-    }
+    @pieces[at] is :letter('?') and (is_silent(@pieces[at + 1..]) or not is_silent(@pieces[..at]))
+  }
+}
+
+spec fn is_silent(pieces: [Piece]) -> Bool {
+  every piece in pieces {
+    piece is not :placeholder(_) and not (piece is :letter(letter) and unicode.is_word_char(letter))
   }
 }
 
