@@ -5,7 +5,7 @@ import ./helpers { ruler_of }
 import ./layout { Frame }
 import ./report { fit_script }
 
-const widths = "il.,! 2\nabcdefghknorstuvy?@> 5\nmwYSN 8\nspace 3"
+const widths = "il.,! 2\nabcdefghknorstuvy?@>(/) 5\nmwYSN 8\nspace 3"
 const placeholders = "hero = lil | up to 3 of i m"
 
 fn letter_width(letter: Char) -> Int {

@@ -11,7 +11,8 @@ pub fn Word.is_visible(self) -> Bool { @pieces.any(piece => piece.is_visible()) 
 pub fn Word.asks(self) -> Bool {
   claim result == @has_question_mark()
 
-  @pieces.last_where(piece => piece is :letter('?') or is_spoken(piece)) is some(:letter('?'))
+  first_spoken = @pieces.find_where(is_spoken) else 0
+  @pieces[first_spoken..].has(:letter('?'))
 }
 
 pub spec fn Word.has_question_mark(self) -> Bool {
