@@ -19,6 +19,11 @@ test "a row that can't be read is reported and gives no width" {
   expect mistakes.map(mistake => mistake.line) == [2, 3, 4, 5, 6, 7]
 }
 
+test "a row with a second number is reported, and not read by its last one" {
+  (font, mistakes) = read_font("H,6,1\nM=8,i=2\nW,8, 1")
+  expect font.widths.keys() == [] and mistakes.map(mistake => mistake.line) == [1, 2, 3]
+}
+
 test "a letter with two widths gets the greater, whichever came first" {
   (font, mistakes) = read_font("ab 5\na 3\nb 7\nb 7")
   expect (font.width_of('a'), font.width_of('b')) == (5, 7)

@@ -27,6 +27,34 @@ test "a row with a mistake is reported, and its placeholder is left undefined" {
   expect mistakes.map(mistake => mistake.line) == [2]
 }
 
+test "letters that aren't given as the notation has them are reported, and not misread" {
+  value = each(
+    "up to 6 of A–Z a–z",
+    "up to 6 of A - Z",
+    "up to 6 of A to Z",
+    "up to 6 of A..Z",
+    "up to 6 of any letter",
+    "up to 6 of U+0041-U+005A",
+    "up to twenty of A-Z",
+  )
+  (placeholders, mistakes) = read_placeholders("hero = Ren | {value}")
+  expect placeholders.keys() == [] and mistakes.map(mistake => mistake.line) == [1]
+}
+
+test "a letter can be named as it is in the table of widths" {
+  expect read_placeholders("hero = up to 6 of U+004D space").0["hero"] == [:up_to(6, ['M', ' '])]
+}
+
+test "dashes and dots can still be letters of a name" {
+  (letters, meant) = each(
+    ("A-C - a-c", "ABC-abc"),
+    ("XYZ - abc", "XYZ-abc"),
+    ("0-2 , . – …", "012,.–…"),
+    ("0.1", "0.1"),
+  )
+  expect read_placeholders("a = up to 2 of {letters}").0["a"] == [:up_to(2, meant.char_list())]
+}
+
 test "the widest typed value repeats the widest letter" {
   (font, _) = read_font("i 2\nm 8\nn 5")
   expect Allowed.up_to(3, ['i', 'm', 'n']).widest(font) == ['m', 'm', 'm']
