@@ -1,7 +1,9 @@
 // The proofs begin from the two tables as they were read. This goes from their text to a box's
 // mark, and tries every value that the text allows.
+import ./font { read_font }
 import ./helpers { ruler_of }
 import ./layout { Frame }
+import ./placeholders { read_placeholders }
 import ./report { fit_script }
 
 table Letter | text: Str | label: Str {
@@ -73,4 +75,61 @@ test "a box is marked as fitting just when every value in the pasted tables fits
   spellings = rows.flat_map(row => row.flat_map(value => value.spellings()))
   holds = spellings.all(letters => width_in(widths, letters) is some(width) and width <= room)
   expect report.messages[0].boxes.map(box => box.fits) == [holds]
+}
+
+// People and their programs stray from the notation. Such a row may be refused, but it may never be
+// read as less than it plainly means.
+table Span | first: Char | last: Char {
+  capitals | 'A'         | 'Z'
+  small    | 'a'         | 'z'
+  digits   | '0'         | '9'
+  accented | 'à'         | 'ö'
+  kana     | 'ぁ'        | 'ん'
+}
+
+table Link | text: Str {
+  hyphen   | "-"
+  hyphens  | "--"
+  en_dash  | "–"
+  em_dash  | "—"
+  minus    | "−"
+  tilde    | "~"
+  wave     | "〜"
+  dots     | ".."
+  ellipsis | "…"
+  to       | " to "
+  through  | " through "
+}
+
+data Range { span: Span, link: Link, has_space_before: Bool, has_space_after: Bool }
+type Ranges = List<Range> where 1 <= it.size <= 3
+
+fn Range.text(self) -> Text {
+  (before, after) = (" ".repeat(Int(@has_space_before)), " ".repeat(Int(@has_space_after)))
+  "{@span.first}{before}{@link.text}{after}{@span.last}"
+}
+
+test "however a range is written, it's read in full or its row is reported" (ranges: Ranges) {
+  texts = ranges.map(range => range.text())
+  (placeholders, mistakes) = read_placeholders("hero = up to 6 of {texts.join(each(" ", ", "))}")
+  if placeholders.get("hero") is some(rules) {
+    for range in ranges {
+      for code in u32(range.span.first)..=u32(range.span.last) {
+        expect rules[0].letters().any(letter => u32(letter) == code)
+      }
+    }
+  } else {
+    expect mistakes.size == 1
+    expect ranges.any(range => range.text() != "{range.span.first}-{range.span.last}")
+  }
+}
+
+test "a row with more cells than a letter and its width is reported" (
+  row: WidthRow,
+  other: Pixels,
+) {
+  separator = row.separator.text
+  more = each("{other}", " {other}", "W{separator}{other}")
+  (font, mistakes) = read_font("{row.letter.label}{separator}{row.width}{separator}{more}")
+  expect font.widths.is_empty() and mistakes.size == 1
 }
