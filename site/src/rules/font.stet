@@ -50,6 +50,7 @@ pub fn read_font(table: Str) -> (Font, List<Mistake>) {
 
 fn read_row(row: Str) -> (List<Char>, Width)? {
   (letters, digits) = match row.words().list()[..] {
+    [cells, _] if is_separator(cells[cells.size - 1]) and has_number_cell(cells) => return none
     [letters, digits] | [letters, "=", digits] => (letters, digits)
     [cells] => try split_cells(cells)
     else => return none
@@ -60,18 +61,29 @@ fn read_row(row: Str) -> (List<Char>, Width)? {
 
 // Splits "A=6" or "A,6" at its last sign, since the letter may be such a sign itself.
 fn split_cells(cells: Str) -> (Str, Str)? {
-  at = try cells.bytes.find_last_where(byte => byte is '=' | ',')
-  if at == 0 { return none }
+  at = try cells.bytes.find_last_where(is_separator)
+  if at == 0 or has_number_cell(cells[..at]) { return none }
   (cells[..at], cells[at + 1..])
 }
 
-fn letters_named(name: Str) -> List<Char> {
-  if name == "space" { return [' '] }
-  if code_point(name) is some(letter) { return [letter] }
-  name.char_list()
+fn is_separator(byte: u8) -> Bool { byte is '=' | ',' }
+
+// In "A,6,1", nobody can tell which number is the width.
+fn has_number_cell(cells: Str) -> Bool {
+  for at in 2..cells.size {
+    if is_separator(cells[at - 1]) and cells[at].is_digit() { return true }
+  }
+
+  false
 }
 
-fn code_point(name: Str) -> Char? {
+fn letters_named(name: Str) -> List<Char> {
+  if letter_named(name) is some(letter) { [letter] } else { name.char_list() }
+}
+
+// Reads "space", or a code point such as "U+00A0".
+pub fn letter_named(name: Str) -> Char? {
+  if name == "space" { return ' ' }
   number = try (try name.strip_prefix("U+")).parse_digits(16)
   Char.of(try u32.of(number))
 }

@@ -1,5 +1,6 @@
 // The table of what each placeholder may stand for, as in "hero = Ren | up to 6 of A-Z a-z".
-import ./font { Font }
+import unicode
+import ./font { Font, letter_named }
 import ./table_rows { Mistake, rows_of }
 
 pub type Length = Int where 1 <= it <= 255
@@ -81,7 +82,7 @@ pub fn read_placeholders(table: Str) -> (Placeholders, List<Mistake>) {
   (values, mistakes)
 }
 
-const advice = "Write a name and its values in plain letters, as in “item = Potion | Ether” or “gold = up to 5 of 0-9”."
+const advice = "Write a name and its values in plain letters, as in “item = Potion | Ether” or “gold = up to 5 of 0-9”. A range takes one plain hyphen and no spaces."
 
 fn read_values(list: Str) -> Rules? {
   var allowed = List<Allowed>()
@@ -93,32 +94,75 @@ fn read_value(value: Str) -> Allowed? {
   // Another placeholder inside a value would be measured by its name, and not by what it stands
   // for.
   if value.is_empty() or value.has('{') { return none }
-  ["up", "to", count, ..] =
-    value.lower_ascii().words().list()[..] else return :exactly(value.char_list())
-  if not count[0].is_digit() { return :exactly(value.char_list()) }
+  lowered = value.lower_ascii()
+  words = lowered.words().list()
+  ["up", "to", count, ..] = words[..] else return :exactly(value.char_list())
+  if words.get(3) != "of" {
+    return if count[0].is_digit() { none } else { :exactly(value.char_list()) }
+  }
 
-  words = value.words().list()
-  if words.get(3) != "of" { return none }
+  var ranges = List<Range>()
+  for group in value.words().list()[4..] { ranges.append(try read_ranges(group)) }
+  if has_miswritten_range(ranges) { return none }
   var letters = List<Char>()
-  for group in words[4..] { letters.append(try read_letters(group)) }
+  for range in ranges {
+    for code in u32(range.first)..=u32(range.last) { letters.push(try Char.of(code)) }
+  }
+
   :up_to(try Length.of(try count.parse_digits(10)), try Letters.of(letters))
 }
 
-// Reads "space", or letters and ranges such as "A-Za-z!?".
-fn read_letters(group: Str) -> List<Char>? {
-  if group == "space" { return [' '] }
-  var letters = List<Char>(), at = 0
+// A letter by itself is both the first and the last of its range.
+data Range { first: Char, last: Char }
+
+// Spelled out, as in "A to Z" or "any letter", these would be taken for their own few letters.
+const describing_words = """
+  to through any all letter letters capitals digit digits number numbers character characters
+  """.words()
+  .list()
+
+// Reads a letter's name, or letters and ranges such as "A-Za-z!?".
+fn read_ranges(group: Str) -> List<Range>? {
+  if letter_named(group) is some(letter) { return [Range { first: letter, last: letter }] }
+  if group.contains("U+") or describing_words.has(group.lower_ascii()) { return none }
+  var ranges = List<Range>(), at = 0
   signs = group.char_list()
   while at < signs.size {
     if signs[at..] is [first, '-', last, ..] {
       if first > last { return none }
-      for code in u32(first)..=u32(last) { letters.push(try Char.of(code)) }
+      ranges.push(Range { first, last })
       at += 3
     } else {
-      letters.push(signs[at])
+      ranges.push(Range { first: signs[at], last: signs[at] })
       at += 1
     }
   }
 
-  letters
+  ranges
+}
+
+// Whether two letters of a kind are linked by other means, as in "A–Z", "A - Z" or "0..9". Taken
+// for single letters, they would leave out all those between them, and so perhaps the widest.
+fn has_miswritten_range(ranges: [Range]) -> Bool {
+  var start: Char? = none, link = ""
+  for range in ranges {
+    if is_link(range.first) {
+      link.push_char(range.first)
+      continue
+    }
+
+    letter = range.first
+    is_single = letter == range.last and unicode.is_word_char(letter)
+    if is_single and link is not "" | "." and start is some(first) {
+      if first < letter and unicode.category(first) == unicode.category(letter) { return true }
+    }
+
+    (start, link) = (if is_single { letter } else { none }, "")
+  }
+
+  false
+}
+
+fn is_link(sign: Char) -> Bool {
+  sign is '-' | '‐'..='―' | '−' | '~' | '〜' | '～' | '.' | '…'
 }
