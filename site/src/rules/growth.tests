@@ -21,3 +21,30 @@ test "a name that can hold thousands of unmeasured letters costs no more in each
   expect bytes_to_fit(source, placeholders: "hero = up to 6 of A-Z 一-龥")
     < 2 * bytes_to_fit(source, placeholders: "hero = up to 6 of A-Z 一")
 }
+
+table Scrap | text: Str {
+  sentence  | "Hello there, and welcome to the inn. "
+  word      | "so "
+  hero      | `{hero}`
+  pet       | `{pet}`
+  kanji     | "名"
+  sign      | "["
+  red       | "<red>"
+  end_red   | "</red>"
+  gold      | "<color=gold>"
+  code      | "[wait 5] "
+  page      | "[page]"
+  line      | "\n"
+  choice    | "\n> "
+  comment   | "\n// Note\n"
+}
+
+type Scraps = List<Scrap> where 1 <= it.size <= 4
+
+test "whatever a script repeats, four times as much of it takes about four times the memory" (
+  scraps: Scraps,
+) {
+  set_time_limit(2m)
+  text = scraps.map(scrap => "{scrap.text}").join("")
+  expect bytes_to_fit(text.repeat(600)) < 6 * bytes_to_fit(text.repeat(150))
+}
