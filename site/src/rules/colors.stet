@@ -35,6 +35,27 @@ pub fn colors_after(before: [Color], pieces: [Piece]) -> List<Color> {
   open
 }
 
+// Each box repeats every color that's open, so tags that never close would make a long message grow
+// with the square of its length. No game nests nearly this many.
+pub const most_open_colors = 100
+
+// Whether more colors than that are ever open at once.
+pub fn piles_up(pieces: [Piece]) -> Bool {
+  claim result
+    == any end in 0..=pieces.size { open_after([], pieces[..end]).size > most_open_colors }
+
+  var open = List<Color>()
+  for at, piece in pieces {
+    invariant open == open_after([], pieces[..at])
+    invariant every end in 0..=at { open_after([], pieces[..end]).size <= most_open_colors }
+
+    follow(edit open, piece)
+    if open.size > most_open_colors { return true }
+  }
+
+  false
+}
+
 pub fn opening(colors: [Color]) -> List<Piece> {
   claim open_after([], result) == colors
   claim result == colors.map(color => Piece.open(color))

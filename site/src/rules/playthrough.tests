@@ -3,7 +3,7 @@
 import ./excerpt { Excerpt }
 import ./helpers { ruler_of }
 import ./layout { Frame }
-import ./report { fit_script }
+import ./report { Report, fit_script }
 
 const widths = "il.,! 2\nabcdefghknorstuvy?@>(/) 5\nmwYSN 8\nspace 3"
 const placeholders = "hero = lil | up to 3 of i m"
@@ -106,10 +106,24 @@ fn row_width(row: Str) -> Int {
     + if row.starts_with(">") { 6 } else { 0 }
 }
 
+// Whether the script was refused, which it may only be for a message with over 100 colors open.
+fn was_refused(source: Str, report: Report) -> Bool {
+  message = report.refused else return false
+  var open = 0, most = 0
+  for tag in Excerpt.of(source, message).text().split('<').list()[1..] {
+    open = if tag.starts_with("/") { max(open - 1, 0) } else { open + 1 }
+    most = max(most, open)
+  }
+
+  expect most > 100
+  true
+}
+
 // `asked` is the question and its choices, as they're written at the end of the source.
 fn check_playthrough(source: Str, asked: Str, width: Width, lines: Lines) {
   (frame, ruler) = (Frame { width, lines, choice_indent: 6 }, ruler_of(widths, placeholders))
   report = fit_script(source, frame, ruler)
+  if was_refused(source, report) { return }
   output = report.script()
   expect play(output) == play(source)
 
@@ -346,7 +360,9 @@ test "whatever the order of a script's lines, nothing is lost, and a second fit 
 ) {
   source = script.map(line => "{line.text}").join("\n")
   (frame, ruler) = (Frame { width, lines, choice_indent: 6 }, ruler_of(widths, placeholders))
-  output = fit_script(source, frame, ruler).script()
+  report = fit_script(source, frame, ruler)
+  if was_refused(source, report) { return }
+  output = report.script()
   expect marks_in(output) == marks_in(source)
   expect fit_script(output, frame, ruler).script() == output
 }

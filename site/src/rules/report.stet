@@ -1,9 +1,10 @@
 // Runs the pipeline over a whole script.
 import text_search
 import ./boxes { Contents, quoted }
+import ./colors { piles_up }
 import ./fitting { TextBox, are_finished, ends_with_question, fit, text_of }
 import ./layout { Frame }
-import ./markup { Token, tokens_of }
+import ./markup { Piece, Token, tokens_of }
 import ./notation { reads_as }
 import ./output { write_lines, write_message }
 import ./problems { Problem, problems_in }
@@ -22,18 +23,41 @@ pub type Fitted {
   claim (any box in @boxes { not box.fits }) == any problem in @problems { problem.is_misfit() }
   claim every problem in @problems { Int(@problems[0].kind()) <= Int(problem.kind()) }
 
-pub data Report { messages: List<Fitted>, last_comments: List<Text> }
+// A script in which colors pile up isn't fitted at all, and `refused` is the message at fault.
+pub data Report {
+  messages: List<Fitted> = [],
+  last_comments: List<Text> = [],
+  refused: Message? = none,
+}
 
 pub fn fit_script(source: Str, frame: Frame, ruler: Ruler) -> Report {
-  // Every message that was read is fitted, in its order, and keeps the rules.
-  claim result.messages.map(fitted => fitted.message) == read_script(source).messages
-  claim result.last_comments == read_script(source).last_comments
+  claim (result.refused is not none)
+    == any message in read_script(source).messages { has_piled_colors(message) }
+
+  claim if result.refused is not none { result.messages.is_empty() }
+
+  // Otherwise every message that was read is fitted, in its order, and keeps the rules.
+  claim if result.refused is none {
+    result.messages.map(fitted => fitted.message) == read_script(source).messages
+      and result.last_comments == read_script(source).last_comments
+  }
+
   claim every fitted in result.messages { fitted.keeps_rules(frame, ruler) }
 
   script = read_script(source)
+  if script.messages.first_where(has_piled_colors) is some(refused) { return Report { refused } }
   var messages = List<Fitted>()
   for message in script.messages { messages.push(fit_message(message, frame, ruler)) }
   Report { messages, last_comments: script.last_comments }
+}
+
+fn has_piled_colors(message: Message) -> Bool {
+  var pieces = List<Piece>()
+  for token in tokens_of((message.lines + message.choices).join("\n")) {
+    if token is :piece(piece) { pieces.push(piece) }
+  }
+
+  piles_up(pieces)
 }
 
 // The rules of `fit`, for the text that the message was written with.

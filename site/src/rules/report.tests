@@ -40,6 +40,16 @@ test "a color that's never closed stops at the end of its message" {
   expect refitted("<red>Stay?\n>Yes\n\nBye.") == "<red>Stay?\n> Yes</red>\n\nBye.\n"
 }
 
+test "a script is refused just when a message has over 100 colors open at once" {
+  (frame, ruler) = (Frame { width: 32, lines: 2, choice_indent: 2 }, counting_ruler())
+  full = "{"<red>a</red>".repeat(200)}{"<red>".repeat(100)}Stay?"
+  fitted = fit_script("{full}\n\n{full}", frame, ruler)
+  expect fitted.refused is none and fitted.messages.size == 2
+
+  report = fit_script("Hello.\n\n{full}{each("", "\n> ")}<gold>Yes</gold>", frame, ruler)
+  expect report.refused?.first_line == 3 and report.script() == ""
+}
+
 test "a word that lands at the start of a line isn't mistaken for markup" {
   sign = each("@", ">", "//")
   long = "x".repeat(32)

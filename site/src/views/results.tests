@@ -78,3 +78,11 @@ test "a code by itself isn't counted as a word" {
   tab = open_with("Bye now.[page][end]")
   expect tab.texts(css(".stages li"))[1] == "2 words measured"
 }
+
+test "a script whose colors pile up is refused, and can still be mended" {
+  tab = open_with("Hello.\n\n" + "<c2>Go<c0> now.\n".repeat(51))
+  expect tab.has_text(css(".results [role=alert]"), "at line 3 has more than 100 colors open")
+  expect tab.is_disabled("Download the fitted script")
+  tab.type("Script text", "[c2]Go[c0] now.")
+  expect tab.texts(css(".transcript")) == ["Go now."]
+}

@@ -6,7 +6,7 @@ import ../rules/report { fit_script }
 import ../workspace
 import ./box_strip { BoxStrip }
 import ./measured_words { MeasuredWords, PauseLegend }
-import ./problem_list { ProblemList }
+import ./problem_list { ProblemList, Refusal }
 
 data Job { title: Text, excerpt: Excerpt }
 
@@ -35,7 +35,8 @@ pub view Rewriter() {
 view Workbench(title: Text, excerpt: Excerpt, on.close) {
   var draft = excerpt.text()
   var is_stale = false
-  live messages = fit_script(@draft, workspace.frame, workspace.ruler).messages
+  live report = fit_script(@draft, workspace.frame, workspace.ruler)
+  live messages = @report.messages
   live problems = @messages.flat_map(fitted => fitted.problems)
 
   fn save() {
@@ -51,7 +52,9 @@ view Workbench(title: Text, excerpt: Excerpt, on.close) {
         <BoxStrip boxes={fitted.boxes} values={workspace.ruler.widest}/>
       }
       <div role="status">
-        if @messages.all(fitted => fitted.boxes.is_empty()) {
+        if @report.refused is some(message) {
+          <Refusal message={message}/>
+        } else if @messages.all(fitted => fitted.boxes.is_empty()) {
           <p class="muted">"There's no dialogue here yet."</p>
         } else if @problems.is_empty() {
           <p class="success"><Icon name={icons.check}/>" It fits, with nothing left to mend."</p>

@@ -74,3 +74,10 @@ test "each word's width and pause can be looked at" {
   expect tab.texts(css(".words li")) == ["Oh, 12", `<red>{hero}</red>! 28`, "Come 16", "in. 12"]
   expect tab.texts(css(".words .before-clause span")) == ["Oh,"]
 }
+
+test "a rewrite whose colors pile up says so" {
+  tab = open_with(script)
+  tab.click("Rewrite gate")
+  tab.type("Message text", "<red>Go. ".repeat(101))
+  expect tab.has_text(css("dialog [role=status]"), "more than 100 colors open at once")
+}
