@@ -5,12 +5,17 @@ import ./report { Report }
 import ./ruler { Ruler }
 
 // The names of the letters that have no width, in the order that they first come up.
-pub fn missing_letters(report: Report) -> List<Text> {
+pub fn missing_letters(report: Report, ruler: Ruler) -> List<Text> {
   var missing = Set<Char>()
-  for fitted in report.messages {
-    for problem in fitted.problems {
-      :missing_widths(letters) = problem else continue
-      for letter in letters { missing.add(letter) }
+  for problem in Set.of(report.messages.flat_map(fitted => fitted.problems)) {
+    letters = match problem {
+      :missing_widths(written) => written
+      :unmeasured_value(name, _) => ruler.placeholders[name].flat_map(rule => rule.letters().list())
+      else => continue
+    }
+
+    for letter in letters {
+      if not ruler.font.has(letter) { missing.add(letter) }
     }
   }
 

@@ -21,6 +21,7 @@ pub type Problem =
   | tall_question(opening: Text, lines: Int, choices: Int, room: Int)
   | parted_question
   | unknown_placeholder(name: Text)
+  | unmeasured_value(name: Text, example: Char)
   | missing_widths(List<Char>)
   | stray_sign(Char)
   | unopened_color(tag: Text)
@@ -32,7 +33,7 @@ pub type Problem =
 pub fn Problem.kind(self) -> Kind {
   match self {
     :wide_word(..) | :wide_choice(..) | :tall_question(..) => :overflow
-    :unknown_placeholder(_) | :missing_widths(_) => :unmeasured
+    :unknown_placeholder(_) | :unmeasured_value(..) | :missing_widths(_) => :unmeasured
     :parted_question | :stray_sign(_) | :unopened_color(_) | :unclosed_color(_) => :broken
     :split_clause(..) | :old_hyphen(_) | :joined_to_last_choice(_) => :awkward
   }
@@ -52,6 +53,7 @@ pub fn Problem.advice(self) -> Text {
       tall_question_advice(opening, lines, choices, room)
     :parted_question => "A [page] would part the question from its choices. Move it or remove it."
     :unknown_placeholder(name) => "\{{name}} has no values. Add it under Placeholders."
+    :unmeasured_value(name, example) => "\{{name}} can hold letters that have no width, such as “{name_of(example)}”. They're listed under Letter widths."
     :missing_widths(letters) => missing_widths_advice(letters)
     :stray_sign(sign) =>
       "A “{sign}” doesn't begin a whole code. Finish it, or write \\{sign} for the sign itself."
@@ -167,17 +169,7 @@ fn unknowns(pieces: [Piece], ruler: Ruler) -> List<Problem> {
     match piece {
       :letter(letter) => letters.push(letter)
       :stray(sign) => problems.push(:stray_sign(sign))
-      :placeholder(name) if ruler.placeholders.get(name) is some(allowed) => {
-        spec before = letters
-        for i, rule in allowed {
-          invariant (every letter in letters { ruler.font.has(letter) })
-            == ((every letter in before { ruler.font.has(letter) })
-              and every j in 0..i { allowed[j].is_in(ruler.font) })
-
-          letters.extend(rule.letters())
-        }
-      }
-      :placeholder(name) => problems.push(:unknown_placeholder(name))
+      :placeholder(name) => problems.push(placeholder_problem(name, ruler))
       :open(_) | :close(_) | :code(_) => {}
     }
   }
@@ -185,6 +177,20 @@ fn unknowns(pieces: [Piece], ruler: Ruler) -> List<Problem> {
   missing = Set.of(letters).keys().filter(letter => not ruler.font.has(letter))
   if not missing.is_empty() { problems.push(:missing_widths(missing)) }
   problems
+}
+
+// A name may hold thousands of letters, which are too many to list in each message.
+fn placeholder_problem(name: Str, ruler: Ruler) -> Problem {
+  claim result.is_misfit()
+
+  allowed = ruler.placeholders.get(name) else return :unknown_placeholder(name)
+  for rule in allowed {
+    if rule.letters().first_where(letter => not ruler.font.has(letter)) is some(letter) {
+      return :unmeasured_value(name, letter)
+    }
+  }
+
+  panic("this is only asked of a placeholder that can't be measured")
 }
 
 fn color_problems(pieces: [Piece]) -> List<Problem> {

@@ -36,14 +36,20 @@ test "a question is quoted from its own start, without codes or choices, however
 test "each gap in the tables is reported once" {
   expect problems_of(`é {pet} é {pet}`) == [:unknown_placeholder("pet"), :missing_widths(['é'])]
   ruler = ruler_of("a 1", "pet = aß")
-  expect fit_script(`a {pet}`, frame, ruler).messages[0].problems == [:missing_widths([' ', 'ß'])]
+  expect fit_script(`a {pet}`, frame, ruler).messages[0].problems
+    == [:unmeasured_value("pet", 'ß'), :missing_widths([' '])]
 }
 
 test "a name that can hold thousands of unmeasured letters is one short problem" {
   ruler = ruler_of("", "hero = up to 2 of \u{4e00}-\u{9fff}")
   [problem] =
     fit_script(`{hero}`, frame, ruler).messages[0].problems[..] else panic("not one problem")
-  expect problem.advice().contains("“下” and 20,980 more.")
+  expect problem.advice()
+    == `{hero} can hold letters that have no width, such as “一”. They're listed under Letter widths.`
+}
+
+test "only the first few of a line's unmeasured letters are named" {
+  expect problems_of("あいうえおかきくけこさしすせ")[1].advice().contains("“し” and 2 more.")
 }
 
 test "broken codes are reported" {

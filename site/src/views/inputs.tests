@@ -86,6 +86,14 @@ test "the chart shows the widths that were read, and the letters that still need
   expect tab.texts(css(".missing")) == ["The script needs a width for: space é"]
 }
 
+test "the letters that need a width include all that a placeholder in the script can hold" {
+  tab = open_with(`{hero} é`)
+  tab.click("Placeholders")
+  tab.type("Table of placeholders", "hero = Zoë | up to 6 of A-Z à-â\nunused = ß")
+  tab.click("Letter widths")
+  expect tab.texts(css(".missing")) == ["The script needs a width for: ë à á â é"]
+}
+
 test "each placeholder is listed with its widest value and its uses" {
   tab = open_with("\{hero} and \{pet}?\n> \{hero}")
   tab.click("Placeholders")

@@ -8,7 +8,7 @@ import ../workspace
 const most_shown = 400
 
 pub view LetterChart() {
-  live missing = missing_letters(workspace.report)
+  live missing = missing_letters(workspace.report, workspace.ruler)
   live letters = workspace.ruler.font.widths.keys().sorted()
 
   if not @missing.is_empty() {
