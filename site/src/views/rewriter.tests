@@ -78,6 +78,6 @@ test "each word's width and pause can be looked at" {
 test "a rewrite whose colors pile up says so" {
   tab = open_with(script)
   tab.click("Rewrite gate")
-  tab.type("Message text", "<red>Go. ".repeat(101))
+  tab.paste("Message text", "<red>Go. ".repeat(101))
   expect tab.has_text(css("dialog [role=status]"), "more than 100 colors open at once")
 }
