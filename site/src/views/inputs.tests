@@ -78,6 +78,18 @@ test "a long script is fitted at a pause in the typing, or as soon as the field 
   expect boxes_in(tab)[0] == "Two."
 }
 
+// It's just long enough for the fitter to wait for a pause in the typing.
+const long_script = "Hello.\n\n// {"x".repeat(20_000)}"
+
+test "what was just typed into a long script outlasts a reload" {
+  tab = open_with(long_script)
+  tab.press_in("Script text", "ctrl+a")
+  tab.paste("Script text", "Oh! {long_script}")
+  expect boxes_in(tab) == ["Hello."]
+  tab.reload()
+  expect boxes_in(tab) == ["Oh! Hello."]
+}
+
 test "the chart shows the widths that were read, and the letters that still need one" {
   tab = open_with("ab éa")
   tab.click("Letter widths")
