@@ -90,6 +90,28 @@ test "what was just typed into a long script outlasts a reload" {
   expect boxes_in(tab) == ["Oh! Hello."]
 }
 
+type Leaving = close | go_elsewhere | change_tab | narrow_window | hide
+
+test "however the editor leaves a long script, what they just typed is kept" {
+  set_time_limit(2m)
+  tab = open_with(long_script)
+  tab.press_in("Script text", "ctrl+a")
+  tab.paste("Script text", "Oh! {long_script}")
+  match each(Leaving.all) {
+    :close => tab.close()
+    :go_elsewhere => tab.visit("/?again")
+    :change_tab => tab.click("Placeholders")
+    :narrow_window => {
+      // This replaces the field, but the page lives on to save it at the usual pause.
+      tab.resize(400, 800)
+      wait(1s)
+    }
+    :hide => tab.hide()
+  }
+
+  expect boxes_in(open_tab("/")) == ["Oh! Hello."]
+}
+
 test "the chart shows the widths that were read, and the letters that still need one" {
   tab = open_with("ab éa")
   tab.click("Letter widths")
