@@ -38,6 +38,14 @@ pub view Editor(
     on.change(@draft)
   }
 
+  // A field keeps the focus as its page is hidden, closed or reloaded, so on.blur doesn't hear those.
+  task send_on_leaving {
+    loop {
+      await Window.wait_for(["pagehide", "visibilitychange"])
+      send_now()
+    }
+  }
+
   <div class="editor">
     <CodeField
       aria-label={label}
