@@ -50,6 +50,10 @@ test "a script is refused just when a message has over 100 colors open at once" 
   expect report.refused?.first_line == 3 and report.script() == ""
 }
 
+test "a comment under a message stays with it, and doesn't go to the next" {
+  expect refitted("@a\nHello.\n// A pun\n\n@b\nBye.") == "// A pun\n@a\nHello.\n\n@b\nBye.\n"
+}
+
 test "a word that lands at the start of a line isn't mistaken for markup" {
   sign = each("@", ">", "//")
   long = "x".repeat(32)
