@@ -47,3 +47,40 @@ test "codes after a blank line stay with the message above only if a choice come
   expect outline("a\n> b\n\n[c]\n{words}\n> e")
     == [("line 1", ["a"], ["b"]), ("line 4", ["[c]", words], ["e"])]
 }
+
+// Whether a message has a comment at each place around its lines.
+data Commented {
+  has_heading: Bool,
+  has_choice: Bool,
+  above: Bool,
+  within: Bool,
+  under: Bool,
+  after_blank: Bool,
+}
+
+test "a comment stays with the message that it touches, or else goes with the next" (
+  messages: List<Commented>,
+) {
+  var source = "", meant = List<List<Text>>(), waiting = List<Text>()
+  for at, it in messages {
+    lines = [
+      (it.above, "// Above {at}"),
+      (it.has_heading, "@id"),
+      (true, "Stay?"),
+      (it.within, "// Within {at}"),
+      (true, if it.has_choice { "> Yes" } else { "Please." }),
+      (it.under, "// Under {at}"),
+    ]
+      .filter(line => line.0)
+      .map(line => line.1)
+
+    source += "{lines.join("\n")}\n\n"
+    meant.push(waiting + lines.filter(line => line.starts_with("//")))
+    waiting = if it.after_blank { ["// Apart {at}"] } else { [] }
+    for comment in waiting { source += "{comment}\n\n" }
+  }
+
+  script = read_script(source)
+  expect script.messages.map(message => message.comments) == meant
+  expect script.last_comments == waiting
+}
