@@ -67,6 +67,13 @@ fn read_lines(lines: [Str]) -> Script {
 
     entry = entry_of(line)
     if entry is :blank {
+      // The comments between a message and the blank line that ends it are its own.
+      if not is_after_blank and not messages.is_empty() {
+        var above = messages.remove(messages.size - 1)
+        above.comments.append(replace(edit comments, []))
+        messages.push(above)
+      }
+
       is_after_blank = true
       continue
     }
