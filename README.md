@@ -11,6 +11,22 @@ It's written in Stet, whose pages are experimental. It has only been tried in Ch
     stet test           # runs the tests, for which it needs Chromium
     stet release        # writes the site to site/dist
 
+## Open questions for the owner
+
+In each of these, the boxes are marked as fitting and the message isn't listed.
+
+1. **Should a message be listed when the start of its question is doubtful?** A full stop that's
+   wrongly taken for a sentence's end can leave the choices under half a question. That happens in
+   `Are you {hero} J. Voss?` by the rule on prices, in `Will you go to... The Tower?`, and after a
+   short form that isn't a known title, as in `Exp. Share`, `Ft. Dawn`, `ex-Capt. Voss` or
+   `No. {room}`. Listing such messages would also list some that are right, such as `50 G. Stay?`.
+2. **Should two questions in a row stay together?** In `Buy it for 500 G? Well?`, only "Well?" is
+   sure to be with the choices. Keeping both would make more questions too long.
+3. **Should a row with no `=` among the placeholders stop boxes from fitting?** Under `hero = Ren`,
+   the row `hero: up to 6 of A-Z` is shown as a mistake, but `{hero}` is still measured as "Ren".
+4. **Should `\n[1]` be kept whole?** RPG Maker writes a name that way. Here it's an old break and the
+   code `[1]`, so the `\n` is dropped.
+
 ## Using it
 
 The page opens on a sample. On the left, set the size of the game's box, and paste or open your
@@ -34,8 +50,9 @@ The page opens on a sample. On the left, set the size of the game's box, and pas
 
 ## The rules, and how they're checked
 
-These are proved for every script, from its text to the fitted script, with the two tables as they
-were read. Start with the claims on `fit`, in [fitting.stet](site/src/rules/fitting.stet), and on
+These are proved for every script that's fitted, from its text to the fitted script, with the two
+tables as they were read. A script is only refused if a message has over 100 colors open at once.
+Start with the claims on `fit`, in [fitting.stet](site/src/rules/fitting.stet), and on
 `fit_script` and `Report.script`, in [report.stet](site/src/rules/report.stet).
 [promises.stet](site/src/rules/promises.stet) has those on the text that ships.
 
@@ -59,15 +76,18 @@ were read. Start with the claims on `fit`, in [fitting.stet](site/src/rules/fitt
   that the unbroken message has there, and to leave none open. No other code is added.
 - **A question stays with its answer choices,** all in the message's last box, even if that box then
   doesn't fit. Only a heading or a blank line begins a message, and a blank line never leaves choices
-  with no words above them. The last box has the last word on the last page that ends in a question
-  mark, or if none does, the last word. It has the rest of that word's sentence too, back to a
-  `[page]` or a word with `.`, `!`, `?` or `…` in it. Whether such a stop really ends a sentence is a
-  guess, which is only tested.
+  with no words above them. The last box has the last word on the last page that has a question mark,
+  or if none does, the last word. It has the rest of that word's sentence too, back to a `[page]` or
+  a word with `.`, `!`, `?` or `…` in it. Whether such a stop really ends a sentence is a guess, which
+  is only tested. A wrong guess can leave the start of a question in the box before, with no warning.
 
 The rest is only tested:
 
-- Reading the two tables. Generated tables are checked against every value that their text allows.
-- That a blank line does end a message, and how a heading is cut into an id and a speaker.
+- Reading the two tables. Generated tables are checked against every value that their text allows,
+  and a miswritten range or an extra column has to be reported.
+- That a blank line does end a message, which message a comment goes with, and how a heading is cut
+  into an id and a speaker.
+- Gathering a message's tags to count its open colors, and that memory grows no faster than the script.
 - That the fitted script as a whole is read back as the same messages, and that fitting it again
   changes nothing. The exception is a half-written code whose parts come together (see below). A
   separate player reads back the output for generated scripts and questions, and checks the words,
@@ -82,13 +102,21 @@ The proofs are about runs that finish, and don't rule out a panic.
 
 - The question is the last sentence with a question mark, along with all that follows it. If there's
   none, it's the last sentence. It never reaches back past a `[page]`, so that can mark where it starts.
+  Question marks in front of a word, as in `???'s`, don't count.
 - After a lone capital or an ellipsis, the end of a sentence is a guess. So advice to cut a question
   quotes the first three words of what was taken for it.
 - A single capital and a full stop, after a word that ends in a digit or a placeholder, is read as a
   price. So the stop in `50 G.` counts as it would in `50 gold.`, whatever colors or codes are there.
   So does the initial in `{hero} J. Voss`, which can cut a question short.
-- A message ends at a blank line or at the next `@`. Its comments are moved above it. But blank lines
-  never part a choice from the question or choice above it, even with lines of nothing but codes between.
+- A message ends at a blank line or at the next `@`. But blank lines never part a choice from the
+  question or choice above it, even with lines of nothing but codes between.
+- A message's comments are moved above it, including those between it and the blank line under it.
+  Any other comment goes with the next message, or stays at the end if there's none.
+- Every box repeats the colors that are open, so thousands of unclosed tags would crash the browser.
+  If a message has over 100 open at once, nothing is fitted, and the page gives that message's line.
+- A table's row is reported if it would be misread. That's a range such as `A–Z`, `A - Z` or `A to Z`,
+  a description such as `any letter`, or a second number, as in `A,6,1`. Other words after `up to 6 of`
+  are taken for their letters, so check the widest value that's shown under the table.
 - The lines under a choice go on with it, up to a blank line, a `>` or an `@`. All the old breaks in a
   choice are removed, counted and checked for a hyphen, and a `[page]` there is reported. Words under
   the last choice are joined too, but listed as "Reads badly", in case they were meant as a new message.
