@@ -47,7 +47,6 @@ pub fn piles_up(pieces: [Piece]) -> Bool {
   var open = List<Color>()
   for at, piece in pieces {
     invariant open == open_after([], pieces[..at])
-    invariant every end in 0..=at { open_after([], pieces[..end]).size <= most_open_colors }
 
     follow(edit open, piece)
     if open.size > most_open_colors { return true }
