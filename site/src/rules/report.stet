@@ -47,7 +47,12 @@ pub fn fit_script(source: Str, frame: Frame, ruler: Ruler) -> Report {
   script = read_script(source)
   if script.messages.first_where(has_piled_colors) is some(refused) { return Report { refused } }
   var messages = List<Fitted>()
-  for message in script.messages { messages.push(fit_message(message, frame, ruler)) }
+  for message in script.messages {
+    invariant every fitted in messages { fitted.keeps_rules(frame, ruler) }
+
+    messages.push(fit_message(message, frame, ruler))
+  }
+
   Report { messages, last_comments: script.last_comments }
 }
 

@@ -38,7 +38,7 @@ pub view Editor(
     on.change(@draft)
   }
 
-  // A field keeps the focus as its page is hidden, closed or reloaded, so on.blur doesn't hear those.
+  // A field keeps the focus as its page is hidden, closed or reloaded, so it gets no on.blur.
   task send_on_leaving {
     loop {
       await Window.wait_for(["pagehide", "visibilitychange"])
