@@ -1,0 +1,39 @@
+// Choices that come up under just a word or two, which may be a scrap of their question.
+import ./helpers { fit_as_sample }
+import ./rewrites { rewrites_in }
+
+const choices = "\n> Yes\n> No"
+const offer = `For that old sword I can give you <gold>{price} G</gold>.`
+
+test "a scrap of a question is listed, and its breaks and marks stay as they are" {
+  report = fit_as_sample("Would you like to buy this Exp. Share?{choices}")
+  expect report.script() == "Would you like to buy this Exp.\n[box]\nShare?{choices}\n"
+  expect report.messages[0].boxes.map(box => box.fits) == [true, true]
+  expect rewrites_in(report).map(row => "{row.problem}: {row.advice}") == [
+    "Reads badly: The choices come up under just “Share?”. Shorten what comes before, or put a [page] there to accept the break.",
+  ]
+}
+
+test "one or two words are quoted, without their codes" {
+  (question, scrap) = each(
+    (`Are you the famous {hero} J. Voss?`, "Voss?"),
+    ("Will you really go with me to... The Tower?", "The Tower?"),
+    ("Buy the old iron sword for 500 G? Well?", "Well?"),
+    ("{offer} Sell it?", "Sell it?"),
+    ("{offer} [face sad] Sell it?", "Sell it?"),
+  )
+  rows = rewrites_in(fit_as_sample("{question}{choices}"))
+  expect rows.map(row => row.problem) == ["Reads badly"]
+  expect rows[0].advice.contains("“{scrap}”")
+}
+
+test "three words, a single box or a break that the editor chose isn't listed" {
+  question = each(
+    "{offer} [page]Sell it?",
+    "A room for the night is 50 G. Stay the night?",
+    "Ready?",
+    "Buy it for 500 G? Well?",
+    "Will you give the Exp. Share to your friend?",
+  )
+  expect rewrites_in(fit_as_sample("{question}{choices}")) == []
+}
