@@ -104,6 +104,16 @@ spec fn is_covered(line: [Word], ruler: Ruler) -> Bool {
   every piece in with_spaces(line) { ruler.covers(piece) }
 }
 
+// Whether a message's choices have just one or two words above them, after a break that the writer
+// didn't ask for.
+pub spec fn ends_in_scrap(boxes: [Contents]) -> Bool {
+  if boxes.size < 2 { return false }
+  (before, last) = (boxes[boxes.size - 2], boxes[boxes.size - 1])
+  before.pause is not :page
+    and last.choices.size > 0
+    and 1 <= last.lines.flat_map(line => line).count(word => word.is_visible()) <= 2
+}
+
 // How far the longest row reaches, with each placeholder at its widest.
 pub fn Contents.width(self, frame: Frame, ruler: Ruler) -> Int {
   lines = @lines.map(line => ruler.width(spaced(line)))

@@ -1,6 +1,7 @@
 // The list of messages that need a rewrite, to show as a table or send to a translator.
 import csv
 import fields
+import ./boxes { ends_in_scrap }
 import ./report { Report }
 
 // `problem` names the worst of the message's problems, and `advice` covers them all.
@@ -20,6 +21,13 @@ pub fn rewrites_in(report: Report) -> List<Rewrite> {
       any row in result {
         row.line == fitted.message.first_line and row.problem != "Reads badly"
       }
+    }
+  }
+
+  // So is one whose choices come up under a scrap, whatever was guessed about its sentences.
+  claim every fitted in report.messages {
+    if ends_in_scrap(fitted.boxes.map(box => box.contents)) {
+      any row in result { row.line == fitted.message.first_line }
     }
   }
 

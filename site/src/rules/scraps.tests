@@ -37,3 +37,41 @@ test "three words, a single box or a break that the editor chose isn't listed" {
   )
   expect rewrites_in(fit_as_sample("{question}{choices}")) == []
 }
+
+table Bit | text: Str {
+  word    | "river "
+  long    | "the old iron sword "
+  stop    | "Exp. "
+  asking  | "Well? "
+  capital | "Sell "
+  hero    | `{hero} `
+  colored | "<red> Go </red> "
+  code    | "[face] "
+  old_box | "[box]"
+  page    | "[page]"
+}
+
+type Bits = List<Bit> where it.size <= 8
+
+test "a message is listed for a scrap just when its fitted text has one under a [box]" (
+  bits: Bits,
+) {
+  report =
+    fit_as_sample("So {bits.map(bit => "{bit.text}").join("")}{each("", "\n> Yes", choices)}")
+
+  rows = report.script().lines().map(row => "{row}")
+  var scraps = List<Text>()
+  if rows.find("> Yes") is some(end)
+      and rows.find_last_where(row => row is "[box]" | "[page]") is some(start)
+      and rows[start] == "[box]" {
+    var shown = rows[start + 1..end].join(" ")
+    for code in ["<red>", "</red>", "[face]", "[page]"] { shown = shown.replace(code, "") }
+    words = shown.words().list()
+    if words.size is 1 | 2 { scraps.push("{words.join(" ")}") }
+  }
+
+  advice = report.messages[0].problems.map(problem => problem.advice())
+  listed = advice.filter(it => it.starts_with("The choices come up"))
+  expect listed.size == scraps.size
+  for scrap in scraps { expect listed[0].contains("“{scrap}”") }
+}
