@@ -15,16 +15,9 @@ It's written in Stet, whose pages are experimental. It has only been tried in Ch
 
 In each of these, the boxes are marked as fitting and the message isn't listed.
 
-1. **Should a message be listed when the start of its question is doubtful?** A full stop that's
-   wrongly taken for a sentence's end can leave the choices under half a question. That happens in
-   `Are you {hero} J. Voss?` by the rule on prices, in `Will you go to... The Tower?`, and after a
-   short form that isn't a known title, as in `Exp. Share`, `Ft. Dawn`, `ex-Capt. Voss` or
-   `No. {room}`. Listing such messages would also list some that are right, such as `50 G. Stay?`.
-2. **Should two questions in a row stay together?** In `Buy it for 500 G? Well?`, only "Well?" is
-   sure to be with the choices. Keeping both would make more questions too long.
-3. **Should a row with no `=` among the placeholders stop boxes from fitting?** Under `hero = Ren`,
+1. **Should a row with no `=` among the placeholders stop boxes from fitting?** Under `hero = Ren`,
    the row `hero: up to 6 of A-Z` is shown as a mistake, but `{hero}` is still measured as "Ren".
-4. **Should `\n[1]` be kept whole?** RPG Maker writes a name that way. Here it's an old break and the
+2. **Should `\n[1]` be kept whole?** RPG Maker writes a name that way. Here it's an old break and the
    code `[1]`, so the `\n` is dropped.
 
 ## Using it
@@ -63,7 +56,8 @@ Start with the claims on `fit`, in [fitting.stet](site/src/rules/fitting.stet), 
   one that fits is written with just the letters and spaces that were measured. Choosing breaks so
   that boxes do fit is only tested.
 - **A box that doesn't fit puts its message on the list of rewrites,** and never as one that only
-  reads badly. What the advice says, and the problems of boxes that do fit, are only tested.
+  reads badly. So do choices that have just one or two words above them after a `[box]`. What the
+  advice says, and the other problems of boxes that do fit, are only tested.
 - **No word or control code is lost, split or reordered.** Each line of dialogue and each choice goes
   into one message, and a whole code is always read as that code. Only spaces and old breaks are
   dropped, and words are parted just where the writer parted them. Every box is written, in order,
@@ -79,7 +73,8 @@ Start with the claims on `fit`, in [fitting.stet](site/src/rules/fitting.stet), 
   with no words above them. The last box has the last word on the last page that has a question mark,
   or if none does, the last word. It has the rest of that word's sentence too, back to a `[page]` or
   a word with `.`, `!`, `?` or `…` in it. Whether such a stop really ends a sentence is a guess, which
-  is only tested. A wrong guess can leave the start of a question in the box before, with no warning.
+  is only tested. A wrong guess can leave the start of a question in the box before, and if it leaves
+  three words or more above the choices, the message isn't listed.
 
 The rest is only tested:
 
@@ -108,6 +103,10 @@ The proofs are about runs that finish, and don't rule out a panic.
 - A single capital and a full stop, after a word that ends in a digit or a placeholder, is read as a
   price. So the stop in `50 G.` counts as it would in `50 gold.`, whatever colors or codes are there.
   So does the initial in `{hero} J. Voss`, which can cut a question short.
+- One or two words above the choices, after a `[box]`, are listed as "Reads badly" even if they're the
+  whole question, and a `[page]` there accepts the break. A word is whatever shows between spaces, so
+  a placeholder or a lone dash counts, and a code or a color doesn't. Two questions in a row aren't
+  tied together.
 - A message ends at a blank line or at the next `@`. But blank lines never part a choice from the
   question or choice above it, even with lines of nothing but codes between.
 - A message's comments are moved above it, including those between it and the blank line under it.

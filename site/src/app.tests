@@ -15,11 +15,13 @@ test "the page opens on a sample that's already fitted" {
 test "the notation is explained" {
   tab = open_tab("/")
   tab.click("Notation")
-  expect tab.is_visible("A break between boxes that you want to keep.")
+  expect tab.has_text(css("dialog"), "A break between boxes that you want to keep.")
+  expect tab.has_text(css("dialog"), "Choices with just one or two words above them are listed")
+  expect tab.is_visible("In the script")
   expect tab.has_text(css("dialog"), "It ends at the next @, or at a blank line, unless a choice")
   expect tab.has_text(css("dialog"), "goes on in the lines under it, up to a blank line")
   tab.press("escape")
-  expect not tab.is_visible("A break between boxes that you want to keep.")
+  expect not tab.is_visible("In the script")
 }
 
 test "every tab fits a phone" {

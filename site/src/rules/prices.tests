@@ -1,10 +1,11 @@
 // Sentences that end in a price, such as "50 G.", and those whose end is still a guess.
 import ./helpers { fit_as_sample }
+import ./problems { Problem }
 
-// The script has to come out as two boxes that fit, parted at a sentence end, with nothing listed.
-fn in_two_boxes(source: Str) -> (Text, Text) {
+// The script has to give two boxes that fit, parted at a sentence end, with just these problems.
+fn in_two_boxes(source: Str, problems: List<Problem> = []) -> (Text, Text) {
   report = fit_as_sample(source)
-  expect report.messages.map(fitted => fitted.problems) == [[]]
+  expect report.messages.map(fitted => fitted.problems) == [problems]
   expect report.messages[0].boxes.map(box => (box.fits, box.contents.pause))
     == [(true, :sentence), (true, :sentence)]
 
@@ -20,7 +21,9 @@ test "a price isn't taken for part of the question after it" {
 
 test "a price can be a placeholder, in a color" {
   offer = `For that old sword I can give you <gold>{price} G</gold>.`
-  expect in_two_boxes("{offer} Sell it?\n> Yes\n> No").1 == "Sell it?\n> Yes\n> No"
+  (_, second) =
+    in_two_boxes("{offer} Sell it?\n> Yes\n> No", problems: [:question_scrap("Sell it?")])
+  expect second == "Sell it?\n> Yes\n> No"
 }
 
 test "a box ends after a price, and not mid-clause" {

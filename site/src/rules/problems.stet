@@ -1,5 +1,5 @@
 // Why a message needs a rewrite, in words that say what to do about it.
-import ./boxes { Contents, excess, is_always_within, quoted }
+import ./boxes { Contents, ends_in_scrap, excess, is_always_within, quoted }
 import ./colors { follow }
 import ./font { name_of }
 import ./layout { Frame }
@@ -27,6 +27,7 @@ pub type Problem =
   | unopened_color(tag: Text)
   | unclosed_color(Color)
   | split_clause(before: Text, after: Text)
+  | question_scrap(words: Text)
   | old_hyphen(word: Text)
   | joined_to_last_choice(words: Text)
 
@@ -35,7 +36,7 @@ pub fn Problem.kind(self) -> Kind {
     :wide_word(..) | :wide_choice(..) | :tall_question(..) => :overflow
     :unknown_placeholder(_) | :unmeasured_value(..) | :missing_widths(_) => :unmeasured
     :parted_question | :stray_sign(_) | :unopened_color(_) | :unclosed_color(_) => :broken
-    :split_clause(..) | :old_hyphen(_) | :joined_to_last_choice(_) => :awkward
+    :split_clause(..) | :question_scrap(_) | :old_hyphen(_) | :joined_to_last_choice(_) => :awkward
   }
 }
 
@@ -61,6 +62,7 @@ pub fn Problem.advice(self) -> Text {
     :unclosed_color(color) =>
       "{Piece.open(color).written()} is never closed, so it runs to the end of the message."
     :split_clause(before, after) => "A box has to end mid-clause, between “{before}” and “{after}”. Shorten the sentence, or give it a pause."
+    :question_scrap(words) => "The choices come up under just “{words}”. Shorten what comes before, or put a [page] there to accept the break."
     :old_hyphen(word) =>
       "An old break came after “{word}”, and is now a space. Join the word up if it was split."
     :joined_to_last_choice(words) =>
@@ -102,6 +104,7 @@ pub fn problems_in(
   claim (any problem in result { problem.is_misfit() })
     == any box in boxes { not box.deserves_mark(frame, ruler) }
   claim every problem in result { Int(result[0].kind()) <= Int(problem.kind()) }
+  claim if ends_in_scrap(boxes) { result.size > 0 }
 
   pieces = boxes.flat_map(box => box.spaced_pieces())
   misfits = boxes.flat_map(box => size_problems(box, frame, ruler)) + unknowns(pieces, ruler)
@@ -112,6 +115,7 @@ pub fn problems_in(
   found = misfits
     + color_problems(pieces)
     + split_clauses(boxes)
+    + question_scraps(boxes)
     + old_texts.flat_map(text => old_hyphens(text))
     + joined_words(under_choices)
 
@@ -216,6 +220,17 @@ fn split_clauses(boxes: [Contents]) -> List<Problem> {
   }
 
   problems
+}
+
+// The end of a sentence is a guess, so a word or two may be only the end of the question.
+fn question_scraps(boxes: [Contents]) -> List<Problem> {
+  claim every problem in result { not problem.is_misfit() }
+  claim (result.size > 0) == ends_in_scrap(boxes)
+
+  [.., before, last] = boxes else return []
+  if last.choices.is_empty() or before.pause is :page { return [] }
+  words = last.lines.flat_map(line => line).filter(word => word.is_visible())
+  if words.size is 1 | 2 { [:question_scrap(quoted(words))] } else { [] }
 }
 
 // Nobody can tell "moun-" + "tain" from "well-" + "known", so a person has to look.

@@ -1,6 +1,6 @@
 // Runs the pipeline over a whole script.
 import text_search
-import ./boxes { Contents, quoted }
+import ./boxes { Contents, ends_in_scrap, quoted }
 import ./colors { piles_up }
 import ./fitting { TextBox, are_finished, ends_with_question, fit, text_of }
 import ./layout { Frame }
@@ -22,6 +22,7 @@ pub type Fitted {
   // A box that doesn't fit always has its reason among the problems, and no other box does.
   claim (any box in @boxes { not box.fits }) == any problem in @problems { problem.is_misfit() }
   claim every problem in @problems { Int(@problems[0].kind()) <= Int(problem.kind()) }
+  claim if ends_in_scrap(@boxes.map(box => box.contents)) { @problems.size > 0 }
 
 // A script in which colors pile up isn't fitted at all, and `refused` is the message at fault.
 pub data Report {

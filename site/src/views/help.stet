@@ -26,7 +26,10 @@ const script_notation: List<Entry> = [
     example: `[box] [br] \n`,
     meaning: "Old breaks. They're removed, and so are the ends of your lines.",
   },
-  Entry { example: "[page]", meaning: "A break between boxes that you want to keep." },
+  Entry {
+    example: "[page]",
+    meaning: "A break between boxes that you want to keep. Choices with just one or two words above them are listed if they follow a [box], but not if they follow this.",
+  },
   Entry { example: "// note", meaning: "A line that's a comment." },
   Entry { example: `\< \[ \{ \\`, meaning: "The sign itself." },
 ]
