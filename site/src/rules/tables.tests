@@ -1,10 +1,12 @@
 // The proofs begin from the two tables as they were read. This goes from their text to a box's
 // mark, and tries every value that the text allows.
+import ../project { sample }
 import ./font { read_font }
 import ./helpers { ruler_of }
 import ./layout { Frame }
 import ./placeholders { read_placeholders }
-import ./report { fit_script }
+import ./report { Report, fit_script }
+import ./rewrites { rewrites_in }
 
 table Letter | text: Str | label: Str {
   narrow     | "i"       | "i"
@@ -132,4 +134,26 @@ test "a row with more cells than a letter and its width is reported" (
   more = each("{other}", " {other}", "W{separator}{other}")
   (font, mistakes) = read_font("{row.letter.label}{separator}{row.width}{separator}{more}")
   expect font.widths.is_empty() and mistakes.size == 1
+}
+
+fn fit_with_second_row(row: Str) -> Report {
+  ruler = ruler_of(sample.widths, "hero = Ren\n{row}\nitem = Potion")
+  fit_script("Hello, \{hero}!\n\nYou found \{item}!\n\nGood night.", sample.frame, ruler)
+}
+
+fn marks_in(report: Report) -> List<Bool> {
+  report.messages.flat_map(fitted => fitted.boxes.map(box => box.fits))
+}
+
+test "a row with no name keeps every placeholder from being measured" {
+  report = fit_with_second_row(each("hero: up to 6 of A-Z", "| Alexander", "= Alexander"))
+  expect marks_in(report) == [false, false, true]
+  advice = "Line 2 of the placeholders has no name before an “=”, so it could be for any of them. Mend it or remove it."
+  expect rewrites_in(report).map(row => "{row.line} {row.problem}: {row.advice}")
+    == ["1 Can't measure: {advice}", "3 Can't measure: {advice}"]
+}
+
+test "a comment spoils no placeholder, and a bad row with a name spoils only its own" {
+  expect marks_in(fit_with_second_row("// hero: up to 6 of A-Z")) == [true, true, true]
+  expect marks_in(fit_with_second_row("hero = up to 6 of A to Z")) == [false, true, true]
 }
