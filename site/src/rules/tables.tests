@@ -157,3 +157,42 @@ test "a comment spoils no placeholder, and a bad row with a name spoils only its
   expect marks_in(fit_with_second_row("// hero: up to 6 of A-Z")) == [true, true, true]
   expect marks_in(fit_with_second_row("hero = up to 6 of A to Z")) == [false, true, true]
 }
+
+type Meaning = nothing | read | unread_hero | unread_item | unread_anyone
+
+table AnyRow | text: Str        | meaning: Meaning {
+  blank      | " \t"            | :nothing
+  comment    | " // hero: Alex" | :nothing
+  hero       | `{hero} = Alex`  | :read
+  other      | "pet = Rex"      | :read
+  bad_hero   | "hero = up to 6" | :unread_hero
+  bad_item   | "item ="         | :unread_item
+  colon      | "hero: Alex"     | :unread_anyone
+  cells      | "hero\tAlex"     | :unread_anyone
+  wide_sign  | "hero ＝ Alex"   | :unread_anyone
+  lone_name  | "hero"           | :unread_anyone
+  run_on     | "| Alex"         | :unread_anyone
+  no_name    | " = Alex"        | :unread_anyone
+  braces     | `{} = Alex`      | :unread_anyone
+}
+
+type AnyRows = List<AnyRow> where it.size <= 4
+
+test "whatever rows a table has, a placeholder fits just when none of its values may be unread" (
+  rows: AnyRows,
+) {
+  table = "hero = Ren\n{rows.map(row => "{row.text}\n").join("")}item = Potion"
+  source = "Hi, \{hero}.[page]Hi.\n\nTake?\n> \{item}"
+  report = fit_script(source, sample.frame, ruler_of(sample.widths, table))
+  expect marks_in(report) == [
+    rows.all(row => row.meaning is not :unread_hero | :unread_anyone),
+    true,
+    rows.all(row => row.meaning is not :unread_item | :unread_anyone),
+  ]
+
+  first = rows.find_where(row => row.meaning is :unread_anyone) else return
+  for rewrite in rewrites_in(report) {
+    expect rewrite.problem == "Can't measure"
+    expect rewrite.advice.starts_with("Line {first + 2} of the placeholders")
+  }
+}
