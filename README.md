@@ -15,9 +15,7 @@ It's written in Stet, whose pages are experimental. It has only been tried in Ch
 
 In each of these, the boxes are marked as fitting and the message isn't listed.
 
-1. **Should a row with no `=` among the placeholders stop boxes from fitting?** Under `hero = Ren`,
-   the row `hero: up to 6 of A-Z` is shown as a mistake, but `{hero}` is still measured as "Ren".
-2. **Should `\n[1]` be kept whole?** RPG Maker writes a name that way. Here it's an old break and the
+1. **Should `\n[1]` be kept whole?** RPG Maker writes a name that way. Here it's an old break and the
    code `[1]`, so the `\n` is dropped.
 
 ## Using it
@@ -51,8 +49,9 @@ Start with the claims on `fit`, in [fitting.stet](site/src/rules/fitting.stet), 
 
 - **A box is marked as fitting just when it holds its text.** It has no more lines than the game's
   box, the font has every letter, and no line is too wide, for any values that the placeholders are
-  allowed. The only others turned down have a half-written code, a placeholder with no values, or a
-  `[page]` among a question and its choices. Each finished box is measured to decide its mark, and
+  allowed. The only others turned down have a half-written code, a placeholder with no values, any
+  placeholder while the table has a nameless row, or a `[page]` among a question and its choices.
+  Each finished box is measured to decide its mark, and
   one that fits is written with just the letters and spaces that were measured. Choosing breaks so
   that boxes do fit is only tested.
 - **A box that doesn't fit puts its message on the list of rewrites,** and never as one that only
@@ -78,8 +77,8 @@ Start with the claims on `fit`, in [fitting.stet](site/src/rules/fitting.stet), 
 
 The rest is only tested:
 
-- Reading the two tables. Generated tables are checked against every value that their text allows,
-  and a miswritten range or an extra column has to be reported.
+- Reading the two tables, and finding a nameless row. Generated tables are checked against every value
+  that their text allows, and a miswritten range or an extra column has to be reported.
 - That a blank line does end a message, which message a comment goes with, and how a heading is cut
   into an id and a speaker.
 - Gathering a message's tags to count its open colors, and that memory grows no faster than the script.
@@ -116,6 +115,9 @@ The proofs are about runs that finish, and don't rule out a panic.
 - A table's row is reported if it would be misread. That's a range such as `A–Z`, `A - Z` or `A to Z`,
   a description such as `any letter`, or a second number, as in `A,6,1`. Other words after `up to 6 of`
   are taken for their letters, so check the widest value that's shown under the table.
+- A row of the placeholders with no `=`, or no name before it, could be for any of them. So every
+  message with a placeholder is listed as "Can't measure", with the line of the first such row. A bad
+  row that has a name and an `=` spoils only that name.
 - The lines under a choice go on with it, up to a blank line, a `>` or an `@`. All the old breaks in a
   choice are removed, counted and checked for a hyphen, and a `[page]` there is reported. Words under
   the last choice are joined too, but listed as "Reads badly", in case they were meant as a new message.

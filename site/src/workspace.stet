@@ -4,7 +4,7 @@ import ./project { Input, sample }
 import ./rules/excerpt { Excerpt }
 import ./rules/font { read_font }
 import ./rules/layout { Frame }
-import ./rules/placeholders { read_placeholders }
+import ./rules/placeholders { first_nameless_row, read_placeholders }
 import ./rules/report { fit_script }
 import ./rules/rewrites { rewrites_in }
 import ./rules/ruler { Ruler }
@@ -21,7 +21,7 @@ live font_table = read_font(@widths)
 live placeholder_table = read_placeholders(@placeholders)
 pub live width_mistakes = @font_table.1
 pub live placeholder_mistakes = @placeholder_table.1
-pub live ruler = Ruler(@font_table.0, @placeholder_table.0)
+pub live ruler = Ruler(@font_table.0, @placeholder_table.0, first_nameless_row(@placeholders))
 
 pub live report = fit_script(@script, @frame, @ruler)
 pub live rewrites = rewrites_in(@report)

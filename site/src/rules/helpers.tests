@@ -1,13 +1,13 @@
 import ../project { sample }
 import ./font { read_font }
 import ./markup { tokens_of }
-import ./placeholders { read_placeholders }
+import ./placeholders { first_nameless_row, read_placeholders }
 import ./report { Report, fit_script }
 import ./ruler { Ruler }
 import ./words { Word, words_of }
 
 pub fn ruler_of(widths: Str, placeholders: Str) -> Ruler {
-  Ruler(read_font(widths).0, read_placeholders(placeholders).0)
+  Ruler(read_font(widths).0, read_placeholders(placeholders).0, first_nameless_row(placeholders))
 }
 
 // Every letter is 1 px wide, so a width can be checked by counting. The hero's name takes 6.

@@ -64,8 +64,7 @@ pub fn Allowed.is_in(self, font: Font) -> Bool {
 pub fn read_placeholders(table: Str) -> (Placeholders, List<Mistake>) {
   var values = Map<Text, Rules>(), spoiled = Set<Text>(), mistakes = List<Mistake>()
   for row in rows_of(table) {
-    (before, after) = row.text.cut('=')
-    name = before.trim().trim_prefix("\{").trim_suffix("}")
+    (name, after) = split_row(row.text)
     if not name.is_empty() and after is some(list) and read_values(list) is some(allowed) {
       if edit values.get(name) is some(rules) {
         rules.append(allowed)
@@ -80,6 +79,21 @@ pub fn read_placeholders(table: Str) -> (Placeholders, List<Mistake>) {
 
   values.retain((name, _) => not spoiled.has(name))
   (values, mistakes)
+}
+
+// The line of the first row that has no name before an "=". It could be for any placeholder.
+pub fn first_nameless_row(table: Str) -> Size? {
+  for row in rows_of(table) {
+    (name, after) = split_row(row.text)
+    if name.is_empty() or after is none { return row.number }
+  }
+
+  none
+}
+
+fn split_row(row: Str) -> (Str, Str?) {
+  (before, after) = row.cut('=')
+  (before.trim().trim_prefix("\{").trim_suffix("}"), after)
 }
 
 const advice = "Write a name and its values in plain letters, as in “item = Potion | Ether” or “gold = up to 5 of 0-9”. A range takes one plain hyphen and no spaces."

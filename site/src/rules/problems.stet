@@ -20,6 +20,7 @@ pub type Problem =
   | wide_choice(choice: Text, over: Int)
   | tall_question(opening: Text, lines: Int, choices: Int, room: Int)
   | parted_question
+  | nameless_row(line: Size)
   | unknown_placeholder(name: Text)
   | unmeasured_value(name: Text, example: Char)
   | missing_widths(List<Char>)
@@ -34,7 +35,8 @@ pub type Problem =
 pub fn Problem.kind(self) -> Kind {
   match self {
     :wide_word(..) | :wide_choice(..) | :tall_question(..) => :overflow
-    :unknown_placeholder(_) | :unmeasured_value(..) | :missing_widths(_) => :unmeasured
+    :nameless_row(_) | :unknown_placeholder(_) | :unmeasured_value(..) | :missing_widths(_) =>
+      :unmeasured
     :parted_question | :stray_sign(_) | :unopened_color(_) | :unclosed_color(_) => :broken
     :split_clause(..) | :question_scrap(_) | :old_hyphen(_) | :joined_to_last_choice(_) => :awkward
   }
@@ -53,6 +55,7 @@ pub fn Problem.advice(self) -> Text {
     :tall_question(opening, lines, choices, room) =>
       tall_question_advice(opening, lines, choices, room)
     :parted_question => "A [page] would part the question from its choices. Move it or remove it."
+    :nameless_row(line) => "Line {line} of the placeholders has no name before an “=”, so it could be for any of them. Mend it or remove it."
     :unknown_placeholder(name) => "\{{name}} has no values. Add it under Placeholders."
     :unmeasured_value(name, example) => "\{{name}} can hold letters that have no width, such as “{name_of(example)}”. They're listed under Letter widths."
     :missing_widths(letters) => missing_widths_advice(letters)
@@ -173,7 +176,7 @@ fn unknowns(pieces: [Piece], ruler: Ruler) -> List<Problem> {
     match piece {
       :letter(letter) => letters.push(letter)
       :stray(sign) => problems.push(:stray_sign(sign))
-      :placeholder(name) => problems.push(placeholder_problem(name, ruler))
+      :placeholder(name) => problems.append(placeholder_problems(name, ruler))
       :open(_) | :close(_) | :code(_) => {}
     }
   }
@@ -184,17 +187,20 @@ fn unknowns(pieces: [Piece], ruler: Ruler) -> List<Problem> {
 }
 
 // A name may hold thousands of letters, which are too many to list in each message.
-fn placeholder_problem(name: Str, ruler: Ruler) -> Problem {
-  claim result.is_misfit()
+fn placeholder_problems(name: Str, ruler: Ruler) -> List<Problem> {
+  claim every problem in result { problem.is_misfit() }
+  claim result.is_empty() == ruler.knows(:placeholder(name))
 
-  allowed = ruler.placeholders.get(name) else return :unknown_placeholder(name)
+  var problems = List<Problem>()
+  if ruler.nameless_row is some(line) { problems.push(:nameless_row(line)) }
+  allowed = ruler.placeholders.get(name) else return problems + [Problem.unknown_placeholder(name)]
   for rule in allowed {
     if rule.letters().first_where(letter => not ruler.font.has(letter)) is some(letter) {
-      return :unmeasured_value(name, letter)
+      return problems + [Problem.unmeasured_value(name, letter)]
     }
   }
 
-  panic("this is only asked of a placeholder that can't be measured")
+  problems
 }
 
 fn color_problems(pieces: [Piece]) -> List<Problem> {

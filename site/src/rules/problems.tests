@@ -41,6 +41,12 @@ test "each gap in the tables is reported once" {
     == [:unmeasured_value("pet", 'ß'), :missing_widths([' '])]
 }
 
+test "a row with no name is reported once, and hides no other gap" {
+  ruler = ruler_of("a? 1", "pet = aß\n| a")
+  expect fit_script(`{pet}{town}`, frame, ruler).messages[0].problems
+    == [:nameless_row(2), :unmeasured_value("pet", 'ß'), :unknown_placeholder("town")]
+}
+
 test "a name that can hold thousands of unmeasured letters is one short problem" {
   ruler = ruler_of("", "hero = up to 2 of \u{4e00}-\u{9fff}")
   [problem] =

@@ -29,6 +29,17 @@ pub proof fn box_is_written_whole(fitted: Fitted, frame: Frame, ruler: Ruler, at
   box_loses_nothing(box)
 }
 
+// While a row of the placeholders could be for any of them, no box that has one is marked as
+// fitting.
+pub proof fn unread_value_never_fits(fitted: Fitted, frame: Frame, ruler: Ruler) {
+  require fitted.keeps_rules(frame, ruler) and ruler.nameless_row is not none
+  claim every box in fitted.boxes {
+    every row in rows_in(box) {
+      every piece in with_spaces(row) { not (box.fits and piece is :placeholder(_)) }
+    }
+  }
+}
+
 // In a box that's marked as fitting, no row has a [page]. So one can only come after the colors
 // have been closed, and can't part a question from its choices.
 pub proof fn page_comes_last(fitted: Fitted, frame: Frame, ruler: Ruler, at: Int, row: Int) {

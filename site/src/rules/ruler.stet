@@ -10,6 +10,8 @@ pub type Ruler {
   pub readonly font: Font,
   pub readonly placeholders: Placeholders,
   pub readonly widest: Values,
+  // While the table has such a row, any placeholder may have a value that wasn't read.
+  pub readonly nameless_row: Size?,
 }
   claim every name, allowed in @placeholders {
     @widest.get(name) is some(value) and is_upper_bound(@font, allowed, value)
@@ -26,12 +28,13 @@ spec fn is_upper_bound(font: Font, allowed: [Allowed], widest: [Char]) -> Bool {
   }
 }
 
-pub fn Ruler.new(take font: Font, take placeholders: Placeholders) -> Ruler {
+pub fn Ruler.new(take font: Font, take placeholders: Placeholders, nameless_row: Size?) -> Ruler {
   claim result.font == font and result.placeholders == placeholders
+  claim result.nameless_row == nameless_row
 
   var widest = Map<Text, List<Char>>()
   for name, allowed in placeholders { widest[name] = widest_of(font, allowed) }
-  Ruler { font, placeholders, widest }
+  Ruler { font, placeholders, widest, nameless_row }
 }
 
 fn widest_of(font: Font, allowed: Rules) -> List<Char> {
@@ -85,13 +88,15 @@ pub spec fn drawn(piece: Piece, values: Values) -> [Char] {
 pub spec fn Ruler.covers(self, piece: Piece) -> Bool {
   match piece {
     :letter(letter) => @font.widths.has(letter)
-    :placeholder(name) => @placeholders.get(name) is some(allowed) and every rule in allowed {
-      every value: List<Char> {
-        if rule.permits(value) {
-          every letter in value { @font.widths.has(letter) }
+    :placeholder(name) => @nameless_row is none
+      and @placeholders.get(name) is some(allowed)
+      and every rule in allowed {
+        every value: List<Char> {
+          if rule.permits(value) {
+            every letter in value { @font.widths.has(letter) }
+          }
         }
       }
-    }
     :stray(_) => false
     :open(_) | :close(_) | :code(_) => true
   }
@@ -110,7 +115,7 @@ pub fn Ruler.knows(self, piece: Piece) -> Bool {
     :letter(letter) => @font.has(letter)
     :placeholder(name) => {
       allowed = @placeholders.get(name) else return false
-      allowed.all(rule => rule.is_in(@font))
+      @nameless_row is none and allowed.all(rule => rule.is_in(@font))
     }
     :stray(_) => false
     :open(_) | :close(_) | :code(_) => true

@@ -45,7 +45,7 @@ const table_notation: List<Entry> = [
   },
   Entry {
     example: "item = Potion | Ether",
-    meaning: "A placeholder's values. The widest is found for you.",
+    meaning: "A placeholder's values. The widest is found for you. While any row has no =, or no name before it, no placeholder can be measured.",
   },
   Entry {
     example: "hero = up to 6 of A-Z a-z",

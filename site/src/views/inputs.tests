@@ -135,3 +135,14 @@ test "each placeholder is listed with its widest value and its uses" {
   expect tab.texts(css(".inputs tbody tr"))
     == [`{hero} WWWWW 20 2`, `{item} Sword 20 0`, `{cafe} Café ? 0`, `{pet} No values ? 1`]
 }
+
+test "no placeholder is measured until a row with no name is mended" {
+  tab = open_with("Hello, \{hero}!\n\nGood night.")
+  tab.click("Placeholders")
+  tab.type("Table of placeholders", "hero = Ren\nhero: up to 6 of A-Z")
+  expect tab.texts(css("figcaption")) == ["Can't measure", "Fits · 44 of 160 px"]
+  expect tab.has_text(css(".problems"), "Line 2 of the placeholders")
+  expect tab.texts(css(".inputs tbody tr")) == [`{hero} Ren ? 1`]
+  tab.type("Table of placeholders", "hero = Ren\nhero = up to 6 of A-Z")
+  expect tab.texts(css("figcaption")) == ["Fits · 56 of 160 px", "Fits · 44 of 160 px"]
+}
