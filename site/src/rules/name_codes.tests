@@ -1,5 +1,7 @@
 // RPG Maker writes a name as \n[1], which begins just as an old break does.
-import ./helpers { fit_as_sample }
+import ./helpers { counting_ruler, fit_as_sample }
+import ./layout { Frame }
+import ./report { fit_script }
 import ./rewrites { rewrites_in }
 
 test "a name code is kept whole and listed, and its box isn't marked as fitting" {
@@ -19,4 +21,42 @@ test "what only looks like a name code is still an old break, or plain letters" 
   report = fit_as_sample(source)
   expect report.script() == "{fitted}\n"
   expect report.messages[0].boxes.map(box => box.fits) == [true]
+}
+
+table Inside | text: Str | is_digit: Bool {
+  zero       | "0"       | true
+  nine       | "9"       | true
+  wide       | "１"      | false
+  letter     | "a"       | false
+  minus      | "-"       | false
+  space      | " "       | false
+  bracket    | "["       | false
+}
+
+type Insides = List<Inside> where it.size <= 3
+
+table Setting | before: Str                 | after: Str {
+  alone       | ""                          | ""
+  glued       | "<red>Sir"                  | "'s</red> hat"
+  sentence    | "The north bridge is out. " | ", will you stay?\n> Yes"
+  choice      | "Who?\n> "                  | "\n> No"
+  after_blank | "Hi.\n\n"                   | "\n> Yes"
+}
+
+// The letters of this ruler are all as wide, so a capital moves no break.
+fn outcome(source: Str) -> (Text, List<Bool>, List<Text>) {
+  report = fit_script(source, Frame { width: 32, lines: 2, choice_indent: 2 }, counting_ruler())
+  marks = report.messages.flat_map(fitted => fitted.boxes.map(box => box.fits))
+  (report.script().lower_ascii(), marks, rewrites_in(report).map(row => row.problem))
+}
+
+test "a backslash and an n fit as with a capital before digits in brackets, or else as a break" (
+  setting: Setting,
+  insides: Insides,
+) {
+  closer = each("]", "", "}")
+  rest = "[{insides.map(it => "{it.text}").join("")}{closer}{setting.after}"
+  is_name = closer == "]" and insides.size > 0 and insides.all(it => it.is_digit)
+  expect outcome("{setting.before}\\n{rest}")
+    == outcome("{setting.before}{if is_name { `\N` } else { "[br]" }}{rest}")
 }

@@ -87,16 +87,25 @@ pub spec fn is_name(text: [u8]) -> Bool {
 }
 
 // The text begins with the token, in `size` bytes. A whole code there is never read as anything
-// else.
+// else, and the start of a name code is never taken for a break.
 pub spec fn begins_with(text: [u8], token: Token, size: Int) -> Bool {
   0 < size <= text.size
     and spells(text[..size], token)
     and (is_whole(token) or token is :piece(:stray(_)))
-    and every meant: Token {
-      every length in 1..=text.size {
-        if is_whole(meant) and spells(text[..length], meant) { token == meant and size == length }
+    and if begins_name_code(text) { token is :piece(:stray(_)) } else {
+      every meant: Token {
+        every length in 1..=text.size {
+          if is_whole(meant) and spells(text[..length], meant) { token == meant and size == length }
+        }
       }
     }
+}
+
+// Whether the text begins with \n and then digits in square brackets.
+pub spec fn begins_name_code(text: [u8]) -> Bool {
+  text.starts_with(`\n[`) and any end in 4..text.size {
+    text[end] == ']' and every at in 3..end { text[at] is '0'..='9' }
+  }
 }
 
 // The text up to `end` is just these tokens, one after another, with nothing left out.
