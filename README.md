@@ -11,13 +11,6 @@ It's written in Stet, whose pages are experimental. It has only been tried in Ch
     stet test           # runs the tests, for which it needs Chromium
     stet release        # writes the site to site/dist
 
-## Open questions for the owner
-
-In each of these, the boxes are marked as fitting and the message isn't listed.
-
-1. **Should `\n[1]` be kept whole?** RPG Maker writes a name that way. Here it's an old break and the
-   code `[1]`, so the `\n` is dropped.
-
 ## Using it
 
 The page opens on a sample. On the left, set the size of the game's box, and paste or open your
@@ -127,6 +120,8 @@ The proofs are about runs that finish, and don't rule out a panic.
   marked as fitting. A letter that's given two widths gets the greater.
 - A stray backslash is kept a space away from a code after it, which it would otherwise turn into
   letters.
+- `\n` straight before digits in square brackets, as in RPG Maker's `\n[1]`, isn't an old break. Like
+  `\N[1]`, it's kept whole, can begin a sentence, and counts as a half-written code.
 - A code has to end on its own line. One that an old break cuts in two is listed as "Broken code", and
   its halves are fitted as words. If they land on one line, a second fit reads them as a code.
 - An old break after a hyphen becomes a space, and is listed for a person to look at.

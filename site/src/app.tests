@@ -17,6 +17,8 @@ test "the notation is explained" {
   tab.click("Notation")
   expect tab.has_text(css("dialog"), "A break between boxes that you want to keep.")
   expect tab.has_text(css("dialog"), "Choices with just one or two words above them are listed")
+  expect tab.has_text(css("dialog"), "RPG Maker's code for a name, and not an old break")
+  expect tab.has_text(css("dialog"), "no name before it, no placeholder can be measured")
   expect tab.is_visible("In the script")
   expect tab.has_text(css("dialog"), "It ends at the next @, or at a blank line, unless a choice")
   expect tab.has_text(css("dialog"), "goes on in the lines under it, up to a blank line")

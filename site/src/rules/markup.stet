@@ -1,6 +1,7 @@
 // The script's notation: {placeholders}, <colors>…</colors>, [control codes] and breaks.
 import ./notation {
-  begins_with, between, has_no_brackets, is_name, is_whole, reads_as, spelling, spells,
+  begins_name_code, begins_with, between, has_no_brackets, is_name, is_whole, reads_as, spelling,
+  spells,
 }
 
 // <gold> has no value, and <color=gold> has one. A color is closed by its tag alone.
@@ -58,7 +59,17 @@ fn scan(text: Str) -> Scanned? {
   var rest = text
   first = try rest.next_char()
   prove text == "{first}".bytes + rest.bytes
+  if first == '\\' and is_name_code(text) { return Scanned { token: :piece(:stray(first)), rest } }
   scan_code(first, rest) else Scanned { token: plain_token(first), rest }
+}
+
+// RPG Maker writes a name as \n[1], which mustn't be dropped as an old break.
+fn is_name_code(text: [u8]) -> Bool {
+  claim result == begins_name_code(text)
+
+  rest = text.strip_prefix(`\n[`) else return false
+  end = rest.find_where(byte => not byte.is_digit()) else return false
+  end > 0 and rest[end] == ']'
 }
 
 table plain_token(letter: Char) -> Token {

@@ -92,7 +92,9 @@ pub spec fn begins_with(text: [u8], token: Token, size: Int) -> Bool {
   0 < size <= text.size
     and spells(text[..size], token)
     and (is_whole(token) or token is :piece(:stray(_)))
-    and if begins_name_code(text) { token is :piece(:stray(_)) } else {
+    and if begins_name_code(text) {
+      token is :piece(:stray(_))
+    } else {
       every meant: Token {
         every length in 1..=text.size {
           if is_whole(meant) and spells(text[..length], meant) { token == meant and size == length }

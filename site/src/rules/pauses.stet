@@ -151,8 +151,13 @@ fn plain_text(word: Word) -> Text {
   claim if utf8_chars(result).any(is_stop) { has_stop(word) }
 
   var text = ""
-  for piece in word.pieces {
-    if piece is :letter(letter) | :stray(letter) { text.push_char(letter) }
+  for at, piece in word.pieces {
+    if piece is :letter('n') and at > 0 and word.pieces[at - 1] is :stray('\\') {
+      text.push_char('N')  // \n[1] is a name, so it can begin a sentence.
+    } else if piece is :letter(letter) | :stray(letter) {
+      text.push_char(letter)
+    }
+
     if piece is :placeholder(_) { text.push_char('名') }
   }
 

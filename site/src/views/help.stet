@@ -27,6 +27,10 @@ const script_notation: List<Entry> = [
     meaning: "Old breaks. They're removed, and so are the ends of your lines.",
   },
   Entry {
+    example: `\n[1]`,
+    meaning: "With digits in the brackets, this is RPG Maker's code for a name, and not an old break. It's kept whole and listed as a broken code, so make a placeholder of it.",
+  },
+  Entry {
     example: "[page]",
     meaning: "A break between boxes that you want to keep. Choices with just one or two words above them are listed if they follow a [box], but not if they follow this.",
   },
