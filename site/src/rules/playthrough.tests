@@ -3,7 +3,7 @@
 import ./excerpt { Excerpt }
 import ./helpers { ruler_of }
 import ./layout { Frame }
-import ./report { Report, fit_script }
+import ./report { fit_script }
 
 const widths = "il.,! 2\nabcdefghknorstuvy?@>(/) 5\nmwYSN 8\nspace 3"
 const placeholders = "hero = lil | up to 3 of i m"
@@ -106,26 +106,27 @@ fn row_width(row: Str) -> Int {
     + if row.starts_with(">") { 6 } else { 0 }
 }
 
-// Whether the script was refused, which it may only be for a message with over 100 colors open.
-fn was_refused(source: Str, report: Report) -> Bool {
-  message = report.refused else return false
+fn most_colors_open(source: Str) -> Int {
   var open = 0, most = 0
-  for tag in Excerpt.of(source, message).text().split('<').list()[1..] {
+  for tag in source.split('<').list()[1..] {
     open = if tag.starts_with("/") { max(open - 1, 0) } else { open + 1 }
     most = max(most, open)
   }
 
-  expect most > 100
-  true
+  most
 }
 
 // `asked` is the question and its choices, as they're written at the end of the source.
 fn check_playthrough(source: Str, asked: Str, width: Width, lines: Lines) {
   (frame, ruler) = (Frame { width, lines, choice_indent: 6 }, ruler_of(widths, placeholders))
   report = fit_script(source, frame, ruler)
-  if was_refused(source, report) { return }
   output = report.script()
   expect play(output) == play(source)
+  expect fit_script(output, frame, ruler).script() == output
+  if most_colors_open(source) > 100 {
+    expect report.messages[0].boxes == []
+    return
+  }
 
   boxes = boxes_in(output)
   for at, box in report.messages[0].boxes {
@@ -145,7 +146,6 @@ fn check_playthrough(source: Str, asked: Str, width: Width, lines: Lines) {
   last_box = boxes[boxes.size - 1]
   expect play(last_box).words.ends_with(play(asked).words)
   expect choices_in(last_box) == choices_in(asked)
-  expect fit_script(output, frame, ruler).script() == output
 }
 
 fn choices_in(text: Str) -> List<List<Text>> {
@@ -161,6 +161,12 @@ test "a player sees the same words and colors, in boxes that hold them" (
   asked = if has_choices { "Stay or go?\n> Yes\n> No" } else { "" }
   source = script_of(steps) + if has_choices { " end. {asked}" } else { "" }
   check_playthrough(source, asked, width, lines)
+}
+
+test "a player sees the same words and colors on either side of the limit on open colors" {
+  asked = "Stay or go?\n> Yes\n> No"
+  steps = List.filled(each(100, 101), Step.red)
+  check_playthrough(script_of(steps, ending: " end. {asked}"), asked, 80, 3)
 }
 
 // What a question, a remark or a choice can begin with.
@@ -360,9 +366,7 @@ test "whatever the order of a script's lines, nothing is lost, and a second fit 
 ) {
   source = script.map(line => "{line.text}").join("\n")
   (frame, ruler) = (Frame { width, lines, choice_indent: 6 }, ruler_of(widths, placeholders))
-  report = fit_script(source, frame, ruler)
-  if was_refused(source, report) { return }
-  output = report.script()
+  output = fit_script(source, frame, ruler).script()
   expect marks_in(output) == marks_in(source)
   expect fit_script(output, frame, ruler).script() == output
 }

@@ -32,17 +32,9 @@ pub data Report {
 }
 
 pub fn fit_script(source: Str, frame: Frame, ruler: Ruler) -> Report {
-  claim (result.refused is not none)
-    == any message in read_script(source).messages { has_piled_colors(message) }
-
-  claim if result.refused is not none { result.messages.is_empty() }
-
-  // Otherwise every message that was read is fitted, in its order, and keeps the rules.
-  claim if result.refused is none {
-    result.messages.map(fitted => fitted.message) == read_script(source).messages
-      and result.last_comments == read_script(source).last_comments
-  }
-
+  // Every message that was read comes out, in its order, and keeps the rules.
+  claim result.messages.map(fitted => fitted.message) == read_script(source).messages
+  claim result.last_comments == read_script(source).last_comments
   claim every fitted in result.messages { fitted.keeps_rules(frame, ruler) }
 
   script = read_script(source)
