@@ -34,12 +34,14 @@ The page opens on a sample. On the left, set the size of the game's box, and pas
 
 ## The rules, and how they're checked
 
-These are proved for every script that's fitted, from its text to the fitted script, with the two
-tables as they were read. A script is only refused if a message has over 100 colors open at once.
+These are proved for every script, from its text to the fitted one, with the tables as they were read.
 Start with the claims on `fit`, in [fitting.stet](site/src/rules/fitting.stet), and on
 `fit_script` and `Report.script`, in [report.stet](site/src/rules/report.stet).
 [promises.stet](site/src/rules/promises.stet) has those on the text that ships.
 
+- **Every message reaches the fitted script, in order.** One with over 100 colors open at once gets no
+  boxes, is listed, and is written with its lines and choices as they were read. Every other message
+  is fitted, and its boxes keep the rules below.
 - **A box is marked as fitting just when it holds its text.** It has no more lines than the game's
   box, the font has every letter, and no line is too wide, for any values that the placeholders are
   allowed. The only others turned down have a half-written code, a placeholder with no values, any
@@ -74,7 +76,7 @@ The rest is only tested:
   that their text allows, and a miswritten range or an extra column has to be reported.
 - That a blank line does end a message, which message a comment goes with, and how a heading is cut
   into an id and a speaker.
-- Gathering a message's tags to count its open colors, and that memory grows no faster than the script.
+- That memory grows no faster than the script.
 - That the fitted script as a whole is read back as the same messages, and that fitting it again
   changes nothing. The exception is a half-written code whose parts come together (see below). A
   separate player reads back the output for generated scripts and questions, and checks the words,
@@ -104,7 +106,8 @@ The proofs are about runs that finish, and don't rule out a panic.
 - A message's comments are moved above it, including those between it and the blank line under it.
   Any other comment goes with the next message, or stays at the end if there's none.
 - Every box repeats the colors that are open, so thousands of unclosed tags would crash the browser.
-  If a message has over 100 open at once, nothing is fitted, and the page gives that message's line.
+  A message with over 100 open at once is listed as "Broken code" and has no preview. It keeps its old
+  breaks in the fitted script, and no color code is added to it.
 - A table's row is reported if it would be misread. That's a range such as `A–Z`, `A - Z` or `A to Z`,
   a description such as `any letter`, or a second number, as in `A,6,1`. Other words after `up to 6 of`
   are taken for their letters, so check the widest value that's shown under the table.

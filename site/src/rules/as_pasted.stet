@@ -3,11 +3,13 @@ import ./boxes { Contents, Line }
 import ./fitting { TextBox, carry_colors }
 import ./layout { Frame }
 import ./markup { Token, tokens_of }
+import ./report { has_piled_colors }
 import ./ruler { Ruler }
 import ./script { Message }
 import ./words { words_of }
 
 pub fn as_pasted(message: Message, frame: Frame, ruler: Ruler) -> List<TextBox> {
+  if has_piled_colors(message) { return [] }
   var boxes = List<Contents>()
   for box in tokens_of(message.text()).split_where(token => token is :box_break | :page_break) {
     boxes.push(Contents { lines: old_lines(box) })

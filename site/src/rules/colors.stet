@@ -40,9 +40,12 @@ pub fn colors_after(before: [Color], pieces: [Piece]) -> List<Color> {
 pub const most_open_colors = 100
 
 // Whether more colors than that are ever open at once.
+pub spec fn is_piled(pieces: [Piece]) -> Bool {
+  any end in 0..=pieces.size { open_after([], pieces[..end]).size > most_open_colors }
+}
+
 pub fn piles_up(pieces: [Piece]) -> Bool {
-  claim result
-    == any end in 0..=pieces.size { open_after([], pieces[..end]).size > most_open_colors }
+  claim result == is_piled(pieces)
 
   var open = List<Color>()
   for at, piece in pieces {

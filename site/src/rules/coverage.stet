@@ -29,8 +29,8 @@ pub Usage is fields.Fields
 pub fn placeholder_usage(report: Report, ruler: Ruler) -> List<Usage> {
   var uses = Map.of(ruler.widest.keys(), name => (name, 0))
   for fitted in report.messages {
-    for box in fitted.boxes {
-      for piece in box.contents.pieces() {
+    for word in fitted.words() {
+      for piece in word.pieces {
         if piece is :placeholder(name) { uses.get_or_insert(name, 0) += 1 }
       }
     }

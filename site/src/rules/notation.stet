@@ -25,6 +25,10 @@ pub spec fn spelling(token: Token) -> [u8] {
   }
 }
 
+pub spec fn piece_in(token: Token) -> [Piece] {
+  if token is :piece(piece) { [piece] } else { [] }
+}
+
 pub spec fn between(opener: u8, inside: [u8], closer: u8) -> [u8] { [opener] + inside + [closer] }
 
 spec fn is_sign(letter: Char) -> Bool { letter is '{' | '[' | '<' | '\\' }

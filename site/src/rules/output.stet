@@ -4,7 +4,8 @@ import ./fitting { TextBox }
 import ./markup { Piece, Token }
 import ./script { Message, looks_special }
 import ./transcript {
-  box_text, lines_text, message_text, row_text, row_tokens, rows_text, tokens_text, word_tokens,
+  box_text, lines_text, message_text, pasted_text, row_text, row_tokens, rows_text, tokens_text,
+  word_tokens,
 }
 import ./words { spelled }
 
@@ -22,8 +23,20 @@ pub fn write_message(message: Message, boxes: [TextBox]) -> Text {
 
   for at, box in boxes { text += write_box(box, is_last: at + 1 == boxes.size) }
 
-  // With nothing under it, a heading would take the next message's text for its own.
-  if boxes.is_empty() { text += write_lines(message.lines) }
+  // Even old breaks alone are kept, or a heading would take the next message's text for its own.
+  if boxes.is_empty() { text += write_as_pasted(message) }
+  text
+}
+
+fn write_as_pasted(message: Message) -> Text {
+  claim result == pasted_text(message)
+
+  var text = write_lines(message.lines)
+  for choice in message.choices {
+    is_bare = choice.is_empty() or choice.starts_with("\n")
+    text += if is_bare { ">{choice}\n" } else { "> {choice}\n" }
+  }
+
   text
 }
 

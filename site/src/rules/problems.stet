@@ -1,6 +1,6 @@
 // Why a message needs a rewrite, in words that say what to do about it.
 import ./boxes { Contents, ends_in_scrap, excess, is_always_within, quoted }
-import ./colors { follow }
+import ./colors { follow, most_open_colors }
 import ./font { name_of }
 import ./layout { Frame }
 import ./markup { Color, Piece, Token }
@@ -27,6 +27,7 @@ pub type Problem =
   | stray_sign(Char)
   | unopened_color(tag: Text)
   | unclosed_color(Color)
+  | piled_colors
   | split_clause(before: Text, after: Text)
   | question_scrap(words: Text)
   | old_hyphen(word: Text)
@@ -37,7 +38,8 @@ pub fn Problem.kind(self) -> Kind {
     :wide_word(..) | :wide_choice(..) | :tall_question(..) => :overflow
     :nameless_row(_) | :unknown_placeholder(_) | :unmeasured_value(..) | :missing_widths(_) =>
       :unmeasured
-    :parted_question | :stray_sign(_) | :unopened_color(_) | :unclosed_color(_) => :broken
+    :parted_question | :stray_sign(_) | :unopened_color(_) | :unclosed_color(_) | :piled_colors =>
+      :broken
     :split_clause(..) | :question_scrap(_) | :old_hyphen(_) | :joined_to_last_choice(_) => :awkward
   }
 }
@@ -64,6 +66,7 @@ pub fn Problem.advice(self) -> Text {
     :unopened_color(tag) => "</{tag}> doesn't match the color that's open there."
     :unclosed_color(color) =>
       "{Piece.open(color).written()} is never closed, so it runs to the end of the message."
+    :piled_colors => "This message has more than {most_open_colors} colors open at once, so it's left as it was pasted. Close each <color> with </color>, write any other code in [square brackets], and leave a blank line between messages."
     :split_clause(before, after) => "A box has to end mid-clause, between “{before}” and “{after}”. Shorten the sentence, or give it a pause."
     :question_scrap(words) => "The choices come up under just “{words}”. Shorten what comes before, or put a [page] there to accept the break."
     :old_hyphen(word) =>

@@ -7,7 +7,7 @@ import ./layout { Frame }
 import ./report { Fitted, is_wording_of }
 import ./ruler { Ruler }
 import ./markup { Piece, Token }
-import ./notation { begins_with, is_whole, is_written_as, reads_as, reads_back, spelling }
+import ./notation { begins_with, is_whole, is_written_as, piece_in, reads_as, reads_back, spelling }
 import ./transcript {
   escape_for, is_ended_by_page, last_page, marks_line, piece_tokens, row_tokens, rows_in,
   tokens_text, word_tokens,
@@ -289,10 +289,6 @@ spec fn tokens_up_to(box: TextBox, count: Int) -> [Token] {
 
   range_list(0, count).flat_map(at => row_tokens(box, at))
     + if count == rows_in(box).size and is_ended_by_page(box) { [Token.page_break] } else { [] }
-}
-
-spec fn piece_in(token: Token) -> [Piece] {
-  if token is :piece(piece) { [piece] } else { [] }
 }
 
 spec fn is_text_or_page(token: Token) -> Bool { token is not :space | :piece(:open(_) | :close(_)) }

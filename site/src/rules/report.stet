@@ -1,11 +1,11 @@
 // Runs the pipeline over a whole script.
 import text_search
 import ./boxes { Contents, ends_in_scrap, quoted }
-import ./colors { piles_up }
+import ./colors { is_piled, piles_up }
 import ./fitting { TextBox, are_finished, ends_with_question, fit, text_of }
 import ./layout { Frame }
 import ./markup { Piece, Token, tokens_of }
-import ./notation { reads_as }
+import ./notation { piece_in, reads_as }
 import ./output { write_lines, write_message }
 import ./problems { Problem, problems_in }
 import ./ruler { Ruler }
@@ -24,34 +24,49 @@ pub type Fitted {
   claim every problem in @problems { Int(@problems[0].kind()) <= Int(problem.kind()) }
   claim if ends_in_scrap(@boxes.map(box => box.contents)) { @problems.size > 0 }
 
-// A script in which colors pile up isn't fitted at all, and `refused` is the message at fault.
-pub data Report {
-  messages: List<Fitted> = [],
-  last_comments: List<Text> = [],
-  refused: Message? = none,
-}
+pub data Report { messages: List<Fitted>, last_comments: List<Text> }
 
 pub fn fit_script(source: Str, frame: Frame, ruler: Ruler) -> Report {
   // Every message that was read comes out, in its order, and keeps the rules.
   claim result.messages.map(fitted => fitted.message) == read_script(source).messages
   claim result.last_comments == read_script(source).last_comments
-  claim every fitted in result.messages { fitted.keeps_rules(frame, ruler) }
+  claim every fitted in result.messages { fitted.is_fitted_or_left(frame, ruler) }
 
   script = read_script(source)
-  if script.messages.first_where(has_piled_colors) is some(refused) { return Report { refused } }
   var messages = List<Fitted>()
   for message in script.messages {
-    invariant every fitted in messages { fitted.keeps_rules(frame, ruler) }
+    invariant every fitted in messages { fitted.is_fitted_or_left(frame, ruler) }
 
-    messages.push(fit_message(message, frame, ruler))
+    if has_piled_colors(message) {
+      messages.push(Fitted { message, old_breaks: 0, boxes: [], problems: [:piled_colors] })
+    } else {
+      messages.push(fit_message(message, frame, ruler))
+    }
   }
 
   Report { messages, last_comments: script.last_comments }
 }
 
-fn has_piled_colors(message: Message) -> Bool {
+// A message whose colors pile up gets no boxes, and so is written as it was pasted.
+spec fn Fitted.is_fitted_or_left(self, frame: Frame, ruler: Ruler) -> Bool {
+  if has_piled_colors(@message) {
+    @boxes.is_empty() and @problems == [Problem.piled_colors]
+  } else {
+    @keeps_rules(frame, ruler)
+  }
+}
+
+pub fn has_piled_colors(message: Message) -> Bool {
+  spec text = (message.lines + message.choices).join("\n")
+  claim any tokens: List<Token> {
+    reads_as(text, text.size, tokens) and result == is_piled(tokens.flat_map(piece_in))
+  }
+
+  tokens = tokens_of(message.text_and_choices())
   var pieces = List<Piece>()
-  for token in tokens_of((message.lines + message.choices).join("\n")) {
+  for at, token in tokens {
+    invariant pieces == tokens[..at].flat_map(piece_in)
+
     if token is :piece(piece) { pieces.push(piece) }
   }
 
@@ -117,10 +132,15 @@ pub fn Report.script(self) -> Text {
   blocks.join("\n")
 }
 
+// The words of the message and its choices, even if it was left with no boxes.
+pub fn Fitted.words(self) -> List<Word> {
+  if @boxes.is_empty() { return words_of(tokens_of(@message.text_and_choices())) }
+  @boxes.flat_map(box => box.contents.words())
+}
+
 // Whether someone who searched for these words would want this message. Old breaks and color codes
 // don't get in the way of a phrase.
 pub fn Fitted.matches(self, search: Str) -> Bool {
   if search.is_blank() { return true }
-  words = @boxes.flat_map(box => box.contents.words())
-  text_search.contains("{@message.title()} {@message.speaker()} {quoted(words)}", search.trim())
+  text_search.contains("{@message.title()} {@message.speaker()} {quoted(@words())}", search.trim())
 }

@@ -40,14 +40,15 @@ test "a color that's never closed stops at the end of its message" {
   expect refitted("<red>Stay?\n>Yes\n\nBye.") == "<red>Stay?\n> Yes</red>\n\nBye.\n"
 }
 
-test "a script is refused just when a message has over 100 colors open at once" {
+test "a message is left unfitted just when it has over 100 colors open at once" {
   (frame, ruler) = (Frame { width: 32, lines: 2, choice_indent: 2 }, counting_ruler())
   full = "{"<red>a</red>".repeat(200)}{"<red>".repeat(100)}Stay?"
   fitted = fit_script("{full}\n\n{full}", frame, ruler)
-  expect fitted.refused is none and fitted.messages.size == 2
+  expect fitted.messages.map(it => it.boxes.size) == [1, 1]
 
   report = fit_script("Hello.\n\n{full}{each("", "\n> ")}<gold>Yes</gold>", frame, ruler)
-  expect report.refused?.first_line == 3 and report.script() == ""
+  expect report.messages.map(it => it.boxes.size) == [1, 0]
+  expect report.messages[1].problems == [:piled_colors]
 }
 
 test "a comment under a message stays with it, and doesn't go to the next" {

@@ -21,6 +21,8 @@ type Entry = blank | comment | heading(Heading) | choice(Text) | text
 
 pub fn Message.text(self) -> Text { @lines.join("\n") }
 
+pub fn Message.text_and_choices(self) -> Text { (@lines + @choices).join("\n") }
+
 // The lines that go on with the last choice.
 pub fn Message.text_under_choices(self) -> Text {
   last = @choices.last() else return ""

@@ -11,7 +11,15 @@ pub spec fn message_text(message: Message, boxes: [TextBox]) -> [u8] {
   lines_text(message.comments)
     + heading_text(message)
     + range_list(0, boxes.size).flat_map(at => box_text(boxes[at], at + 1 == boxes.size))
-    + if boxes.is_empty() { lines_text(message.lines) } else { [] }
+    + if boxes.is_empty() { pasted_text(message) } else { [] }
+}
+
+pub spec fn pasted_text(message: Message) -> [u8] {
+  lines_text(message.lines) + message.choices.flat_map(choice => pasted_choice(choice))
+}
+
+spec fn pasted_choice(text: [u8]) -> [u8] {
+  (if text.is_empty() or text[0] == '\n' { ">".bytes } else { "> ".bytes }) + text + ['\n']
 }
 
 pub spec fn lines_text(lines: [Text]) -> [u8] { lines.flat_map(line => line.bytes + ['\n']) }

@@ -1,6 +1,7 @@
 // How to write a script and its tables.
 import icons { Icon }
 import widgets/dialog
+import ../rules/colors { most_open_colors }
 
 data Entry { example: Text, meaning: Text }
 
@@ -12,7 +13,7 @@ const script_notation: List<Entry> = [
   Entry { example: `{hero}`, meaning: "A placeholder, which is measured at its widest." },
   Entry {
     example: "<gold>…</gold>",
-    meaning: "A color. Any name works, as does <color=#f80>…</color>.",
+    meaning: "A color. Any name works, as does <color=#f80>…</color>. A message with over {most_open_colors} open at once is listed, and left as it was pasted.",
   },
   Entry {
     example: "[wait 30]",

@@ -4,7 +4,6 @@ import widgets/tabs
 import ../workspace
 import ./fitted_script { FittedScript }
 import ./previews { Previews }
-import ./problem_list { Refusal }
 import ./rewrite_table { RewriteTable }
 import ./stages { Stages }
 
@@ -18,9 +17,7 @@ var shown = Output.previews
 
 pub view Results() {
   <section class="results" aria-label="The result">
-    if workspace.report.refused is some(message) {
-      <Refusal message={message}/>
-    } else if workspace.report.messages.is_empty() {
+    if workspace.report.messages.is_empty() {
       <div class="empty">
         <Icon name={icons.message_square_text}/>
         <p>"Paste a script or open one, and its boxes will appear here."</p>

@@ -79,10 +79,42 @@ test "a code by itself isn't counted as a word" {
   expect tab.texts(css(".stages li"))[1] == "2 words measured"
 }
 
-test "a script whose colors pile up is refused, and can still be mended" {
-  tab = open_with("Hello.\n\n" + "<c2>Go<c0> now.\n".repeat(51))
-  expect tab.has_text(css(".results [role=alert]"), "at line 3 has more than 100 colors open")
-  expect tab.is_disabled("Download the fitted script")
-  tab.type("Script text", "[c2]Go[c0] now.")
-  expect tab.texts(css(".transcript")) == ["Go now."]
+test "a message whose colors pile up is listed and downloaded, and can be rewritten" {
+  piled = "<c2>Go<c0> now.\n".repeat(51)
+  tab = open_with("Hello.\n\n{piled}\nGood\nnight.")
+  expect tab.texts(css("figcaption")) == ["Fits · 24 of 160 px", "Fits · 44 of 160 px"]
+  tab.click("Download the fitted script")
+  expect tab.downloads()[0].text() == "Hello.\n\n{piled}\nGood night.\n"
+
+  tab.click("Needs a rewrite 1")
+  expect tab.texts(css("tbody tr")) == [
+    "line 3 3 Broken code This message has more than 100 colors open at once, so it's left as it was pasted. Close each <color> with </color>, write any other code in [square brackets], and leave a blank line between messages. Rewrite",
+  ]
+  tab.click("Rewrite line 3")
+  expect tab.value("Message text") == piled.trim()
+  expect not tab.is_visible("There's no dialogue here yet.")
+  tab.type("Message text", "[c2]Go[c0] now.")
+  tab.click("Save to the script")
+  tab.click("Previews")
+  expect tab.texts(css(".transcript")) == ["Hello.", "Go now.", "Good night."]
+}
+
+test "such a message has no preview as pasted, but is still searched and counted" {
+  tab = open_with("Hello.\n\n" + "<c2>Go<c0> now, \{hero}.[box]\n".repeat(51))
+  tab.click("As pasted")
+  expect tab.texts(css(".transcript")) == ["Hello."]
+  tab.type("Find a message", "go now")
+  expect tab.texts(css(".message h2")) == ["line 3"]
+  tab.click("Placeholders")
+  expect tab.texts(css(".inputs tbody tr")) == [`{hero} WWWWWW 24 51`]
+}
+
+test "the page opens on a saved script of 15,000 lines whose tags never close" {
+  set_time_limit(2m)
+  source = "Welcome to the <c2>Sleeping Heron<c0>, friend!\n".repeat(15_000)
+  tab = open_with(source)
+  tab.reload()
+  expect tab.is_visible("Needs a rewrite 1")
+  tab.click("Download the fitted script")
+  expect tab.downloads()[0].text() == source
 }

@@ -6,7 +6,7 @@ import ../rules/report { fit_script }
 import ../workspace
 import ./box_strip { BoxStrip }
 import ./measured_words { MeasuredWords, PauseLegend }
-import ./problem_list { ProblemList, Refusal }
+import ./problem_list { ProblemList }
 
 data Job { title: Text, excerpt: Excerpt }
 
@@ -35,8 +35,7 @@ pub view Rewriter() {
 view Workbench(title: Text, excerpt: Excerpt, on.close) {
   var draft = excerpt.text()
   var is_stale = false
-  live report = fit_script(@draft, workspace.frame, workspace.ruler)
-  live messages = @report.messages
+  live messages = fit_script(@draft, workspace.frame, workspace.ruler).messages
   live problems = @messages.flat_map(fitted => fitted.problems)
 
   fn save() {
@@ -52,14 +51,13 @@ view Workbench(title: Text, excerpt: Excerpt, on.close) {
         <BoxStrip boxes={fitted.boxes} values={workspace.ruler.widest}/>
       }
       <div role="status">
-        if @report.refused is some(message) {
-          <Refusal message={message}/>
+        if not @problems.is_empty() {
+          <ProblemList problems={@problems}/>
         } else if @messages.all(fitted => fitted.boxes.is_empty()) {
           <p class="muted">"There's no dialogue here yet."</p>
-        } else if @problems.is_empty() {
+        } else {
           <p class="success"><Icon name={icons.check}/>" It fits, with nothing left to mend."</p>
         }
-        <ProblemList problems={@problems}/>
       </div>
       <details>
         <summary>"How it was measured"</summary>
