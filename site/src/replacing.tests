@@ -1,5 +1,5 @@
 import test_tabs { css, open_tab }
-import ./page_helpers { boxes_in, open_with }
+import ./page_helpers { boxes_in, open_with, set_number }
 
 with test_tabs
 
@@ -48,4 +48,18 @@ test "clearing the script keeps the tables, and the sample can be brought back" 
   tab.click("Go back to the sample")
   tab.click("Replace")
   expect boxes_in(tab)[0] == "Welcome to the Sleeping Heron, / MMMMMM!"
+}
+
+const sample_question = "Replace your script, tables and box with the sample?"
+
+test "going back to the sample asks first if only the box's width was changed" {
+  tab = open_tab("/")
+  set_number(tab, "Box width", 208)
+  for (answer, width) in [("Cancel", "208"), ("Replace", "160")] {
+    tab.click("More")
+    tab.click("Go back to the sample")
+    expect tab.is_visible(sample_question)
+    tab.click(answer)
+    expect tab.value("Box width") == width
+  }
 }
