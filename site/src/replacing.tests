@@ -63,3 +63,35 @@ test "going back to the sample asks first if only the box's width was changed" {
     expect tab.value("Box width") == width
   }
 }
+
+test "whichever part of the sample was changed, going back asks first" {
+  set_time_limit(2m)
+  (panel, field, text) = each(
+    ("Script", "Slide the box width", "96"),
+    ("Script", "Lines", "4"),
+    ("Script", "Choice indent", "0"),
+    ("Script", "Script text", "Mine."),
+    ("Letter widths", "Table of letter widths", "a 9"),
+    ("Placeholders", "Table of placeholders", "hero = Al"),
+  )
+  tab = open_tab("/")
+  tab.click(panel)
+  tab.type(field, text)
+  tab.click("More")
+  tab.click("Go back to the sample")
+  expect tab.is_visible(sample_question)
+  tab.click("Cancel")
+  expect tab.value(field) == text
+}
+
+test "nothing is asked when none of the editor's work would go" {
+  tab = open_tab("/")
+  tab.click("More")
+  tab.click("Go back to the sample")
+  expect not tab.is_visible(sample_question)
+
+  set_number(tab, "Box width", 208)
+  tab.click("More")
+  tab.click("Clear the script")
+  expect (tab.value("Script text"), tab.value("Box width")) == ("", "208")
+}
