@@ -144,5 +144,5 @@ toasts. It leaves out these parts:
 
 - diff_view, since refitting changes nearly every line. **As pasted** compares the boxes instead.
 - code_view's field in the Rewrite dialog, where the text should wrap.
-- undo, since the fields have the browser's own. Replacing your own text with another asks first.
+- undo, since the fields have the browser's own. Replacing your own text or box asks first.
 - shortcuts and tooltips, since there are few commands, and they're labeled.

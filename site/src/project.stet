@@ -33,6 +33,11 @@ pub fn Project.has_own(self, input: Input) -> Bool {
   not @text(input).is_blank() and @text(input) != sample.text(input)
 }
 
+// The same, for going back to the sample, which replaces the box too.
+pub fn Project.has_any_own(self) -> Bool {
+  @frame != sample.frame or Input.all.any(input => @has_own(input))
+}
+
 const sample_script: Str = embed "sample/script.txt"
 const sample_widths: Str = embed "sample/widths.txt"
 const sample_placeholders: Str = embed "sample/placeholders.txt"

@@ -13,7 +13,8 @@ pub action open_file(input: Input, file: File) {
     return
   }
 
-  if await may_replace([input], "Replace your {input.noun} with {name}?", "Replace") {
+  question = "Replace your {input.noun} with {name}?"
+  if not workspace.project.has_own(input) or await agrees(question, "Replace") {
     workspace.set_text(
       input,
       text.trim_prefix("\u{feff}").replace("\r\n", "\n").replace("\r", "\n"),
@@ -24,18 +25,21 @@ pub action open_file(input: Input, file: File) {
 pub action clear_script() {
   skip if running
 
-  if await may_replace([:script], "Clear your script?", "Clear") { workspace.set_text(:script, "") }
+  if not workspace.project.has_own(:script) or await agrees("Clear your script?", "Clear") {
+    workspace.set_text(:script, "")
+  }
 }
 
 pub action restore_sample() {
   skip if running
 
   question = "Replace your script, tables and box with the sample?"
-  if await may_replace(Input.all, question, "Replace") { workspace.restore_sample() }
+  if not workspace.project.has_any_own() or await agrees(question, "Replace") {
+    workspace.restore_sample()
+  }
 }
 
-fn may_replace(inputs: [Input], question: Str, verb: Str) -> Bool {
-  if not inputs.any(input => workspace.project.has_own(input)) { return true }
+fn agrees(question: Str, verb: Str) -> Bool {
   await dialog.confirm(
     question,
     detail: "This can't be undone.",
