@@ -46,12 +46,12 @@ Start with the claims on `fit`, in [fitting.stet](site/src/rules/fitting.stet), 
   box, the font has every letter, and no line is too wide, for any values that the placeholders are
   allowed. The only others turned down have a half-written code, a placeholder with no values, any
   placeholder while the table has a nameless row, or a `[page]` among a question and its choices.
-  Each finished box is measured to decide its mark, and
-  one that fits is written with just the letters and spaces that were measured. Choosing breaks so
-  that boxes do fit is only tested.
+  Each finished box is measured to decide its mark, and one that fits is written with just the letters
+  and spaces that were measured. Choosing breaks so that boxes do fit is only tested.
 - **A box that doesn't fit puts its message on the list of rewrites,** and never as one that only
-  reads badly. So do choices that have just one or two words above them after a `[box]`. What the
-  advice says, and the other problems of boxes that do fit, are only tested.
+  reads badly. A message is also listed if its choices have just one or two words above them, after a
+  `[box]`. That it's then called "Reads badly", what any advice says, and the other problems of boxes
+  that do fit, are only tested.
 - **No word or control code is lost, split or reordered.** Each line of dialogue and each choice goes
   into one message, and a whole code is always read as that code. Only spaces and old breaks are
   dropped, and words are parted just where the writer parted them. Every box is written, in order,
@@ -68,7 +68,7 @@ Start with the claims on `fit`, in [fitting.stet](site/src/rules/fitting.stet), 
   or if none does, the last word. It has the rest of that word's sentence too, back to a `[page]` or
   a word with `.`, `!`, `?` or `…` in it. Whether such a stop really ends a sentence is a guess, which
   is only tested. A wrong guess can leave the start of a question in the box before, and if it leaves
-  three words or more above the choices, the message isn't listed.
+  three words or more above the choices, the message isn't listed for it.
 
 The rest is only tested:
 
@@ -113,7 +113,7 @@ The proofs are about runs that finish, and don't rule out a panic.
   are taken for their letters, so check the widest value that's shown under the table.
 - A row of the placeholders with no `=`, or no name before it, could be for any of them. So every
   message with a placeholder is listed as "Can't measure", with the line of the first such row. A bad
-  row that has a name and an `=` spoils only that name.
+  row that has a name and an `=` spoils only that name, so a misspelled name protects nothing.
 - The lines under a choice go on with it, up to a blank line, a `>` or an `@`. All the old breaks in a
   choice are removed, counted and checked for a hyphen, and a `[page]` there is reported. Words under
   the last choice are joined too, but listed as "Reads badly", in case they were meant as a new message.

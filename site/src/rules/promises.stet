@@ -29,8 +29,7 @@ pub proof fn box_is_written_whole(fitted: Fitted, frame: Frame, ruler: Ruler, at
   box_loses_nothing(box)
 }
 
-// While a row of the placeholders could be for any of them, no box that has one is marked as
-// fitting.
+// While a row could be for any placeholder, no box that has one is marked as fitting.
 pub proof fn unread_value_never_fits(fitted: Fitted, frame: Frame, ruler: Ruler) {
   require fitted.keeps_rules(frame, ruler) and ruler.nameless_row is not none
   claim every box in fitted.boxes {

@@ -1,4 +1,5 @@
 // Choices that come up under just a word or two, which may be a scrap of their question.
+import ../project { sample }
 import ./helpers { fit_as_sample }
 import ./rewrites { rewrites_in }
 
@@ -36,6 +37,11 @@ test "three words, a single box or a break that the editor chose isn't listed" {
     "Will you give the Exp. Share to your friend?",
   )
   expect rewrites_in(fit_as_sample("{question}{choices}")) == []
+}
+
+test "the sample has just its three messages to rewrite" {
+  expect rewrites_in(fit_as_sample(sample.script)).map(row => row.message)
+    == ["guard_02", "smith_01", "boss_10"]
 }
 
 table Bit | text: Str {
