@@ -120,9 +120,7 @@ fn begins_word(piece: Piece, ahead: [Token]) -> Bool {
   claim if result { has_text_ahead(ahead) }
 
   if piece is :close(_) or piece.is_wait() { return false }
-  for at, token in ahead {
-    invariant has_text_ahead(ahead) == has_text_ahead(ahead[at..])
-
+  for token in ahead {
     if token is :page_break { return false }
     if token is :piece(next) and next.is_visible() { return true }
   }
