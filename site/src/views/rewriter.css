@@ -3,4 +3,4 @@
 form { grid-template-columns: minmax(0, 1fr); max-width: none }
 h2, p { margin: 0 }
 details { border: 0 }
-textarea { width: 100%; font-family: var(--font-mono, monospace) }
+textarea { width: 100%; max-height: 45dvh; font-family: var(--font-mono, monospace) }
