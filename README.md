@@ -13,8 +13,8 @@ It's written in Stet, whose pages are experimental. It has only been tried in Ch
 
 ## Using it
 
-The page opens on a sample. On the left, set the size of the game's box, and paste or open your
-**script**, **letter widths** and **placeholders**. On the right:
+The page opens on a sample. On the left, set the size of the game's main box, and paste or open your
+**script**, **letter widths**, **placeholders** and any other kinds of **boxes**. On the right:
 
 - **Previews** draws every box, to compare with the text as it was pasted. **Play** types the boxes
   out as the game would.
@@ -22,7 +22,7 @@ The page opens on a sample. On the left, set the size of the game's box, and pas
   a message again as you type, and saves it to the script.
 - **Fitted script** is the result, in the same notation, to copy or download.
 
-**Notation** at the top of the page explains all three inputs. In short:
+**Notation** at the top of the page explains all four inputs. In short:
 
     @inn_01 Marta                                 ABC 6
     Welcome to the <gold>Sleeping                 il.! 2
@@ -31,6 +31,25 @@ The page opens on a sample. On the left, set the size of the game's box, and pas
     Will you stay?                                hero = Ren | up to 6 of A-Z a-z
     > Yes                                         item = Potion | Phoenix Feather
     > No
+
+### Boxes
+
+    portrait = 120 x 3 for Marta | Elder Osk
+    item = 100 x 2, indent 4, max 1 for @item_*
+
+A row has a name, a width and lines, and then perhaps a choice indent and a `max` of 1 to 99 boxes a
+message. A pattern after `for` matches a whole speaker or, after `@`, a whole id. Case matters, `*`
+stands for zero or more characters, and a missing speaker or id matches nothing. The first row that
+matches takes the message, and any other message gets the main box, which has no limit. Under the table
+are how many messages each row takes, and a warning for each pattern that matches nothing.
+
+- **A bad row could be for anyone.** A message that no row above it takes is laid out as if it weren't
+  there, has no box marked as fitting, and is listed as "Can't measure", with the first bad row's line.
+- **Every box counts toward a limit,** even one that a `[page]` ends. The usual split is kept if it's
+  within the limit. Otherwise it's the split within the limit that has the fewest mid-clause ends.
+- **If no split is within the limit,** the message gets as few boxes as it can, and then the fewest
+  mid-clause ends. It's listed as "Doesn't fit", and the boxes past the limit are written out but not
+  marked as fitting. A limit never overfills a box, drops a `[page]`, parts a question or cuts text.
 
 ## The rules, and how they're checked
 
@@ -114,6 +133,14 @@ The proofs are about runs that finish, and don't rule out a panic.
 - A row of the placeholders with no `=`, or no name before it, could be for any of them. So every
   message with a placeholder is listed as "Can't measure", with the line of the first such row. A bad
   row that has a name and an `=` spoils only that name, so a misspelled name protects nothing.
+- A message that a bad row of the boxes could be for is listed as "Can't measure" whatever else is wrong
+  with it, even if it has no boxes. But one that's also over its limit is listed as "Doesn't fit". Either
+  way, the advice names every problem.
+- In a row of the boxes, `@` alone is an empty pattern, and a `, max 1` or `, indent 4` after a pattern
+  is out of order, so both make the row bad. Any other sign is part of its pattern, even `?` or `//`.
+- A pattern gets no warning if it matches a message that an earlier row takes. A row under a bad one
+  counts the messages that are laid out in its box.
+- **As pasted** goes by the limit and by any bad row too.
 - The lines under a choice go on with it, up to a blank line, a `>` or an `@`. All the old breaks in a
   choice are removed, counted and checked for a hyphen, and a `[page]` there is reported. Words under
   the last choice are joined too, but listed as "Reads badly", in case they were meant as a new message.
