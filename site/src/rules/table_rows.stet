@@ -1,4 +1,4 @@
-// What the two tables that an editor pastes have in common: rows, comments and mistakes.
+// What the tables that an editor pastes have in common: rows, comments and mistakes.
 
 pub data Row { number: Size, text: Text }
 pub data Mistake { line: Size, message: Text }
