@@ -1,4 +1,5 @@
 import ../project { sample }
+import ./box_table { read_boxes }
 import ./font { read_font }
 import ./markup { tokens_of }
 import ./placeholders { first_nameless_row, read_placeholders }
@@ -18,7 +19,12 @@ pub fn counting_ruler() -> Ruler {
 
 pub fn words_in(text: Str) -> List<Word> { words_of(tokens_of(text)) }
 
-// Fits a script with the sample's tables, in its box of 160 px and 3 lines.
-pub fn fit_as_sample(source: Str) -> Report {
-  fit_script(source, sample.frame, ruler_of(sample.widths, sample.placeholders))
+// Fits a script with the sample's widths and placeholders, in its main box of 160 px and 3 lines.
+pub fn fit_as_sample(source: Str, boxes: Str = "") -> Report {
+  fit_script(
+    source,
+    sample.frame,
+    ruler_of(sample.widths, sample.placeholders),
+    table: read_boxes(boxes),
+  )
 }

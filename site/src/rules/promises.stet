@@ -3,7 +3,6 @@
 import ./boxes { Contents, Line, with_spaces }
 import ./colors { open_after }
 import ./fitting { TextBox, ends_at_its_page, keeps_colors, pieces_in, text_of }
-import ./layout { Frame }
 import ./report { Fitted, is_wording_of }
 import ./ruler { Ruler }
 import ./markup { Piece, Token }
@@ -16,8 +15,8 @@ import ./words { Word, are_words_of, spelled }
 
 // Every letter, code and [page] of a box is written, in its order. Only colors are added, and none
 // is left open.
-pub proof fn box_is_written_whole(fitted: Fitted, frame: Frame, ruler: Ruler, at: Int) {
-  require fitted.keeps_rules(frame, ruler) and 0 <= at < fitted.boxes.size
+pub proof fn box_is_written_whole(fitted: Fitted, ruler: Ruler, at: Int) {
+  require fitted.keeps_rules(ruler) and 0 <= at < fitted.boxes.size
 
   spec box = fitted.boxes[at]
   spec pieces = box_tokens(box).flat_map(piece_in)
@@ -30,8 +29,8 @@ pub proof fn box_is_written_whole(fitted: Fitted, frame: Frame, ruler: Ruler, at
 }
 
 // While a row could be for any placeholder, no box that has one is marked as fitting.
-pub proof fn unread_value_never_fits(fitted: Fitted, frame: Frame, ruler: Ruler) {
-  require fitted.keeps_rules(frame, ruler) and ruler.nameless_row is not none
+pub proof fn unread_value_never_fits(fitted: Fitted, ruler: Ruler) {
+  require fitted.keeps_rules(ruler) and ruler.nameless_row is not none
   claim every box in fitted.boxes {
     every row in rows_in(box) {
       every piece in with_spaces(row) { not (box.fits and piece is :placeholder(_)) }
@@ -41,8 +40,8 @@ pub proof fn unread_value_never_fits(fitted: Fitted, frame: Frame, ruler: Ruler)
 
 // In a box that's marked as fitting, no row has a [page]. So one can only come after the colors
 // have been closed, and can't part a question from its choices.
-pub proof fn page_comes_last(fitted: Fitted, frame: Frame, ruler: Ruler, at: Int, row: Int) {
-  require fitted.keeps_rules(frame, ruler) and 0 <= at < fitted.boxes.size
+pub proof fn page_comes_last(fitted: Fitted, ruler: Ruler, at: Int, row: Int) {
+  require fitted.keeps_rules(ruler) and 0 <= at < fitted.boxes.size
 
   spec box = fitted.boxes[at]
 
@@ -74,15 +73,8 @@ pub proof fn page_comes_last(fitted: Fitted, frame: Frame, ruler: Ruler, at: Int
 
 // The text of each row of a box that fits can only be read as that row's tokens. It stays on one
 // line, and isn't taken for a heading, a choice or a comment.
-pub proof fn row_reads_back(
-  fitted: Fitted,
-  frame: Frame,
-  ruler: Ruler,
-  at: Int,
-  row: Int,
-  read: [Token],
-) {
-  require fitted.keeps_rules(frame, ruler) and 0 <= at < fitted.boxes.size
+pub proof fn row_reads_back(fitted: Fitted, ruler: Ruler, at: Int, row: Int, read: [Token]) {
+  require fitted.keeps_rules(ruler) and 0 <= at < fitted.boxes.size
 
   spec box = fitted.boxes[at]
 
@@ -96,7 +88,7 @@ pub proof fn row_reads_back(
   }
 
   tokens = row_tokens(box, row)
-  row_is_whole(fitted, frame, ruler, at, row)
+  row_is_whole(fitted, ruler, at, row)
   is_safe_on_a_line(tokens)
   if reads_as(text, text.size, read) { reads_back(tokens, [], text, read) }
   if reads_as(line, line.size, read) { reads_back(tokens, escape_for(text), line, read) }
@@ -123,8 +115,8 @@ spec fn are_well_read(words: [Word]) -> Bool {
   }
 }
 
-proof fn row_is_whole(fitted: Fitted, frame: Frame, ruler: Ruler, at: Int, row: Int) {
-  require fitted.keeps_rules(frame, ruler) and 0 <= at < fitted.boxes.size
+proof fn row_is_whole(fitted: Fitted, ruler: Ruler, at: Int, row: Int) {
+  require fitted.keeps_rules(ruler) and 0 <= at < fitted.boxes.size
 
   spec box = fitted.boxes[at]
 
@@ -132,7 +124,7 @@ proof fn row_is_whole(fitted: Fitted, frame: Frame, ruler: Ruler, at: Int, row: 
 
   claim every token in row_tokens(box, row) { is_whole(token) and token is not :line_break }
 
-  all_is_well_read(fitted, frame, ruler)
+  all_is_well_read(fitted, ruler)
   contents = fitted.boxes.map(it => it.contents)
   prove every it in contents {
     every piece in pieces_in(it) { is_whole_or_stray(piece) }
@@ -165,8 +157,8 @@ proof fn colors_are_whole(box: TextBox, earlier: [Contents]) {
   }
 }
 
-proof fn all_is_well_read(fitted: Fitted, frame: Frame, ruler: Ruler) {
-  require fitted.keeps_rules(frame, ruler)
+proof fn all_is_well_read(fitted: Fitted, ruler: Ruler) {
+  require fitted.keeps_rules(ruler)
   claim every box in fitted.boxes {
     every row in rows_in(box) { are_well_read(row) }
   }

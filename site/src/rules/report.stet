@@ -1,5 +1,7 @@
 // Runs the pipeline over a whole script.
 import text_search
+import ./box_kind { BoxKind, is_kind_for, kind_for }
+import ./box_table { BoxTable }
 import ./boxes { Contents, ends_in_scrap, quoted }
 import ./colors { is_piled, piles_up }
 import ./fitting { TextBox, are_finished, ends_with_question, fit, text_of }
@@ -15,6 +17,7 @@ import ./words { Word, are_words_of, words_of }
 
 pub type Fitted {
   pub readonly message: Message,
+  pub readonly kind: BoxKind,
   pub readonly old_breaks: Int,
   pub readonly boxes: List<TextBox>,
   pub readonly problems: List<Problem>,
@@ -26,21 +29,25 @@ pub type Fitted {
 
 pub data Report { messages: List<Fitted>, last_comments: List<Text> }
 
-pub fn fit_script(source: Str, frame: Frame, ruler: Ruler) -> Report {
+pub fn fit_script(source: Str, main: Frame, ruler: Ruler, table: BoxTable = BoxTable {}) -> Report {
   // Every message that was read comes out, in its order, and keeps the rules.
   claim result.messages.map(fitted => fitted.message) == read_script(source).messages
   claim result.last_comments == read_script(source).last_comments
-  claim every fitted in result.messages { fitted.is_fitted_or_left(frame, ruler) }
+  claim every fitted in result.messages { fitted.is_fitted_or_left(ruler) }
+
+  // Those rules are about each message's own kind of box.
+  claim every fitted in result.messages { is_kind_for(fitted.kind, fitted.message, main, table) }
 
   script = read_script(source)
   var messages = List<Fitted>()
   for message in script.messages {
-    invariant every fitted in messages { fitted.is_fitted_or_left(frame, ruler) }
+    invariant every fitted in messages { fitted.is_fitted_or_left(ruler) }
 
+    kind = kind_for(message, main, table)
     if has_piled_colors(message) {
-      messages.push(Fitted { message, old_breaks: 0, boxes: [], problems: [:piled_colors] })
+      messages.push(Fitted { message, kind, old_breaks: 0, boxes: [], problems: [:piled_colors] })
     } else {
-      messages.push(fit_message(message, frame, ruler))
+      messages.push(fit_message(message, kind, ruler))
     }
   }
 
@@ -48,11 +55,11 @@ pub fn fit_script(source: Str, frame: Frame, ruler: Ruler) -> Report {
 }
 
 // A message whose colors pile up gets no boxes, and so is written as it was pasted.
-spec fn Fitted.is_fitted_or_left(self, frame: Frame, ruler: Ruler) -> Bool {
+spec fn Fitted.is_fitted_or_left(self, ruler: Ruler) -> Bool {
   if has_piled_colors(@message) {
     @boxes.is_empty() and @problems == [Problem.piled_colors]
   } else {
-    @keeps_rules(frame, ruler)
+    @keeps_rules(ruler)
   }
 }
 
@@ -74,9 +81,10 @@ pub fn has_piled_colors(message: Message) -> Bool {
 }
 
 // The rules of `fit`, for the text that the message was written with.
-pub spec fn Fitted.keeps_rules(self, frame: Frame, ruler: Ruler) -> Bool {
+pub spec fn Fitted.keeps_rules(self, ruler: Ruler) -> Bool {
   opaque
-  has_wording(@boxes.map(box => box.contents), @message) and are_finished(@boxes, frame, ruler)
+  has_wording(@boxes.map(box => box.contents), @message)
+    and are_finished(@boxes, @kind.frame, ruler)
 }
 
 // The boxes have just the message's words and choices, and the last has its question.
@@ -98,19 +106,26 @@ pub spec fn is_wording_of(words: [Word], text: [u8]) -> Bool {
   }
 }
 
-fn fit_message(message: Message, frame: Frame, ruler: Ruler) -> Fitted {
-  claim result.message == message and result.keeps_rules(frame, ruler)
+fn fit_message(message: Message, kind: BoxKind, ruler: Ruler) -> Fitted {
+  claim result.message == message and result.kind == kind and result.keeps_rules(ruler)
 
   tokens = tokens_of(message.text())
   choices = message.choices.map(choice => tokens_of(choice))
   (words, answers) = (words_of(tokens), choices.map(choice => words_of(choice)))
 
-  boxes = fit(words, answers, frame, ruler)
+  boxes = fit(words, answers, kind.frame, ruler)
 
   old_texts = [tokens] + choices
   under_choices = words_of(tokens_of(message.text_under_choices()))
-  problems = problems_in(old_texts, under_choices, boxes.map(box => box.contents), frame, ruler)
-  Fitted { message, old_breaks: old_texts.sum(text => count_old_breaks(text)), boxes, problems }
+  problems =
+    problems_in(old_texts, under_choices, boxes.map(box => box.contents), kind.frame, ruler)
+  Fitted {
+    message,
+    kind,
+    old_breaks: old_texts.sum(text => count_old_breaks(text)),
+    boxes,
+    problems,
+  }
 }
 
 // A [box] on a line of its own is one break and not three, and a [page] isn't removed at all.
