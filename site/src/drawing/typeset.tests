@@ -1,3 +1,4 @@
+import ../rules/box_kind { main_box }
 import ../rules/fitting { fit }
 import ../rules/helpers { ruler_of, words_in }
 
@@ -5,7 +6,7 @@ const frame = Frame { width: 100, lines: 3, choice_indent: 8 }
 
 fn second_box() -> List<Row> {
   ruler = ruler_of("i 2\nm 8\n? 6\nspace 3", "hero = i | mm")
-  boxes = fit(words_in(`<red>i[page]i</red> {hero}?`), [words_in("mé")], frame, ruler)
+  boxes = fit(words_in(`<red>i[page]i</red> {hero}?`), [words_in("mé")], main_box(frame), ruler)
   typeset(boxes[1], frame, ruler, ruler.widest)
 }
 

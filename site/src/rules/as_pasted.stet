@@ -1,14 +1,14 @@
 // A message with its old breaks left in, to compare with the fitted one.
+import ./box_kind { BoxKind }
 import ./boxes { Contents, Line }
 import ./fitting { TextBox, carry_colors }
-import ./layout { Frame }
 import ./markup { Token, tokens_of }
 import ./report { has_piled_colors }
 import ./ruler { Ruler }
 import ./script { Message }
 import ./words { words_of }
 
-pub fn as_pasted(message: Message, frame: Frame, ruler: Ruler) -> List<TextBox> {
+pub fn as_pasted(message: Message, kind: BoxKind, ruler: Ruler) -> List<TextBox> {
   if has_piled_colors(message) { return [] }
   var boxes = List<Contents>()
   for box in tokens_of(message.text()).split_where(token => token is :box_break | :page_break) {
@@ -25,7 +25,7 @@ pub fn as_pasted(message: Message, frame: Frame, ruler: Ruler) -> List<TextBox> 
     }
   }
 
-  carry_colors(boxes.filter(box => not box.rows().is_empty()), frame, ruler)
+  carry_colors(boxes.filter(box => not box.rows().is_empty()), kind, ruler)
 }
 
 fn old_lines(box: [Token]) -> List<Line> {

@@ -1,16 +1,20 @@
+import ./box_kind { main_box }
 import ./helpers { counting_ruler }
+import ./layout { Frame }
 import ./script { read_script }
+
+const kind = main_box(Frame { width: 32, lines: 2, choice_indent: 0 })
 
 test "the old lines and boxes are kept, and judged as the new ones are" {
   message = read_script("a b\nc[br]d\n[box]\n[page]e?\n> f").messages[0]
-  boxes = as_pasted(message, Frame { width: 32, lines: 2, choice_indent: 0 }, counting_ruler())
+  boxes = as_pasted(message, kind, counting_ruler())
   expect boxes.map(box => (box.contents.rows().map(row => row.size), box.fits))
     == [([2, 1, 1], false), ([1, 1], true)]
 }
 
 test "the old lines and boxes among the choices are kept too" {
   message = read_script("a?\n> b c\nd\n[box]\n> e\n>").messages[0]
-  boxes = as_pasted(message, Frame { width: 32, lines: 2, choice_indent: 0 }, counting_ruler())
+  boxes = as_pasted(message, kind, counting_ruler())
   expect boxes.map(box => (box.contents.rows().map(row => row.size), box.fits))
     == [([1, 2, 1], false), ([1, 0], true)]
 }

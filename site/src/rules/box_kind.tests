@@ -2,6 +2,7 @@ import ../project { sample }
 import ./box_table { read_boxes }
 import ./helpers { fit_as_sample, ruler_of }
 import ./report { Fitted, fit_script }
+import ./rewrites { rewrites_in }
 
 const soup = "The soup is hot and the bed is made."
 
@@ -51,4 +52,42 @@ test "a row's choices have its own indent, or else the main box's" {
   ruler = ruler_of(sample.widths, sample.placeholders)
   main = Frame { ..sample.frame, choice_indent: 4 }
   expect fit_script(source, main, ruler, table: read_boxes(table)).messages[0].problems == []
+}
+
+fn with_second_row(row: Str) -> Text {
+  "sign = 64 x 3 for @sign_*\n{row}\nitem = 100 x 2 for @item_*"
+}
+
+test "a bad row could be for any message that no row above it takes" {
+  row = each(
+    "portrait = 120 by 3 for Marta",
+    "portrait = 120 x 13 for Marta",
+    "portrait = 120 x 3, max 0 for Marta",
+    "portrait = 120 x 3",
+    "portrait = 120 x 3 for Marta |",
+    "= 120 x 3 for Marta",
+  )
+  source = saying_soup(["@sign_01", "@item_01", "@a Pip"])
+  report = fit_as_sample(source, boxes: with_second_row(row))
+  expect report.messages.map(it => it.boxes.map(box => (box.contents.lines.size, box.fits)))
+    == [[(3, true)], [(2, false)], [(1, false)]]
+  advice =
+    "Line 2 of the boxes can't be read, so it could be for this message. Mend it or remove it."
+  expect rewrites_in(report).map(it => "{it.message} {it.problem}: {it.advice}")
+    == ["item_01 Can't measure: {advice}", "a Can't measure: {advice}"]
+
+  mended = fit_as_sample(source, boxes: with_second_row("// {row}"))
+  expect mended.messages.all(it => it.boxes[0].fits and it.problems == [])
+  expect mended.script() == report.script()
+}
+
+test "the first bad row is named, even for a message with no boxes or a word that's too wide" {
+  source = "@empty\n@piled\n{"<c>".repeat(101)}\n@wide\n{"W".repeat(21)}"
+  report = fit_as_sample(source, boxes: "\nbad\nwide = 160 x 3 for @wide\nworse")
+  expect report.messages.map(it => it.problems) == [
+    [:bad_box_row(2)],
+    [:bad_box_row(2), :piled_colors],
+    [:bad_box_row(2), :wide_word("W".repeat(21), 8)],
+  ]
+  expect rewrites_in(report).all(it => it.problem == "Can't measure")
 }

@@ -1,4 +1,5 @@
 // The whole pipeline for one message, with the rules that it keeps.
+import ./box_kind { BoxKind }
 import ./boxes { Contents, Line }
 import ./colors { closing, colors_after, open_after, opening, read_in_turn }
 import ./layout { Frame, Measured, measure, split_boxes, split_lines }
@@ -10,7 +11,7 @@ import ./words { Word }
 // `reopened` goes before the contents, and `closed` goes after them.
 pub data TextBox { reopened: List<Piece>, contents: Contents, closed: List<Piece>, fits: Bool }
 
-pub fn fit(words: [Word], choices: [Line], frame: Frame, ruler: Ruler) -> List<TextBox> {
+pub fn fit(words: [Word], choices: [Line], kind: BoxKind, ruler: Ruler) -> List<TextBox> {
   spec all_contents = result.map(box => box.contents)
 
   // No word or code is lost, split or reordered.
@@ -19,11 +20,11 @@ pub fn fit(words: [Word], choices: [Line], frame: Frame, ruler: Ruler) -> List<T
 
   // A box that's marked as fitting holds its text, whatever the placeholders stand for.
   claim every box in result {
-    if box.fits { box.contents.never_spills(frame, ruler) }
+    if box.fits { box.contents.never_spills(kind.frame, ruler) }
   }
 
   // And one that holds its text is marked so, unless it can't be measured or parts a question.
-  claim every box in result { box.fits == box.contents.deserves_mark(frame, ruler) }
+  claim every box in result { box.fits == earns_mark(box.contents, kind, ruler) }
 
   // The last box has all of the choices, and all of their question.
   claim if not choices.is_empty() { ends_with_question(all_contents, words, choices) }
@@ -37,19 +38,24 @@ pub fn fit(words: [Word], choices: [Line], frame: Frame, ruler: Ruler) -> List<T
   claim every at, box in result { keeps_colors(box, all_contents[..at]) }
 
   // Those on each box, in one piece for callers to pass on.
-  claim are_finished(result, frame, ruler)
+  claim are_finished(result, kind, ruler)
 
-  carry_colors(pour(words, choices, frame, ruler), frame, ruler)
+  carry_colors(pour(words, choices, kind.frame, ruler), kind, ruler)
 }
 
 // The rules of `fit` that are about each box's mark, page and colors.
-pub spec fn are_finished(boxes: [TextBox], frame: Frame, ruler: Ruler) -> Bool {
+pub spec fn are_finished(boxes: [TextBox], kind: BoxKind, ruler: Ruler) -> Bool {
   opaque
   every at, box in boxes {
-    box.fits == box.contents.deserves_mark(frame, ruler)
+    box.fits == earns_mark(box.contents, kind, ruler)
       and (ends_at_its_page(box.contents) or not box.contents.choices.is_empty())
       and keeps_colors(box, boxes.map(it => it.contents)[..at])
   }
+}
+
+// Nobody knows how large a box is while a bad row could be for it.
+pub spec fn earns_mark(contents: Contents, kind: BoxKind, ruler: Ruler) -> Bool {
+  contents.deserves_mark(kind.frame, ruler) and kind.bad_line is none
 }
 
 pub spec fn text_of(contents: Contents) -> [Word] { contents.lines.flat_map(line => line) }
@@ -140,9 +146,9 @@ fn wrap(words: [Measured], frame: Frame, space: Int) -> Contents {
   Contents { lines, pause: words.last()?.pause else :sentence }
 }
 
-pub fn carry_colors(boxes: [Contents], frame: Frame, ruler: Ruler) -> List<TextBox> {
+pub fn carry_colors(boxes: [Contents], kind: BoxKind, ruler: Ruler) -> List<TextBox> {
   claim result.map(box => box.contents) == boxes
-  claim every box in result { box.fits == box.contents.deserves_mark(frame, ruler) }
+  claim every box in result { box.fits == earns_mark(box.contents, kind, ruler) }
   claim every at, box in result { keeps_colors(box, boxes[..at]) }
 
   var finished = List<TextBox>(), open = List<Color>()
@@ -155,7 +161,8 @@ pub fn carry_colors(boxes: [Contents], frame: Frame, ruler: Ruler) -> List<TextB
     closed = closing(open)
     proof read_in_turn([], boxes[..at].flat_map(pieces_in), contents.pieces())
     proof read_in_turn([], reopened, contents.pieces())
-    finished.push(TextBox { reopened, contents, closed, fits: contents.fits(frame, ruler) })
+    fits = contents.fits(kind.frame, ruler) and kind.bad_line is none
+    finished.push(TextBox { reopened, contents, closed, fits })
   }
 
   finished

@@ -1,9 +1,10 @@
+import ./box_kind { main_box }
 import ./helpers { counting_ruler, words_in }
 
 const frame = Frame { width: 32, lines: 3, choice_indent: 2 }
 
 fn fitted(text: Str, choices: [Str] = []) -> List<TextBox> {
-  fit(words_in(text), choices.map(words_in), frame, counting_ruler())
+  fit(words_in(text), choices.map(words_in), main_box(frame), counting_ruler())
 }
 
 fn rows_of(box: TextBox) -> List<Text> {

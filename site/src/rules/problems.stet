@@ -1,4 +1,5 @@
 // Why a message needs a rewrite, in words that say what to do about it.
+import ./box_kind { BoxKind }
 import ./boxes { Contents, ends_in_scrap, excess, is_always_within, quoted }
 import ./colors { follow, most_open_colors }
 import ./font { name_of }
@@ -20,6 +21,7 @@ pub type Problem =
   | wide_choice(choice: Text, over: Int)
   | tall_question(opening: Text, lines: Int, choices: Int, room: Int)
   | parted_question
+  | bad_box_row(line: Size)
   | nameless_row(line: Size)
   | unknown_placeholder(name: Text)
   | unmeasured_value(name: Text, example: Char)
@@ -36,6 +38,7 @@ pub type Problem =
 pub fn Problem.kind(self) -> Kind {
   match self {
     :wide_word(..) | :wide_choice(..) | :tall_question(..) => :overflow
+    :bad_box_row(_) => :unmeasured
     :nameless_row(_) | :unknown_placeholder(_) | :unmeasured_value(..) | :missing_widths(_) =>
       :unmeasured
     :parted_question | :stray_sign(_) | :unopened_color(_) | :unclosed_color(_) | :piled_colors =>
@@ -57,6 +60,7 @@ pub fn Problem.advice(self) -> Text {
     :tall_question(opening, lines, choices, room) =>
       tall_question_advice(opening, lines, choices, room)
     :parted_question => "A [page] would part the question from its choices. Move it or remove it."
+    :bad_box_row(line) => "Line {line} of the boxes can't be read, so it could be for this message. Mend it or remove it."
     :nameless_row(line) => "Line {line} of the placeholders has no name before an “=”, so it could be for any of them. Mend it or remove it."
     :unknown_placeholder(name) => "\{{name}} has no values. Add it under Placeholders."
     :unmeasured_value(name, example) => "\{{name}} can hold letters that have no width, such as “{name_of(example)}”. They're listed under Letter widths."
@@ -96,6 +100,11 @@ fn tall_question_advice(opening: Str, lines: Int, choices: Int, room: Int) -> Te
 
   "The question and its choices take {needed}, and a box has {room}. Cut the question to {(room - choices).with_noun("line", "lines")}."
     + " It was taken to begin at “{opening}”, and a [page] can mark a later start."
+}
+
+// These go before a message's other problems, which may only come of its having the wrong box.
+pub fn kind_problems(kind: BoxKind) -> List<Problem> {
+  if kind.bad_line is some(line) { [:bad_box_row(line)] } else { [] }
 }
 
 // Each problem is listed once, and the worst come first. The old texts are the message's own and

@@ -9,7 +9,7 @@ import ./layout { Frame }
 import ./markup { Piece, Token, tokens_of }
 import ./notation { piece_in, reads_as }
 import ./output { write_lines, write_message }
-import ./problems { Problem, problems_in }
+import ./problems { Problem, kind_problems, problems_in }
 import ./ruler { Ruler }
 import ./script { Message, read_script }
 import ./transcript { lines_text, message_text }
@@ -22,9 +22,15 @@ pub type Fitted {
   pub readonly boxes: List<TextBox>,
   pub readonly problems: List<Problem>,
 }
-  // A box that doesn't fit always has its reason among the problems, and no other box does.
-  claim (any box in @boxes { not box.fits }) == any problem in @problems { problem.is_misfit() }
-  claim every problem in @problems { Int(@problems[0].kind()) <= Int(problem.kind()) }
+  // A box that doesn't fit always has its reason among the problems, and no other box does. A bad
+  // row is such a reason even if there are no boxes.
+  claim (@kind.bad_line is not none or any box in @boxes { not box.fits })
+    == any problem in @problems { problem.is_misfit() }
+  claim if @kind.bad_line is some(line) {
+    @problems.first() == Problem.bad_box_row(line)
+  } else {
+    every problem in @problems { Int(@problems[0].kind()) <= Int(problem.kind()) }
+  }
   claim if ends_in_scrap(@boxes.map(box => box.contents)) { @problems.size > 0 }
 
 pub data Report { messages: List<Fitted>, last_comments: List<Text> }
@@ -45,7 +51,8 @@ pub fn fit_script(source: Str, main: Frame, ruler: Ruler, table: BoxTable = BoxT
 
     kind = kind_for(message, main, table)
     if has_piled_colors(message) {
-      messages.push(Fitted { message, kind, old_breaks: 0, boxes: [], problems: [:piled_colors] })
+      problems = kind_problems(kind) + [Problem.piled_colors]
+      messages.push(Fitted { message, kind, old_breaks: 0, boxes: [], problems })
     } else {
       messages.push(fit_message(message, kind, ruler))
     }
@@ -57,7 +64,8 @@ pub fn fit_script(source: Str, main: Frame, ruler: Ruler, table: BoxTable = BoxT
 // A message whose colors pile up gets no boxes, and so is written as it was pasted.
 spec fn Fitted.is_fitted_or_left(self, ruler: Ruler) -> Bool {
   if has_piled_colors(@message) {
-    @boxes.is_empty() and @problems == [Problem.piled_colors]
+    @boxes.is_empty()
+      and @problems.filter(it => it is not :bad_box_row(_)) == [Problem.piled_colors]
   } else {
     @keeps_rules(ruler)
   }
@@ -83,8 +91,7 @@ pub fn has_piled_colors(message: Message) -> Bool {
 // The rules of `fit`, for the text that the message was written with.
 pub spec fn Fitted.keeps_rules(self, ruler: Ruler) -> Bool {
   opaque
-  has_wording(@boxes.map(box => box.contents), @message)
-    and are_finished(@boxes, @kind.frame, ruler)
+  has_wording(@boxes.map(box => box.contents), @message) and are_finished(@boxes, @kind, ruler)
 }
 
 // The boxes have just the message's words and choices, and the last has its question.
@@ -113,12 +120,13 @@ fn fit_message(message: Message, kind: BoxKind, ruler: Ruler) -> Fitted {
   choices = message.choices.map(choice => tokens_of(choice))
   (words, answers) = (words_of(tokens), choices.map(choice => words_of(choice)))
 
-  boxes = fit(words, answers, kind.frame, ruler)
+  boxes = fit(words, answers, kind, ruler)
 
   old_texts = [tokens] + choices
   under_choices = words_of(tokens_of(message.text_under_choices()))
+  contents = boxes.map(box => box.contents)
   problems =
-    problems_in(old_texts, under_choices, boxes.map(box => box.contents), kind.frame, ruler)
+    kind_problems(kind) + problems_in(old_texts, under_choices, contents, kind.frame, ruler)
   Fitted {
     message,
     kind,

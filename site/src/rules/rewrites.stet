@@ -4,7 +4,7 @@ import fields
 import ./boxes { ends_in_scrap }
 import ./report { Report }
 
-// `problem` names the worst of the message's problems, and `advice` covers them all.
+// `problem` names the first of the message's problems, and `advice` covers them all.
 pub data Rewrite { line: Int, message: Text, speaker: Text, problem: Text, advice: Text }
 pub Rewrite is fields.Fields
 
@@ -20,6 +20,15 @@ pub fn rewrites_in(report: Report) -> List<Rewrite> {
     if any box in fitted.boxes { not box.fits } {
       any row in result {
         row.line == fitted.message.first_line and row.problem != "Reads badly"
+      }
+    }
+  }
+
+  // So is one that a bad row of the boxes could be for.
+  claim every fitted in report.messages {
+    if fitted.kind.bad_line is not none {
+      any row in result {
+        row.line == fitted.message.first_line and row.problem == "Can't measure"
       }
     }
   }

@@ -80,7 +80,7 @@ view MessageCard(fitted: Fitted) {
     </header>
     if @shows_old_breaks {
       <BoxStrip
-        boxes={as_pasted(fitted.message, workspace.frame, workspace.ruler)}
+        boxes={as_pasted(fitted.message, fitted.kind, workspace.ruler)}
         values={@values}
         shows_pauses={false}
       />
