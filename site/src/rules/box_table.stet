@@ -1,11 +1,8 @@
 // The table of a game's other boxes, as in "item = 100 x 2, indent 4, max 1 for @item_*".
 import glob
-import ./layout { FrameWidth, Indent, LineCount }
+import ./layout { FrameWidth, Indent, Limit, LineCount }
 import ./script { Message }
 import ./table_rows { Mistake, Row, rows_of }
-
-// The most boxes that one message may have.
-pub type Limit = Int where 1 <= it <= 99
 
 // A row with no indent of its own takes the main box's.
 pub data BoxRow {

@@ -9,6 +9,9 @@ pub type FrameWidth = Int where 32 <= it <= 1920, "Give a width from 32 to 1920.
 pub type LineCount = Int where 1 <= it <= 12, "Give from 1 to 12 lines."
 pub type Indent = Int where 0 <= it <= 255, "Give an indent from 0 to 255."
 
+// The most boxes that one message may have.
+pub type Limit = Int where 1 <= it <= 99
+
 // The room for text in the game's box, in pixels. A choice is indented, to leave room for a cursor.
 pub data Frame { width: FrameWidth, lines: LineCount, choice_indent: Indent }
 pub Frame is Json
@@ -34,6 +37,7 @@ pub fn split_boxes(
   choices: Size,
   frame: Frame,
   space: Int,
+  limit: Limit? = none,
 ) -> List<List<Measured>> {
   claim result.flat_map(part => part) == words
   claim every part in result { part.size > 0 }
@@ -47,7 +51,12 @@ pub fn split_boxes(
       or every i in 0..part.size - 1 { part[i].pause is not :page }
   }
 
-  cheapest_split(words, question, start => box_offers(words, start, choices, frame, space))
+  cheapest_split(
+    words,
+    question,
+    start => box_offers(words, start, choices, frame, space),
+    limit: limit,
+  )
 }
 
 const box_cost = 100

@@ -111,3 +111,66 @@ test "if any split fits, this one does, with the fewest boxes that end mid-claus
   expect are_boxes(chosen, lines, choices)
   expect awkward_ends(chosen) == fewest
 }
+
+type SmallLimit = Int where 1 <= it <= 6
+
+// Words that are narrow enough to share lines, so that there are splits of many lengths.
+type NarrowWidth = Int where 5 <= it <= 16
+type Narrow = List<(NarrowWidth, Bool)> where 5 <= it.size <= 10
+
+fn check_limit(words: [Measured], kept: Int, choices: Int, lines: Few, limit: SmallLimit) {
+  (question, frame) = (words.size - kept, frame_of(32, lines))
+  usual = split_boxes(words, question, choices, frame, 1)
+  chosen = split_boxes(words, question, choices, frame, 1, limit: limit)
+  if usual.size <= limit {
+    expect chosen == usual
+    return
+  }
+
+  // Only a question that fits in no box may overfill one, and it has that box to itself.
+  is_hopeless = kept > 0 and not are_boxes([words[question..].list()], lines, choices)
+  splits = all_splits(words).filter(boxes => {
+    (earlier, last) = (boxes[..boxes.size - 1], boxes[boxes.size - 1])
+    if is_hopeless {
+      last.size == kept and (earlier.is_empty() or are_boxes(earlier, lines, 0))
+    } else {
+      last.size >= kept and are_boxes(boxes, lines, choices)
+    }
+  })
+
+  allowed = max(limit, splits.map(boxes => boxes.size).min() else panic("there's always a split"))
+  best = splits.filter(boxes => boxes.size <= allowed)
+  expect best.has(chosen)
+  expect awkward_ends(chosen) == best.map(boxes => awkward_ends(boxes)).min()
+}
+
+test "a limit is met if it can be, or else missed by the least, with the fewest mid-clause ends" (
+  drawn: Drawn,
+  lines: Few,
+  choices: Spare,
+  question_size: Few,
+  limit: SmallLimit,
+) {
+  if drawn.size < question_size { return }
+  check_limit(measured(drawn), if choices > 0 { question_size } else { 0 }, choices, lines, limit)
+}
+
+test "the same holds at each limit, where a box more or less changes the mid-clause ends" (
+  narrow: Narrow,
+) {
+  words = narrow.map(((width, is_clause)) => Measured {
+    word: Word { pieces: [] },
+    width,
+    pause: if is_clause { :clause } else { :word },
+  })
+
+  check_limit(words, 0, 0, 1, each(1..=6))
+}
+
+test "a limit that's above the fewest boxes is used, if that saves a mid-clause end" {
+  speech = "Run now! The old bridge is about to go. Go north!"
+  words = measure(words_in("{speech}[page]{speech}"), counting_ruler())
+  (limit, count, awkward) = each((3, 4, 2), (4, 4, 2), (5, 5, 1), (6, 6, 0), (99, 6, 0))
+  boxes = split_boxes(words, words.size, 0, frame_of(32, 1), 1, limit: limit)
+  expect (Int(boxes.size), awkward_ends(boxes)) == (count, awkward)
+}

@@ -9,11 +9,13 @@ Cost is Ordered
 pub data Offer { end: Int, cost: Cost }
 
 // Cuts items into the parts that cost the least in all. The items from `kept_from` on all stay in
-// the last part. Where nothing is offered, a part is as short as it's allowed to be.
+// the last part. Where nothing is offered, a part is as short as it's allowed to be. There are no
+// more parts than `limit`, or if that can't be done, as few as there can be.
 pub fn cheapest_split<T: Copy + Equal>(
   items: [T],
   kept_from: Size,
   offers: fn(Int) -> List<Offer>,
+  limit: Size? = none,
 ) -> List<List<T>> {
   claim result.flat_map(part => part) == items
   claim every part in result { part.size > 0 }
@@ -32,7 +34,11 @@ pub fn cheapest_split<T: Copy + Equal>(
       }
   }
 
-  ends = cheapest_ends(items.size, kept_from, offers)
+  var ends = cheapest_ends(items.size, kept_from, offers)
+  if limit is some(most) and count_parts(ends) > most {
+    ends = limited_ends(items.size, kept_from, most, offers)
+  }
+
   var parts = List<List<T>>(), start = 0
   while start < items.size {
     // The parts so far are just the items so far, and only the last can reach the kept ones.
@@ -55,8 +61,7 @@ fn cheapest_ends(count: Size, kept_from: Size, offers: fn(Int) -> List<Offer>) -
   claim result.size == count
   claim every start, end in result { can_cut(start, end, count, kept_from) }
   claim every start, end in result {
-    end == (if start < kept_from { start + 1 } else { count })
-      or any offer in offers(start) { offer.end == end }
+    end == shortest_end(start, count, kept_from) or any offer in offers(start) { offer.end == end }
   }
 
   var ends = List.filled(count, count), costs = List.filled(count + 1, Cost {})
@@ -70,12 +75,93 @@ fn cheapest_ends(count: Size, kept_from: Size, offers: fn(Int) -> List<Offer>) -
       }
     }
 
-    shortest = if start < kept_from { start + 1 } else { count }
+    shortest = shortest_end(start, count, kept_from)
     chosen = best else Offer { end: shortest, cost: costs[shortest] }
     (ends[start], costs[start]) = (chosen.end, chosen.cost)
   }
 
   ends
+}
+
+fn count_parts(ends: [Int]) -> Int {
+  var parts = 0, start = 0
+  while start < ends.size { (parts, start) = (parts + 1, ends[start]) }
+  parts
+}
+
+// A way to cut all the items from some start on. Its first part stops just before `end`.
+data Plan { parts: Int, cost: Cost, end: Int }
+
+// As `cheapest_ends`, but it keeps a plan for each number of parts, since the cheapest way to finish
+// may leave too few for the items before it.
+fn limited_ends(
+  count: Size,
+  kept_from: Size,
+  limit: Size,
+  offers: fn(Int) -> List<Offer>,
+) -> List<Int> {
+  claim result.size == count
+  claim every start, end in result { can_cut(start, end, count, kept_from) }
+  claim every start, end in result {
+    end == shortest_end(start, count, kept_from) or any offer in offers(start) { offer.end == end }
+  }
+
+  var plans = List.filled(count + 1, List<Plan>())
+  plans[count] = [Plan { parts: 0, cost: Cost {}, end: count }]
+  for start in reverse 0..count {
+    var cuts = offers(start).filter(offer => can_cut(start, offer.end, count, kept_from))
+    if cuts.is_empty() {
+      cuts.push(Offer { end: shortest_end(start, count, kept_from), cost: Cost {} })
+    }
+
+    plans[start] = best_plans(cuts, plans, limit)
+  }
+
+  // Only the ends along the chosen plan are ever read.
+  var ends = List.filled_by(count, start => shortest_end(start, count, kept_from))
+  var start = 0, left = plans[0][plans[0].size - 1].parts
+  while start < count {
+    plan = plans[start].first_where(it => it.parts == left) else panic("a plan always goes on")
+    ends[start] = plan.end
+    (start, left) = (plan.end, left - 1)
+  }
+
+  ends
+}
+
+// Of the plans that begin with one of these cuts, the one with the fewest parts comes first. Each
+// that follows has more parts, but costs less and is within the limit.
+fn best_plans(cuts: [Offer], plans: [List<Plan>], limit: Size) -> List<Plan> {
+  claim every plan in result {
+    any cut in cuts { cut.end == plan.end }
+  }
+
+  // All the plans that are over the limit compete for the last place.
+  var by_parts: List<Plan?> = List.filled(limit + 1, none)
+  for cut in cuts {
+    for rest in plans[cut.end] {
+      plan = Plan { parts: rest.parts + 1, cost: cut.cost.plus(rest.cost), end: cut.end }
+      place = min(rest.parts, limit)
+      if by_parts[place] is some(other) and (other.parts, other.cost) < (plan.parts, plan.cost) {
+        continue
+      }
+
+      by_parts[place] = plan
+    }
+  }
+
+  var best = List<Plan>()
+  for found in by_parts {
+    plan = found else continue
+    if best.last() is some(fewer) and (plan.parts > limit or fewer.cost <= plan.cost) { continue }
+    best.push(plan)
+  }
+
+  best
+}
+
+fn shortest_end(start: Int, count: Int, kept_from: Int) -> Int {
+  if start < kept_from { start + 1 } else { count }
 }
 
 fn can_cut(start: Int, end: Int, count: Int, kept_from: Int) -> Bool {
