@@ -1,4 +1,4 @@
-import ./box_kind { main_box }
+import ./box_kind { BoxKind, main_box }
 import ./helpers { counting_ruler }
 import ./layout { Frame }
 import ./script { read_script }
@@ -17,4 +17,12 @@ test "the old lines and boxes among the choices are kept too" {
   boxes = as_pasted(message, kind, counting_ruler())
   expect boxes.map(box => (box.contents.rows().map(row => row.size), box.fits))
     == [([1, 2, 1], false), ([1, 0], true)]
+}
+
+test "old boxes past the limit don't fit, and none does under a bad row" {
+  message = read_script("a[box]b[page]c").messages[0]
+  expect as_pasted(message, BoxKind { ..kind, limit: 2 }, counting_ruler()).map(box => box.fits)
+    == [true, true, false]
+  expect as_pasted(message, BoxKind { ..kind, bad_line: 1 }, counting_ruler()).map(box => box.fits)
+    == [false, false, false]
 }

@@ -1,11 +1,12 @@
 // Which kind of box a message gets.
 import ./box_table { BoxRow, BoxTable }
-import ./layout { Frame }
+import ./layout { Frame, Limit }
 import ./script { Message }
 
 pub data BoxKind {
   name: Text,
   frame: Frame,
+  limit: Limit? = none,
   // The line of the row that it comes from, since names may repeat.
   row_line: Size? = none,
   // The line of the first bad row, if that might have been meant for this message.
@@ -13,6 +14,13 @@ pub data BoxKind {
 }
 
 pub fn main_box(frame: Frame) -> BoxKind { BoxKind { name: "main", frame } }
+
+// Whether a message may have this many boxes.
+pub fn BoxKind.allows(self, boxes: Int) -> Bool {
+  claim result == not (@limit is some(most) and boxes > most)
+
+  boxes <= (@limit else return true)
+}
 
 pub fn kind_for(message: Message, main: Frame, table: BoxTable) -> BoxKind {
   claim is_kind_for(result, message, main, table)
@@ -24,6 +32,7 @@ pub fn kind_for(message: Message, main: Frame, table: BoxTable) -> BoxKind {
   BoxKind {
     name: row.name,
     frame: Frame { width: row.width, lines: row.lines, choice_indent: indent },
+    limit: row.limit,
     row_line: row.line,
     bad_line: if bad_line is some(line) and line < row.line { line } else { none },
   }
@@ -37,6 +46,7 @@ pub spec fn is_kind_for(kind: BoxKind, message: Message, main: Frame, table: Box
   if table.rows.find_where(row => is_for(row, message)) is some(at) {
     row = table.rows[at]
     kind.name == row.name
+      and kind.limit == row.limit
       and kind.row_line == row.line
       and kind.frame.width == row.width
       and kind.frame.lines == row.lines
@@ -44,6 +54,7 @@ pub spec fn is_kind_for(kind: BoxKind, message: Message, main: Frame, table: Box
       and kind.bad_line == if (first_bad else row.line) < row.line { first_bad } else { none }
   } else {
     kind.name == "main"
+      and kind.limit is none
       and kind.row_line is none
       and kind.frame == main
       and kind.bad_line == first_bad

@@ -23,8 +23,9 @@ pub fn fit(words: [Word], choices: [Line], kind: BoxKind, ruler: Ruler) -> List<
     if box.fits { box.contents.never_spills(kind.frame, ruler) }
   }
 
-  // And one that holds its text is marked so, unless it can't be measured or parts a question.
-  claim every box in result { box.fits == earns_mark(box.contents, kind, ruler) }
+  // And one that holds its text is marked so, unless it can't be measured, parts a question or is
+  // past the limit.
+  claim every at, box in result { box.fits == earns_mark(box.contents, at, kind, ruler) }
 
   // The last box has all of the choices, and all of their question.
   claim if not choices.is_empty() { ends_with_question(all_contents, words, choices) }
@@ -40,22 +41,23 @@ pub fn fit(words: [Word], choices: [Line], kind: BoxKind, ruler: Ruler) -> List<
   // Those on each box, in one piece for callers to pass on.
   claim are_finished(result, kind, ruler)
 
-  carry_colors(pour(words, choices, kind.frame, ruler), kind, ruler)
+  carry_colors(pour(words, choices, kind, ruler), kind, ruler)
 }
 
 // The rules of `fit` that are about each box's mark, page and colors.
 pub spec fn are_finished(boxes: [TextBox], kind: BoxKind, ruler: Ruler) -> Bool {
   opaque
   every at, box in boxes {
-    box.fits == earns_mark(box.contents, kind, ruler)
+    box.fits == earns_mark(box.contents, at, kind, ruler)
       and (ends_at_its_page(box.contents) or not box.contents.choices.is_empty())
       and keeps_colors(box, boxes.map(it => it.contents)[..at])
   }
 }
 
-// Nobody knows how large a box is while a bad row could be for it.
-pub spec fn earns_mark(contents: Contents, kind: BoxKind, ruler: Ruler) -> Bool {
-  contents.deserves_mark(kind.frame, ruler) and kind.bad_line is none
+// The box at this position holds its text and is within the limit. Nobody knows either while a bad
+// row could be for it.
+pub spec fn earns_mark(contents: Contents, at: Int, kind: BoxKind, ruler: Ruler) -> Bool {
+  contents.deserves_mark(kind.frame, ruler) and kind.bad_line is none and not (kind.limit is some(most) and at >= most)
 }
 
 pub spec fn text_of(contents: Contents) -> [Word] { contents.lines.flat_map(line => line) }
@@ -90,7 +92,7 @@ pub spec fn pieces_in(contents: Contents) -> [Piece] {
   (contents.lines + contents.choices).flat_map(row => row).flat_map(word => word.pieces)
 }
 
-fn pour(words: [Word], choices: [Line], frame: Frame, ruler: Ruler) -> List<Contents> {
+fn pour(words: [Word], choices: [Line], kind: BoxKind, ruler: Ruler) -> List<Contents> {
   claim result.flat_map(text_of) == words
   claim result.flat_map(contents => contents.choices) == choices
   claim if not choices.is_empty() { ends_with_question(result, words, choices) }
@@ -98,7 +100,7 @@ fn pour(words: [Word], choices: [Line], frame: Frame, ruler: Ruler) -> List<Cont
 
   space = ruler.font.width_of(' ')
   question = if choices.is_empty() { words.size } else { question_start(words) }
-  parts = split_boxes(measure(words, ruler), question, choices.size, frame, space)
+  parts = split_boxes(measure(words, ruler), question, choices.size, kind.frame, space, limit: kind.limit)
   var boxes = List<Contents>()
   for at, part in parts {
     invariant boxes.flat_map(text_of) == parts[..at].flat_map(it => it).map(it => it.word)
@@ -111,7 +113,7 @@ fn pour(words: [Word], choices: [Line], frame: Frame, ruler: Ruler) -> List<Cont
 
     invariant every i, box in boxes { box.pause == parts[i][parts[i].size - 1].pause }
 
-    boxes.push(wrap(part, frame, space))
+    boxes.push(wrap(part, kind.frame, space))
   }
 
   prove every part in parts {
@@ -148,7 +150,7 @@ fn wrap(words: [Measured], frame: Frame, space: Int) -> Contents {
 
 pub fn carry_colors(boxes: [Contents], kind: BoxKind, ruler: Ruler) -> List<TextBox> {
   claim result.map(box => box.contents) == boxes
-  claim every box in result { box.fits == earns_mark(box.contents, kind, ruler) }
+  claim every at, box in result { box.fits == earns_mark(box.contents, at, kind, ruler) }
   claim every at, box in result { keeps_colors(box, boxes[..at]) }
 
   var finished = List<TextBox>(), open = List<Color>()
@@ -161,7 +163,7 @@ pub fn carry_colors(boxes: [Contents], kind: BoxKind, ruler: Ruler) -> List<Text
     closed = closing(open)
     proof read_in_turn([], boxes[..at].flat_map(pieces_in), contents.pieces())
     proof read_in_turn([], reopened, contents.pieces())
-    fits = contents.fits(kind.frame, ruler) and kind.bad_line is none
+    fits = contents.fits(kind.frame, ruler) and kind.bad_line is none and kind.allows(at + 1)
     finished.push(TextBox { reopened, contents, closed, fits })
   }
 

@@ -17,6 +17,7 @@ pub table Kind | label: Str {
 }
 
 pub type Problem =
+  | over_limit(boxes: Int, name: Text, limit: Int)
   | wide_word(word: Text, over: Int)
   | wide_choice(choice: Text, over: Int)
   | tall_question(opening: Text, lines: Int, choices: Int, room: Int)
@@ -37,7 +38,7 @@ pub type Problem =
 
 pub fn Problem.kind(self) -> Kind {
   match self {
-    :wide_word(..) | :wide_choice(..) | :tall_question(..) => :overflow
+    :over_limit(..) | :wide_word(..) | :wide_choice(..) | :tall_question(..) => :overflow
     :bad_box_row(_) => :unmeasured
     :nameless_row(_) | :unknown_placeholder(_) | :unmeasured_value(..) | :missing_widths(_) =>
       :unmeasured
@@ -54,6 +55,7 @@ pub spec fn Problem.is_misfit(self) -> Bool {
 
 pub fn Problem.advice(self) -> Text {
   match self {
+    :over_limit(boxes, name, limit) => "It needs {boxes} boxes, and {name} allows {limit}. Shorten it, or remove any [page] that it can do without."
     :wide_word(word, over) =>
       "“{word}” is {over} px too wide for a line, and a word is never split."
     :wide_choice(choice, over) => "The choice “{choice}” is {over} px too wide for its line."
@@ -103,8 +105,14 @@ fn tall_question_advice(opening: Str, lines: Int, choices: Int, room: Int) -> Te
 }
 
 // These go before a message's other problems, which may only come of its having the wrong box.
-pub fn kind_problems(kind: BoxKind) -> List<Problem> {
-  if kind.bad_line is some(line) { [:bad_box_row(line)] } else { [] }
+pub fn kind_problems(kind: BoxKind, boxes: Int) -> List<Problem> {
+  var problems = List<Problem>()
+  if kind.limit is some(limit) and boxes > limit {
+    problems.push(:over_limit(boxes, kind.name, limit))
+  }
+
+  if kind.bad_line is some(line) { problems.push(:bad_box_row(line)) }
+  problems
 }
 
 // Each problem is listed once, and the worst come first. The old texts are the message's own and

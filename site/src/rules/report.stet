@@ -26,11 +26,14 @@ pub type Fitted {
   // row is such a reason even if there are no boxes.
   claim (@kind.bad_line is not none or any box in @boxes { not box.fits })
     == any problem in @problems { problem.is_misfit() }
-  claim if @kind.bad_line is some(line) {
+  claim if @kind.limit is some(limit) and @boxes.size > limit {
+    @problems.first() == Problem.over_limit(@boxes.size, @kind.name, limit)
+  } else if @kind.bad_line is some(line) {
     @problems.first() == Problem.bad_box_row(line)
   } else {
     every problem in @problems { Int(@problems[0].kind()) <= Int(problem.kind()) }
   }
+  claim if @kind.bad_line is some(line) { @problems.has(:bad_box_row(line)) }
   claim if ends_in_scrap(@boxes.map(box => box.contents)) { @problems.size > 0 }
 
 pub data Report { messages: List<Fitted>, last_comments: List<Text> }
@@ -51,7 +54,7 @@ pub fn fit_script(source: Str, main: Frame, ruler: Ruler, table: BoxTable = BoxT
 
     kind = kind_for(message, main, table)
     if has_piled_colors(message) {
-      problems = kind_problems(kind) + [Problem.piled_colors]
+      problems = kind_problems(kind, 0) + [Problem.piled_colors]
       messages.push(Fitted { message, kind, old_breaks: 0, boxes: [], problems })
     } else {
       messages.push(fit_message(message, kind, ruler))
@@ -126,7 +129,7 @@ fn fit_message(message: Message, kind: BoxKind, ruler: Ruler) -> Fitted {
   under_choices = words_of(tokens_of(message.text_under_choices()))
   contents = boxes.map(box => box.contents)
   problems =
-    kind_problems(kind) + problems_in(old_texts, under_choices, contents, kind.frame, ruler)
+    kind_problems(kind, boxes.size) + problems_in(old_texts, under_choices, contents, kind.frame, ruler)
   Fitted {
     message,
     kind,
