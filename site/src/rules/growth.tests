@@ -2,6 +2,7 @@
 // the editor out of all their work, and what's made of a script has to grow no faster than it does.
 import sim
 import ../project { sample }
+import ./box_table { read_boxes }
 import ./helpers { fit_as_sample, ruler_of }
 import ./report { fit_script }
 
@@ -11,9 +12,12 @@ test "a script in a notation whose tags never close isn't blown up" {
   expect fit_as_sample(source).script().size < 2 * source.size
 }
 
-fn bytes_to_fit(source: Str, placeholders: Str = sample.placeholders) -> Int {
+fn bytes_to_fit(source: Str, placeholders: Str = sample.placeholders, boxes: Str = "") -> Int {
   ruler = ruler_of(sample.widths, placeholders)
-  sim.bytes_allocated(() => { _ = fit_script(source, sample.frame, ruler).script() })
+  table = read_boxes(boxes)
+  sim.bytes_allocated(() => {
+    _ = fit_script(source, sample.frame, ruler, table: table).script()
+  })
 }
 
 test "a name that can hold thousands of unmeasured letters costs no more in each message" {
@@ -47,4 +51,11 @@ test "whatever a script repeats, four times as much of it takes about four times
   set_time_limit(2m)
   text = scraps.map(scrap => "{scrap.text}").join("")
   expect bytes_to_fit(text.repeat(600)) < 6 * bytes_to_fit(text.repeat(150))
+}
+
+test "that's so under a limit too" {
+  speech = "Run now! The old bridge over the river is about to fall. Go north! "
+  boxes = "battle = 120 x 2, max {each(1, 99)} for @*"
+  expect bytes_to_fit("@a\n{speech.repeat(400)}", boxes: boxes)
+    < 6 * bytes_to_fit("@a\n{speech.repeat(100)}", boxes: boxes)
 }

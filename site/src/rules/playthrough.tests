@@ -1,9 +1,11 @@
 // Plays fitted scripts as a game would, and checks the brief's rules on what a player would see.
 // The player below reads only the finished text, and shares no code with the fitter.
+import ./box_table { read_boxes }
 import ./excerpt { Excerpt }
 import ./helpers { ruler_of }
 import ./layout { Frame }
 import ./report { fit_script }
+import ./rewrites { rewrites_in }
 
 const widths = "il.,! 2\nabcdefghknorstuvy?@>(/) 5\nmwYSN 8\nspace 3"
 const placeholders = "hero = lil | up to 3 of i m"
@@ -369,4 +371,75 @@ test "whatever the order of a script's lines, nothing is lost, and a second fit 
   output = fit_script(source, frame, ruler).script()
   expect marks_in(output) == marks_in(source)
   expect fit_script(output, frame, ruler).script() == output
+}
+
+// A row's patterns, and which of two messages they're for: "@inn_1 Marta", or "@inn_2".
+table Audience | text: Str      | has_first: Bool | has_second: Bool {
+  marta        | "Pip | M*a"    | true            | false
+  any_speaker  | "*"            | true            | false
+  second       | "@*_2"         | false           | true
+  both         | "Marta|@inn_*" | true            | true
+  nobody       | "marta | @inn" | false           | false
+}
+
+type SmallLimit = Int where 1 <= it <= 4
+data TableRow { width: Width, lines: Lines, limit: SmallLimit?, audience: Audience, flaw: Flaw }
+type TableRows = List<TableRow> where it.size <= 3
+
+// Most rows are good, or few boxes would ever be marked.
+type Flaw = Int where 0 <= it <= 7
+
+fn TableRow.is_bad(self) -> Bool { @flaw == 7 }
+
+fn TableRow.source(self) -> Text {
+  most = if @limit is some(limit) { ", max {limit}" } else { "" }
+  "row = {@width} {if @is_bad() { "by" } else { "x" }} {@lines}{most} for {@audience.text}"
+}
+
+test "whatever the boxes' table says, nothing is lost, and each mark is true of its own box" (
+  steps: List<Step>,
+  has_choices: Bool,
+  table: TableRows,
+) {
+  asked = if has_choices { "Stay or go?\n> Yes\n> No" } else { "" }
+  speech = script_of(steps, ending: " end. {asked}")
+  if most_colors_open(speech) > 100 { return }
+  (main, ruler) = (Frame { width: 90, lines: 3, choice_indent: 6 }, ruler_of(widths, placeholders))
+  boxes = read_boxes(table.map(row => row.source()).join("\n"))
+  is_first = each(true, false)
+  heading = if is_first { "@inn_1 Marta\n" } else { "@inn_2\n" }
+  report = fit_script(heading + speech, main, ruler, table: boxes)
+  output = report.script()
+  expect play(output) == play(heading + speech)
+  expect fit_script(output, main, ruler, table: boxes).script() == output
+
+  taken_at = table.find_where(
+    row => not row.is_bad()
+      and if is_first { row.audience.has_first } else { row.audience.has_second }
+  ) else table.size
+  is_in_doubt = table[..taken_at].any(row => row.is_bad())
+  own = table.get(taken_at)
+    else TableRow { width: 90, lines: 3, limit: none, audience: :both, flaw: 0 }
+
+  marks = report.messages[0].boxes.map(box => box.fits)
+  written = boxes_in(output.trim_prefix(heading))
+  limit = own.limit.map(it => Int(it)) else marks.size
+  for at, is_marked in marks {
+    rows = written[at].lines()
+    holds = rows.size <= own.lines and rows.all(row => row_width(row) <= own.width)
+    expect is_marked == (holds and at < limit and not is_in_doubt)
+    expect play(written[at]).open == []
+    if rows.size > own.lines { expect play(written[at]).words == play(asked).words }
+  }
+
+  last_box = written[written.size - 1]
+  expect play(last_box).words.ends_with(play(asked).words)
+  expect choices_in(last_box) == choices_in(asked)
+
+  listed = rewrites_in(report).map(row => row.problem)
+  if marks.size > limit {
+    expect listed == ["Doesn't fit"]
+  } else if is_in_doubt {
+    expect listed == ["Can't measure"]
+  }
 }
