@@ -8,7 +8,7 @@ const even_widths = """
   space 4
   """
 
-pub fn open_with(script: Str) -> BrowserTab {
+pub fn open_with(script: Str, boxes: Str = "") -> BrowserTab {
   tab = open_tab("/")
   tab.resize(1280, 1200)
   project = Project {
@@ -16,6 +16,7 @@ pub fn open_with(script: Str) -> BrowserTab {
     script,
     widths: even_widths,
     placeholders: "hero = Ren | up to 6 of W",
+    boxes,
   }
 
   tab.store(:local, "dialogue-box-fitter", json.encode(project))

@@ -2,14 +2,16 @@
 import json { Json }
 import ./rules/layout { Frame }
 
-pub data Project { script: Text, widths: Text, placeholders: Text, frame: Frame }
+// Work that was saved before there was a table of boxes opens with an empty one.
+pub data Project { script: Text, widths: Text, placeholders: Text, boxes: Text = "", frame: Frame }
 pub Project is Json
 
-// The three texts that an editor pastes.
+// The four texts that an editor pastes.
 pub table Input | label: Str      | noun: Str {
   script        | "Script"        | "script"
   widths        | "Letter widths" | "letter widths"
   placeholders  | "Placeholders"  | "placeholders"
+  boxes         | "Boxes"         | "boxes"
 }
 
 pub fn Project.text(self, input: Input) -> Str {
@@ -17,6 +19,7 @@ pub fn Project.text(self, input: Input) -> Str {
     :script => @script
     :widths => @widths
     :placeholders => @placeholders
+    :boxes => @boxes
   }
 }
 
@@ -25,6 +28,7 @@ pub fn Project.set_text(edit self, input: Input, text: Str) {
     :script => @script = text
     :widths => @widths = text
     :placeholders => @placeholders = text
+    :boxes => @boxes = text
   }
 }
 
@@ -33,7 +37,7 @@ pub fn Project.has_own(self, input: Input) -> Bool {
   not @text(input).is_blank() and @text(input) != sample.text(input)
 }
 
-// The same, for going back to the sample, which replaces the box too.
+// The same, for going back to the sample, which replaces the main box too.
 pub fn Project.has_any_own(self) -> Bool {
   @frame != sample.frame or Input.all.any(input => @has_own(input))
 }
@@ -41,10 +45,12 @@ pub fn Project.has_any_own(self) -> Bool {
 const sample_script: Str = embed "sample/script.txt"
 const sample_widths: Str = embed "sample/widths.txt"
 const sample_placeholders: Str = embed "sample/placeholders.txt"
+const sample_boxes: Str = embed "sample/boxes.txt"
 
 pub const sample = Project {
   script: sample_script,
   widths: sample_widths,
   placeholders: sample_placeholders,
+  boxes: sample_boxes,
   frame: Frame { width: 160, lines: 3, choice_indent: 8 },
 }

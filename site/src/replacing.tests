@@ -73,6 +73,7 @@ test "whichever part of the sample was changed, going back asks first" {
     ("Script", "Script text", "Mine."),
     ("Letter widths", "Table of letter widths", "a 9"),
     ("Placeholders", "Table of placeholders", "hero = Al"),
+    ("Boxes", "Table of boxes", "sign = 64 x 3 for @sign_*"),
   )
   tab = open_tab("/")
   tab.click(panel)
@@ -94,4 +95,15 @@ test "nothing is asked when none of the editor's work would go" {
   tab.click("More")
   tab.click("Clear the script")
   expect (tab.value("Script text"), tab.value("Box width")) == ("", "208")
+}
+
+test "a file replaces the editor's own table of boxes only when they agree" {
+  tab = open_with("@a Pip\nOne two three.", boxes: "wide = 200 x 1 for Pip")
+  tab.click("Boxes")
+  tab.add_file("boxes.txt", "text/plain", "narrow = 32 x 2 for Pip".bytes)
+  tab.drop_files(css(".drop-zone"), ["boxes.txt"])
+  expect tab.is_visible("Replace your boxes with boxes.txt?")
+  expect boxes_in(tab) == ["One two three."]
+  tab.click("Replace")
+  expect boxes_in(tab) == ["One two / three."]
 }

@@ -1,6 +1,7 @@
 // The page's state. Only the project is stored, and the rest is worked out from it.
 import storage
 import ./project { Input, sample }
+import ./rules/box_table { read_boxes }
 import ./rules/excerpt { Excerpt }
 import ./rules/font { read_font }
 import ./rules/layout { Frame }
@@ -15,6 +16,7 @@ pub live project = @saved.value
 pub live script = @saved.value.script
 pub live widths = @saved.value.widths
 pub live placeholders = @saved.value.placeholders
+pub live boxes = @saved.value.boxes
 pub live frame = @saved.value.frame
 
 live font_table = read_font(@widths)
@@ -22,8 +24,9 @@ live placeholder_table = read_placeholders(@placeholders)
 pub live width_mistakes = @font_table.1
 pub live placeholder_mistakes = @placeholder_table.1
 pub live ruler = Ruler(@font_table.0, @placeholder_table.0, first_nameless_row(@placeholders))
+pub live box_table = read_boxes(@boxes)
 
-pub live report = fit_script(@script, @frame, @ruler)
+pub live report = fit_script(@script, @frame, @ruler, table: @box_table)
 pub live rewrites = rewrites_in(@report)
 
 pub fn set_text(input: Input, text: Str) { @saved.change(it => it.set_text(input, text)) }

@@ -1,6 +1,7 @@
 // A message's boxes side by side, each with a caption that says how it fits.
 import icons { Icon }
 import ../drawing/typeset { typeset }
+import ../rules/box_kind { BoxKind }
 import ../rules/boxes { spaced }
 import ../rules/fitting { TextBox }
 import ../rules/pauses { Pause }
@@ -11,17 +12,17 @@ import ./game_box { GameBox }
 // A script with no blank lines is one huge message, which would take seconds to draw whole.
 const boxes_at_a_time = 24
 
-pub view BoxStrip(boxes: List<TextBox>, values: Values, shows_pauses: Bool = true) {
+pub view BoxStrip(boxes: List<TextBox>, kind: BoxKind, values: Values, shows_pauses: Bool = true) {
   var limit = boxes_at_a_time
 
   <div class="boxes">
     for at, box in boxes.first_items(@limit) key at {
       <figure>
         <GameBox
-          rows={typeset(box, workspace.frame, workspace.ruler, values)}
-          frame={workspace.frame}
+          rows={typeset(box, kind.frame, workspace.ruler, values)}
+          frame={kind.frame}
         />
-        <Caption box={box} shows_pause={shows_pauses and at + 1 < boxes.size}/>
+        <Caption box={box} kind={kind} is_past_limit={not kind.allows(at + 1)} shows_pause={shows_pauses and at + 1 < boxes.size}/>
       </figure>
     }
   </div>
@@ -32,19 +33,22 @@ pub view BoxStrip(boxes: List<TextBox>, values: Values, shows_pauses: Bool = tru
   }
 }
 
-view Caption(box: TextBox, shows_pause: Bool) {
-  live is_measured =
-    box.contents.rows().all(row => spaced(row).all(piece => workspace.ruler.knows(piece)))
+view Caption(box: TextBox, kind: BoxKind, is_past_limit: Bool, shows_pause: Bool) {
+  live is_measured = kind.bad_line is none
+    and box.contents.rows().all(row => spaced(row).all(piece => workspace.ruler.knows(piece)))
   live rows = box.contents.rows().size
-  live frame = workspace.frame
+  live frame = kind.frame
 
   <figcaption>
     if box.fits {
       <b class="success"><Icon name={icons.check}/>"Fits"</b>
     } else {
       <b class="danger">
-        <Icon name={icons.x}/>if @is_measured { "Doesn't fit" } else { "Can't measure" }
+        <Icon name={icons.x}/>if @is_measured or is_past_limit { "Doesn't fit" } else { "Can't measure" }
       </b>
+    }
+    if is_past_limit and kind.limit is some(limit) {
+      " · past the limit of {limit.with_noun("box", "boxes")}"
     }
     if @is_measured {
       " · {box.contents.width(@frame, workspace.ruler)} of {@frame.width} px"

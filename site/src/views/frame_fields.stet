@@ -1,4 +1,4 @@
-// The size of the game's text box.
+// The size of the game's main text box.
 import ../rules/layout { Frame, FrameWidth }
 import ../workspace
 

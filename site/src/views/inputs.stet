@@ -62,6 +62,13 @@ pub view Inputs() {
             mistakes={workspace.placeholder_mistakes}
             on.change={workspace.set_text(:placeholders, value)}
           />
+          :boxes => <Editor
+            label="Table of boxes"
+            placeholder="portrait = 120 x 3 for Marta"
+            text={workspace.boxes}
+            mistakes={workspace.box_table.mistakes}
+            on.change={workspace.set_text(:boxes, value)}
+          />
         }
         if @shown is :widths { <LetterChart/> }
         if @shown is :placeholders { <PlaceholderTable/> }
@@ -80,5 +87,6 @@ fn mistake_count(input: Input) -> Int {
     :script => 0
     :widths => workspace.width_mistakes.size
     :placeholders => workspace.placeholder_mistakes.size
+    :boxes => workspace.box_table.mistakes.size
   }
 }

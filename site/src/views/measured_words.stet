@@ -11,7 +11,7 @@ pub view MeasuredWords(fitted: Fitted) {
 
   <ol class="words" aria-label="Measured words">
     for at, it in measure(@words, workspace.ruler).first_items(most_shown) key at {
-      <li class="before-{it.pause.name}" class.too-wide={it.width > workspace.frame.width}>
+      <li class="before-{it.pause.name}" class.too-wide={it.width > fitted.kind.frame.width}>
         <span>{it.word.written()}</span>" "<small>"{it.width}"</small>
       </li>
     }

@@ -91,7 +91,7 @@ view Theater(from_line: Int, values: Values, on.close) {
         if @fitted is some(it) and not it.message.speaker().is_empty() {
           <p class="speaker">{it.message.speaker()}</p>
         }
-        <GameBox rows={first_letters(@rows, @typed)} frame={workspace.frame} zoom={3}/>
+        <GameBox rows={first_letters(@rows, @typed)} frame={@fitted?.kind.frame else workspace.frame} zoom={3}/>
       </div>
     </div>
     <div class="controls row">
@@ -110,10 +110,6 @@ view Theater(from_line: Int, values: Values, on.close) {
 // There's no such place if another tab has shortened the script meanwhile.
 fn rows_at(place: Place?, values: Values) -> List<Row> {
   at = place else return []
-  typeset(
-    workspace.report.messages[at.message].boxes[at.box],
-    workspace.frame,
-    workspace.ruler,
-    values,
-  )
+  fitted = workspace.report.messages[at.message]
+  typeset(fitted.boxes[at.box], fitted.kind.frame, workspace.ruler, values)
 }

@@ -81,11 +81,12 @@ view MessageCard(fitted: Fitted) {
     if @shows_old_breaks {
       <BoxStrip
         boxes={as_pasted(fitted.message, fitted.kind, workspace.ruler)}
+        kind={fitted.kind}
         values={@values}
         shows_pauses={false}
       />
     } else {
-      <BoxStrip boxes={fitted.boxes} values={@values}/>
+      <BoxStrip boxes={fitted.boxes} kind={fitted.kind} values={@values}/>
       <ProblemList problems={fitted.problems}/>
     }
   </article>

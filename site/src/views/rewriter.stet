@@ -35,7 +35,7 @@ pub view Rewriter() {
 view Workbench(title: Text, excerpt: Excerpt, on.close) {
   var draft = excerpt.text()
   var is_stale = false
-  live messages = fit_script(@draft, workspace.frame, workspace.ruler).messages
+  live messages = fit_script(@draft, workspace.frame, workspace.ruler, table: workspace.box_table).messages
   live problems = @messages.flat_map(fitted => fitted.problems)
 
   fn save() {
@@ -48,7 +48,7 @@ view Workbench(title: Text, excerpt: Excerpt, on.close) {
       <h2>"Rewrite {title}"</h2>
       <textarea aria-label="Message text" autofocus value={edit @draft}></textarea>
       for at, fitted in @messages key at {
-        <BoxStrip boxes={fitted.boxes} values={workspace.ruler.widest}/>
+        <BoxStrip boxes={fitted.boxes} kind={fitted.kind} values={workspace.ruler.widest}/>
       }
       <div role="status">
         if not @problems.is_empty() {
