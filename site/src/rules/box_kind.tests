@@ -91,3 +91,10 @@ test "the first bad row is named, even for a message with no boxes or a word tha
   ]
   expect rewrites_in(report).all(it => it.problem == "Can't measure")
 }
+
+test "the sample's table changes neither its fitted script nor what's listed" {
+  report = fit_as_sample(sample.script, boxes: sample.boxes)
+  expect report.script() == fit_as_sample(sample.script).script()
+  expect rewrites_in(report) == rewrites_in(fit_as_sample(sample.script))
+  expect rewrites_in(report).map(row => row.box) == ["main", "main", "main"]
+}

@@ -5,7 +5,7 @@ import ./boxes { ends_in_scrap }
 import ./report { Report }
 
 // `problem` names the first of the message's problems, and `advice` covers them all.
-pub data Rewrite { line: Int, message: Text, speaker: Text, problem: Text, advice: Text }
+pub data Rewrite { line: Int, message: Text, speaker: Text, problem: Text, advice: Text, box: Text }
 pub Rewrite is fields.Fields
 
 pub fn rewrites_in(report: Report) -> List<Rewrite> {
@@ -51,6 +51,7 @@ pub fn rewrites_in(report: Report) -> List<Rewrite> {
       speaker: fitted.message.speaker(),
       problem: worst.kind().label,
       advice: fitted.problems.map(problem => problem.advice()).join(" "),
+      box: fitted.kind.name,
     })
   }
 
@@ -59,9 +60,9 @@ pub fn rewrites_in(report: Report) -> List<Rewrite> {
 
 pub fn to_csv(rewrites: [Rewrite]) -> Text {
   var sheet = csv.Writer.for_people(',')
-  sheet.write_row(["Line", "Message", "Speaker", "Problem", "What to do"])
+  sheet.write_row(["Line", "Message", "Speaker", "Problem", "What to do", "Box"])
   for it in rewrites {
-    sheet.write_row(["{it.line}", it.message, it.speaker, it.problem, it.advice])
+    sheet.write_row(["{it.line}", it.message, it.speaker, it.problem, it.advice, it.box])
   }
 
   sheet.take_text()

@@ -20,6 +20,7 @@ test "a message is drawn and measured in its own box, whether it's fitted or as 
   expect tab.texts(css("figcaption")) == ["Fits · 32 of 100 px", "Fits · 20 of 160 px"]
   expect_drawn(tab, "[aria-label=a]", 100, 2)
   expect_drawn(tab, "[aria-label=b]", 160, 3)
+  expect tab.texts(css(".box-name .badge")) == ["shop", "main"]
 }
 
 test "the box changes with the message as the script is played" {
@@ -70,9 +71,13 @@ test "the sample's chest is a popup, and its rewrite follows the heading" {
   tab.type("Find a message", "chest")
   expect tab.texts(css("figcaption")) == ["Fits · 127 of 140 px"]
   expect_drawn(tab, "[aria-label=chest_01]", 140, 1)
+  popup = "popup 140 px × 1 line, at most 1 box"
+  expect tab.texts(css(".box-name")) == [popup]
   tab.click("Rewrite chest_01")
+  expect tab.texts(css("dialog .box-name")) == [popup]
   expect_drawn(tab, "dialog", 140, 1)
   tab.type("Message text", tab.value("Message text").replace("@chest_01", "@loot_01"))
+  expect tab.texts(css("dialog .box-name")) == ["main 160 px × 3 lines"]
   expect_drawn(tab, "dialog", 160, 3)
 }
 

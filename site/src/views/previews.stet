@@ -2,6 +2,7 @@
 import ../rules/as_pasted { as_pasted }
 import ../rules/report { Fitted }
 import ../workspace
+import ./box_name { BoxName }
 import ./box_strip { BoxStrip }
 import ./player { PlayButton }
 import ./problem_list { ProblemList }
@@ -78,6 +79,7 @@ view MessageCard(fitted: Fitted) {
         <RewriteButton line={fitted.message.first_line} title={fitted.message.title()}/>
       </div>
     </header>
+    <BoxName kind={fitted.kind}/>
     if @shows_old_breaks {
       <BoxStrip
         boxes={as_pasted(fitted.message, fitted.kind, workspace.ruler)}

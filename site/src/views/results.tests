@@ -35,14 +35,16 @@ test "the messages that need a rewrite are listed, and can be downloaded" {
   expect tab.is_visible("Needs a rewrite 2")
   split = "A box has to end mid-clause, between “back” and “from”. Shorten the sentence, or give it a pause."
   tall = "The question and its choices take 2 lines, and a box has 1. Offer fewer choices."
-  expect tab.texts(css("tbody tr"))
-    == ["mine Old Tom 7 Reads badly {split} Rewrite", "line 12 12 Doesn't fit {tall} Rewrite"]
+  expect tab.texts(css("tbody tr")) == [
+    "mine Old Tom 7 Reads badly {split} main Rewrite",
+    "line 12 12 Doesn't fit {tall} main Rewrite",
+  ]
 
   tab.click("Download the list")
   expect tab.downloads()[0].text().lines() == [
-    "Line,Message,Speaker,Problem,What to do",
-    "7,mine,Old Tom,Reads badly,\"{split}\"",
-    "12,line 12,,Doesn't fit,\"{tall}\"",
+    "Line,Message,Speaker,Problem,What to do,Box",
+    "7,mine,Old Tom,Reads badly,\"{split}\",main",
+    "12,line 12,,Doesn't fit,\"{tall}\",main",
   ]
 }
 
@@ -51,7 +53,7 @@ test "words that were joined to the last choice are listed, and their old break 
   expect tab.texts(css(".stages li"))[0] == "1 old breaks removed"
   tab.click("Needs a rewrite 1")
   expect tab.texts(css("tbody tr")) == [
-    "line 1 1 Reads badly “Suit yourself.” was joined to the last choice. A blank line above it would begin a new message. Rewrite",
+    "line 1 1 Reads badly “Suit yourself.” was joined to the last choice. A blank line above it would begin a new message. main Rewrite",
   ]
 }
 
@@ -88,7 +90,7 @@ test "a message whose colors pile up is listed and downloaded, and can be rewrit
 
   tab.click("Needs a rewrite 1")
   expect tab.texts(css("tbody tr")) == [
-    "line 3 3 Broken code This message has more than 100 colors open at once, so it's left as it was pasted. Close each <color> with </color>, write any other code in [square brackets], and leave a blank line between messages. Rewrite",
+    "line 3 3 Broken code This message has more than 100 colors open at once, so it's left as it was pasted. Close each <color> with </color>, write any other code in [square brackets], and leave a blank line between messages. main Rewrite",
   ]
   tab.click("Rewrite line 3")
   expect tab.value("Message text") == piled.trim()
@@ -117,4 +119,14 @@ test "the page opens on a saved script of 15,000 lines whose tags never close" {
   expect tab.is_visible("Needs a rewrite 1")
   tab.click("Download the fitted script")
   expect tab.downloads()[0].text() == source
+}
+
+test "the list and its CSV end with the name of each message's box" {
+  tab = open_with("@item_03\nOld. [page] Rusty.", boxes: "item = 100 x 2, max 1 for @item_*")
+  tab.click("Needs a rewrite 1")
+  advice =
+    "It needs 2 boxes, and item allows 1. Shorten it, or remove any [page] that it can do without."
+  expect tab.texts(css("tbody tr")) == ["item_03 1 Doesn't fit {advice} item Rewrite"]
+  tab.click("Download the list")
+  expect tab.downloads()[0].text().lines()[1] == "1,item_03,,Doesn't fit,\"{advice}\",item"
 }

@@ -17,6 +17,7 @@ pub view RewriteTable() {
     data_table.column("line", "Line", numeric: true),
     data_table.column("problem", "Problem"),
     data_table.column("advice", "What to do", sortable: false),
+    data_table.column("box", "Box"),
     data_table.actions_column("Actions", width: 110),
   ]
   live table =
@@ -48,6 +49,7 @@ pub view RewriteTable() {
             <KindBadge kind={kind}/>
           }
           "advice" => <div class="advice">{row.advice}</div>
+          "box" => "{row.box}"
           "line" => "{row.line}"
           else => <RewriteButton line={row.line} title={row.message}/>
         }

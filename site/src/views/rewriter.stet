@@ -4,6 +4,7 @@ import widgets/dialog
 import ../rules/excerpt { Excerpt }
 import ../rules/report { fit_script }
 import ../workspace
+import ./box_name { BoxName }
 import ./box_strip { BoxStrip }
 import ./measured_words { MeasuredWords, PauseLegend }
 import ./problem_list { ProblemList }
@@ -35,7 +36,8 @@ pub view Rewriter() {
 view Workbench(title: Text, excerpt: Excerpt, on.close) {
   var draft = excerpt.text()
   var is_stale = false
-  live messages = fit_script(@draft, workspace.frame, workspace.ruler, table: workspace.box_table).messages
+  live messages =
+    fit_script(@draft, workspace.frame, workspace.ruler, table: workspace.box_table).messages
   live problems = @messages.flat_map(fitted => fitted.problems)
 
   fn save() {
@@ -48,6 +50,7 @@ view Workbench(title: Text, excerpt: Excerpt, on.close) {
       <h2>"Rewrite {title}"</h2>
       <textarea aria-label="Message text" autofocus value={edit @draft}></textarea>
       for at, fitted in @messages key at {
+        <BoxName kind={fitted.kind}/>
         <BoxStrip boxes={fitted.boxes} kind={fitted.kind} values={workspace.ruler.widest}/>
       }
       <div role="status">
