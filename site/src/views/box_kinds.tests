@@ -107,3 +107,28 @@ test "work that was saved before there were boxes opens whole, with an empty tab
   tab.type("Find a message", "chest")
   expect tab.texts(css("figcaption")) == ["Fits · 127 of 208 px"]
 }
+
+test "each row's messages are counted, and each pattern that matches nothing gets a warning" {
+  headings = [
+    "@sign_01 Marta", "@a Marta", "@b Elder Osk", "@c marta", "@d Marta's cat", "@old_sign_01", "",
+  ]
+  tab = open_with(headings.map(heading => "{heading}\nHello.").join("\n\n"))
+  tab.click("Boxes")
+  expect tab.is_visible("There are no rows yet, so every message gets the main box.")
+
+  two_rows = "sign = 64 x 3 for @sign_*\nportrait=100x2 for Marta|Elder *"
+  tab.type("Table of boxes", "{two_rows}\nthought = 120 x 3 for Pip")
+  expect tab.texts(css(".inputs tbody tr")) == ["1 sign 1", "2 portrait 2", "3 thought 0"]
+  expect tab.texts(css(".idle li")) == ["Line 3: “Pip” matches no message."]
+  expect tab.texts(css(".stages li"))[3] == "7 of 7 boxes fit"
+
+  tab.type("Table of boxes", "{two_rows}\nthought = 120 x 3 for *")
+  expect tab.texts(css(".inputs tbody tr"))[2] == "3 thought 2"
+  expect tab.count(css(".idle li")) == 0
+
+  // Rows of one name are counted apart, and a pattern that comes too late still matches.
+  tab.type("Table of boxes", "{two_rows}\n\nsign = 80 x 1 for @x | Marta | @old_* | Osk")
+  expect tab.texts(css(".inputs tbody tr")) == ["1 sign 1", "2 portrait 2", "4 sign 1"]
+  expect tab.texts(css(".idle li"))
+    == ["Line 4: “@x” matches no message.", "Line 4: “Osk” matches no message."]
+}

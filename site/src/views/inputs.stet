@@ -5,6 +5,7 @@ import widgets/tabs
 import ../project { Input }
 import ../replacing
 import ../workspace
+import ./box_usage { BoxUsage }
 import ./editor { Editor }
 import ./frame_fields { FrameFields }
 import ./letter_chart { LetterChart }
@@ -72,6 +73,7 @@ pub view Inputs() {
         }
         if @shown is :widths { <LetterChart/> }
         if @shown is :placeholders { <PlaceholderTable/> }
+        if @shown is :boxes { <BoxUsage/> }
       </tabs.Panel>
     </uploads.DropZone>
   </section>
