@@ -19,6 +19,8 @@ test "the notation is explained" {
   expect tab.has_text(css("dialog"), "Choices with just one or two words above them are listed")
   expect tab.has_text(css("dialog"), "RPG Maker's code for a name, and not an old break")
   expect tab.has_text(css("dialog"), "no name before it, no placeholder can be measured")
+  expect tab.has_text(css("dialog"), "The first row that matches takes the whole message")
+  expect tab.has_text(css("dialog"), "the most boxes that one message may have")
   expect tab.is_visible("In the script")
   expect tab.has_text(css("dialog"), "It ends at the next @, or at a blank line, unless a choice")
   expect tab.has_text(css("dialog"), "goes on in the lines under it, up to a blank line")
@@ -30,9 +32,27 @@ test "every tab fits a phone" {
   tab = open_blank_tab()
   tab.resize(360, 740)
   tab.visit("/")
-  for name in ["As pasted", "Letter widths", "Placeholders", "Needs a rewrite 3", "Fitted script"] {
+  for name in [
+    "As pasted", "Letter widths", "Placeholders", "Boxes", "Needs a rewrite 3", "Fitted script",
+  ] {
     tab.click(name)
     expect not tab.overflows_horizontally(css("html"))
+  }
+}
+
+test "all four inputs' tabs are in sight on a phone, even with mistakes counted on them" {
+  tab = open_blank_tab()
+  tab.resize(360, 740)
+  tab.visit("/")
+  for name in ["Letter widths", "Placeholders", "Boxes"] {
+    tab.click(name)
+    tab.type("Table of {name.lower_ascii()}", "wrong")
+  }
+
+  expect not tab.overflows_horizontally(css(".inputs [role=tablist]"))
+  for name in ["Script", "Letter widths 1", "Placeholders 1", "Boxes 1"] {
+    place = tab.bounding_box(name)
+    expect place.x >= 0 and place.x + place.width <= tab.bounding_box("Open a file").x
   }
 }
 

@@ -25,6 +25,14 @@ pub view BoxUsage() {
     label="Messages in each box"
     empty="There are no rows yet, so every message gets the main box."
     cards={false}
-  />
+  >
+    view cell(row, field) {
+      match field {
+        "line" => "{row.line}"
+        "name" => <div class="name">{row.name}</div>
+        else => "{row.messages.with_commas()}"
+      }
+    }
+  </data_table.Table>
   if @table.page_count > 1 { <data_table.Footer table={@table}/> }
 }

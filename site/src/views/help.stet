@@ -56,6 +56,14 @@ const table_notation: List<Entry> = [
     example: "hero = up to 6 of A-Z a-z",
     meaning: "A value that the player types, which could be six of the widest letter.",
   },
+  Entry {
+    example: "portrait = 120 x 3 for Marta | Elder *",
+    meaning: "A kind of box, 120 px wide with 3 lines, for these speakers. A pattern matches the whole name, case matters, and * stands for any text or none. The first row that matches takes the whole message, and any other message gets the main box, whose size is set above the tabs.",
+  },
+  Entry {
+    example: "item = 100 x 2, indent 4, max 1 for @item_*",
+    meaning: "After @, a pattern is for a message's id. The choice indent is the main box's unless you give one. The max, from 1 to 99, is the most boxes that one message may have, counting those that a [page] ends. A row of any other form could be for anyone, so only the messages that the rows above it take can be measured.",
+  },
 ]
 
 pub view Help() {

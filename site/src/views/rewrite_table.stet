@@ -49,7 +49,7 @@ pub view RewriteTable() {
             <KindBadge kind={kind}/>
           }
           "advice" => <div class="advice">{row.advice}</div>
-          "box" => "{row.box}"
+          "box" => <div class="box">{row.box}</div>
           "line" => "{row.line}"
           else => <RewriteButton line={row.line} title={row.message}/>
         }
