@@ -56,7 +56,11 @@ pub fn box_usage(report: Report, table: BoxTable) -> List<RowUsage> {
     if fitted.kind.row_line is some(line) { taken.get_or_insert(line, 0) += 1 }
   }
 
-  table.rows.map(row => RowUsage { line: row.line, name: row.name, messages: taken.get(row.line) else 0 })
+  table.rows.map(row => RowUsage {
+    line: row.line,
+    name: row.name,
+    messages: taken.get(row.line) else 0,
+  })
 }
 
 // A warning for each pattern that matches no message, not even one that an earlier row takes.

@@ -57,7 +57,9 @@ pub spec fn are_finished(boxes: [TextBox], kind: BoxKind, ruler: Ruler) -> Bool 
 // The box at this position holds its text and is within the limit. Nobody knows either while a bad
 // row could be for it.
 pub spec fn earns_mark(contents: Contents, at: Int, kind: BoxKind, ruler: Ruler) -> Bool {
-  contents.deserves_mark(kind.frame, ruler) and kind.bad_line is none and not (kind.limit is some(most) and at >= most)
+  contents.deserves_mark(kind.frame, ruler)
+    and kind.bad_line is none
+    and not (kind.limit is some(most) and at >= most)
 }
 
 pub spec fn text_of(contents: Contents) -> [Word] { contents.lines.flat_map(line => line) }
@@ -100,7 +102,8 @@ fn pour(words: [Word], choices: [Line], kind: BoxKind, ruler: Ruler) -> List<Con
 
   space = ruler.font.width_of(' ')
   question = if choices.is_empty() { words.size } else { question_start(words) }
-  parts = split_boxes(measure(words, ruler), question, choices.size, kind.frame, space, limit: kind.limit)
+  parts =
+    split_boxes(measure(words, ruler), question, choices.size, kind.frame, space, limit: kind.limit)
   var boxes = List<Contents>()
   for at, part in parts {
     invariant boxes.flat_map(text_of) == parts[..at].flat_map(it => it).map(it => it.word)

@@ -28,6 +28,21 @@ pub proof fn box_is_written_whole(fitted: Fitted, ruler: Ruler, at: Int) {
   box_loses_nothing(box)
 }
 
+// The game can show every box that's marked as fitting: its size is known, it holds its text, and
+// the message hasn't run out of boxes before it.
+pub proof fn marked_box_can_be_shown(fitted: Fitted, ruler: Ruler) {
+  require fitted.keeps_rules(ruler)
+  claim every box in fitted.boxes {
+    if box.fits {
+      fitted.kind.bad_line is none and box.contents.never_spills(fitted.kind.frame, ruler)
+    }
+  }
+
+  claim if fitted.kind.limit is some(limit) {
+    every at in limit..fitted.boxes.size { not fitted.boxes[at].fits }
+  }
+}
+
 // While a row could be for any placeholder, no box that has one is marked as fitting.
 pub proof fn unread_value_never_fits(fitted: Fitted, ruler: Ruler) {
   require fitted.keeps_rules(ruler) and ruler.nameless_row is not none

@@ -128,8 +128,8 @@ fn fit_message(message: Message, kind: BoxKind, ruler: Ruler) -> Fitted {
   old_texts = [tokens] + choices
   under_choices = words_of(tokens_of(message.text_under_choices()))
   contents = boxes.map(box => box.contents)
-  problems =
-    kind_problems(kind, boxes.size) + problems_in(old_texts, under_choices, contents, kind.frame, ruler)
+  problems = kind_problems(kind, boxes.size)
+    + problems_in(old_texts, under_choices, contents, kind.frame, ruler)
   Fitted {
     message,
     kind,

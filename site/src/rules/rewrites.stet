@@ -27,7 +27,9 @@ pub fn rewrites_in(report: Report) -> List<Rewrite> {
   // So is one that's over its limit, or that a bad row of the boxes could be for.
   claim every fitted in report.messages {
     if fitted.kind.limit is some(limit) and fitted.boxes.size > limit {
-      any row in result { row.line == fitted.message.first_line and row.problem == "Doesn't fit" }
+      any row in result {
+        row.line == fitted.message.first_line and row.problem == "Doesn't fit"
+      }
     } else if fitted.kind.bad_line is not none {
       any row in result {
         row.line == fitted.message.first_line and row.problem == "Can't measure"

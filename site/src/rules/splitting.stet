@@ -92,8 +92,8 @@ fn count_parts(ends: [Int]) -> Int {
 // A way to cut all the items from some start on. Its first part stops just before `end`.
 data Plan { parts: Int, cost: Cost, end: Int }
 
-// As `cheapest_ends`, but it keeps a plan for each number of parts, since the cheapest way to finish
-// may leave too few for the items before it.
+// As `cheapest_ends`, but it keeps a plan for each number of parts, since the cheapest way to
+// finish may leave too few for the items before it.
 fn limited_ends(
   count: Size,
   kept_from: Size,
@@ -109,6 +109,14 @@ fn limited_ends(
   var plans = List.filled(count + 1, List<Plan>())
   plans[count] = [Plan { parts: 0, cost: Cost {}, end: count }]
   for start in reverse 0..count {
+    invariant plans.size == count + 1 and every from in 0..count {
+      every plan in plans[from] {
+        can_cut(from, plan.end, count, kept_from)
+          and (plan.end == shortest_end(from, count, kept_from)
+            or any offer in offers(from) { offer.end == plan.end })
+      }
+    }
+
     var cuts = offers(start).filter(offer => can_cut(start, offer.end, count, kept_from))
     if cuts.is_empty() {
       cuts.push(Offer { end: shortest_end(start, count, kept_from), cost: Cost {} })
@@ -132,14 +140,20 @@ fn limited_ends(
 // Of the plans that begin with one of these cuts, the one with the fewest parts comes first. Each
 // that follows has more parts, but costs less and is within the limit.
 fn best_plans(cuts: [Offer], plans: [List<Plan>], limit: Size) -> List<Plan> {
-  claim every plan in result {
-    any cut in cuts { cut.end == plan.end }
-  }
+  claim every plan in result { begins_with_one(plan, cuts) }
 
   // All the plans that are over the limit compete for the last place.
   var by_parts: List<Plan?> = List.filled(limit + 1, none)
   for cut in cuts {
+    invariant every found in by_parts {
+      if found is some(plan) { begins_with_one(plan, cuts) }
+    }
+
     for rest in plans[cut.end] {
+      invariant every found in by_parts {
+        if found is some(plan) { begins_with_one(plan, cuts) }
+      }
+
       plan = Plan { parts: rest.parts + 1, cost: cut.cost.plus(rest.cost), end: cut.end }
       place = min(rest.parts, limit)
       if by_parts[place] is some(other) and (other.parts, other.cost) < (plan.parts, plan.cost) {
@@ -158,6 +172,10 @@ fn best_plans(cuts: [Offer], plans: [List<Plan>], limit: Size) -> List<Plan> {
   }
 
   best
+}
+
+spec fn begins_with_one(plan: Plan, cuts: [Offer]) -> Bool {
+  any cut in cuts { cut.end == plan.end }
 }
 
 fn shortest_end(start: Int, count: Int, kept_from: Int) -> Int {

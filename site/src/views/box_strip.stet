@@ -18,11 +18,13 @@ pub view BoxStrip(boxes: List<TextBox>, kind: BoxKind, values: Values, shows_pau
   <div class="boxes">
     for at, box in boxes.first_items(@limit) key at {
       <figure>
-        <GameBox
-          rows={typeset(box, kind.frame, workspace.ruler, values)}
-          frame={kind.frame}
+        <GameBox rows={typeset(box, kind.frame, workspace.ruler, values)} frame={kind.frame}/>
+        <Caption
+          box={box}
+          kind={kind}
+          is_past_limit={not kind.allows(at + 1)}
+          shows_pause={shows_pauses and at + 1 < boxes.size}
         />
-        <Caption box={box} kind={kind} is_past_limit={not kind.allows(at + 1)} shows_pause={shows_pauses and at + 1 < boxes.size}/>
       </figure>
     }
   </div>
@@ -44,7 +46,8 @@ view Caption(box: TextBox, kind: BoxKind, is_past_limit: Bool, shows_pause: Bool
       <b class="success"><Icon name={icons.check}/>"Fits"</b>
     } else {
       <b class="danger">
-        <Icon name={icons.x}/>if @is_measured or is_past_limit { "Doesn't fit" } else { "Can't measure" }
+        <Icon name={icons.x}/>
+        if @is_measured or is_past_limit { "Doesn't fit" } else { "Can't measure" }
       </b>
     }
     if is_past_limit and kind.limit is some(limit) {

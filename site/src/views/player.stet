@@ -91,7 +91,11 @@ view Theater(from_line: Int, values: Values, on.close) {
         if @fitted is some(it) and not it.message.speaker().is_empty() {
           <p class="speaker">{it.message.speaker()}</p>
         }
-        <GameBox rows={first_letters(@rows, @typed)} frame={@fitted?.kind.frame else workspace.frame} zoom={3}/>
+        <GameBox
+          rows={first_letters(@rows, @typed)}
+          frame={@fitted?.kind.frame else workspace.frame}
+          zoom={3}
+        />
       </div>
     </div>
     <div class="controls row">
