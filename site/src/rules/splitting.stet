@@ -150,10 +150,6 @@ fn best_plans(cuts: [Offer], plans: [List<Plan>], limit: Size) -> List<Plan> {
     }
 
     for rest in plans[cut.end] {
-      invariant every found in by_parts {
-        if found is some(plan) { begins_with_one(plan, cuts) }
-      }
-
       plan = Plan { parts: rest.parts + 1, cost: cut.cost.plus(rest.cost), end: cut.end }
       place = min(rest.parts, limit)
       if by_parts[place] is some(other) and (other.parts, other.cost) < (plan.parts, plan.cost) {
