@@ -19,7 +19,7 @@ The page opens on a sample. On the left, set the size of the game's main box, an
 - **Previews** draws every box, to compare with the text as it was pasted. **Play** types the boxes
   out as the game would.
 - **Needs a rewrite** lists what no choice of breaks can mend, and downloads as CSV. **Rewrite** fits
-  a message again as you type, and saves it to the script.
+  a message again as you type, and saves it to the script. Both name the message's box.
 - **Fitted script** is the result, in the same notation, to copy or download.
 
 **Notation** at the top of the page explains all four inputs. In short:
@@ -61,12 +61,18 @@ Start with the claims on `fit`, in [fitting.stet](site/src/rules/fitting.stet), 
 - **Every message reaches the fitted script, in order.** One with over 100 colors open at once gets no
   boxes, is listed, and is written with its lines and choices as they were read. Every other message
   is fitted, and its boxes keep the rules below.
-- **A box is marked as fitting just when it holds its text.** It has no more lines than the game's
-  box, the font has every letter, and no line is too wide, for any values that the placeholders are
-  allowed. The only others turned down have a half-written code, a placeholder with no values, any
-  placeholder while the table has a nameless row, or a `[page]` among a question and its choices.
-  Each finished box is measured to decide its mark, and one that fits is written with just the letters
-  and spaces that were measured. Choosing breaks so that boxes do fit is only tested.
+- **Each message gets the size and limit of the first row that matches it,** or else the main box.
+  Whether a pattern matches is only tested. The rules below hold whatever the rows say.
+- **A box is marked as fitting just when it holds its text.** It has no more lines than its message's
+  kind of box, the font has every letter, and no line is too wide, for any values that the placeholders
+  are allowed. The only others turned down are past the limit, could be meant by a bad row of the boxes,
+  or have a half-written code, a placeholder with no values, any placeholder while their table has a
+  nameless row, or a `[page]` among a question and its choices. Each finished box is measured to decide
+  its mark, and one that fits is written with just the letters and spaces that were measured. Choosing
+  breaks so that boxes do fit is only tested.
+- **A message with more boxes than its limit is listed as "Doesn't fit",** and no box past the limit is
+  marked as fitting. Any other message that a bad row could be for is listed as "Can't measure". That a
+  limit is met whenever it can be is only tested.
 - **A box that doesn't fit puts its message on the list of rewrites,** and never as one that only
   reads badly. A message is also listed if its choices have just one or two words above them, after a
   `[box]`. That it's then called "Reads badly", what any advice says, and the other problems of boxes
@@ -91,17 +97,19 @@ Start with the claims on `fit`, in [fitting.stet](site/src/rules/fitting.stet), 
 
 The rest is only tested:
 
-- Reading the two tables, and finding a nameless row. Generated tables are checked against every value
-  that their text allows, and a miswritten range or an extra column has to be reported.
+- Reading the three tables, and finding a nameless or a bad row. Generated tables are checked against
+  every value that their text allows, and a miswritten range or an extra column has to be reported.
+  Patterns are compared with a plain matcher.
 - That a blank line does end a message, which message a comment goes with, and how a heading is cut
   into an id and a speaker.
 - That memory grows no faster than the script.
 - That the fitted script as a whole is read back as the same messages, and that fitting it again
   changes nothing. The exception is a half-written code whose parts come together (see below). A
-  separate player reads back the output for generated scripts and questions, and checks the words,
-  colors, widths and choices.
+  separate player reads back the output for generated scripts, questions and tables of boxes, and checks
+  the words, colors, widths and choices.
 - That the breaks are good ones. On short generated messages, they're compared with every possible
-  split: if any fits then the chosen one does, with the fewest boxes that end mid-clause.
+  split: if any fits then the chosen one does, with the fewest boxes that end mid-clause. Splits under
+  a limit are compared in the same way.
 - Which places count as pauses, and all that the page shows, saves and downloads.
 
 The proofs are about runs that finish, and don't rule out a panic.
@@ -141,6 +149,7 @@ The proofs are about runs that finish, and don't rule out a panic.
 - A pattern gets no warning if it matches a message that an earlier row takes. A row under a bad one
   counts the messages that are laid out in its box.
 - **As pasted** goes by the limit and by any bad row too.
+- An empty table of boxes, like any other empty text, is replaced without asking.
 - The lines under a choice go on with it, up to a blank line, a `>` or an `@`. All the old breaks in a
   choice are removed, counted and checked for a hyphen, and a `[page]` there is reported. Words under
   the last choice are joined too, but listed as "Reads badly", in case they were meant as a new message.
