@@ -36,12 +36,14 @@ The page opens on a sample. On the left, set the size of the game's main box, an
 
     portrait = 120 x 3 for Marta | Elder Osk
     item = 100 x 2, indent 4, max 1 for @item_*
+    sign = 120 x 4, max 2, keep for @sign_* | @song_*
 
-A row has a name, a width and lines, and then perhaps a choice indent and a `max` of 1 to 99 boxes a
-message. A pattern after `for` matches a whole speaker or, after `@`, a whole id. Case matters, `*`
-stands for zero or more characters, and a missing speaker or id matches nothing. The first row that
-matches takes the message, and any other message gets the main box, which has no limit. Under the table
-are how many messages each row takes, and a warning for each pattern that matches nothing.
+A row has a name, a width and lines, and then perhaps a choice indent, a `max` of 1 to 99 boxes a
+message, and `keep`, in that order. A pattern after `for` matches a whole speaker or, after `@`, a whole
+id. Case matters, `*` stands for zero or more characters, and a missing speaker or id matches nothing.
+The first row that matches takes the message, and any other message gets the main box, which has no
+limit and keeps no breaks. Under the table are how many messages each row takes, and a warning for each
+pattern that matches nothing.
 
 - **A bad row could be for anyone.** A message that no row above it takes is laid out as if it weren't
   there, has no box marked as fitting, and is listed as "Can't measure", with the first bad row's line.
@@ -50,6 +52,21 @@ are how many messages each row takes, and a warning for each pattern that matche
 - **If no split is within the limit,** the message gets as few boxes as it can, and then the fewest
   mid-clause ends. It's listed as "Doesn't fit", and the boxes past the limit are written out but not
   marked as fitting. A limit never overfills a box, drops a `[page]`, parts a question or cuts text.
+
+### Keeping your own breaks
+
+In a message whose row says `keep`, a line ends at each of your line breaks, however it's written, and a
+box ends at each `[box]` or `[page]`. No break is added, and none is taken out to meet a limit. Several
+in a row count as the strongest one, and old breaks make no empty line or box. Spaces, lone codes, colors
+and choices are treated as in any other message. Previews and Rewrite say "breaks kept".
+
+- **A kept break** doesn't count as removed, and isn't listed for following a hyphen. A kept `[box]`
+  counts as a pause, and its caption says "kept break".
+- **Kept boxes are measured and marked as any others.** A line that's too wide, or a box with too many
+  lines, stays so, and is listed as "Doesn't fit".
+- **A question still stays with its choices.** So a `[box]` inside the question ends only its line, and
+  one just above the choices is removed. A `[box]` before the question is kept. If the text above it
+  doesn't end a sentence, it's taken for part of the question, so write a `[page]` there.
 
 ## The rules, and how they're checked
 
@@ -144,8 +161,15 @@ The proofs are about runs that finish, and don't rule out a panic.
 - A message that a bad row of the boxes could be for is listed as "Can't measure" whatever else is wrong
   with it, even if it has no boxes. But one that's also over its limit is listed as "Doesn't fit". Either
   way, the advice names every problem.
-- In a row of the boxes, `@` alone is an empty pattern, and a `, max 1` or `, indent 4` after a pattern
-  is out of order, so both make the row bad. Any other sign is part of its pattern, even `?` or `//`.
+- In a row of the boxes, `@` alone is an empty pattern, and a `, max 1`, `, indent 4` or `, keep` after a
+  pattern is out of order, so both make the row bad. Any other sign is part of its pattern, even `?` or
+  `//`. A row may be named "main".
+- Under `keep`, a `[page]` is still never dropped, so two in a row leave an empty box. A lone code
+  crosses a kept break to join its word. One or two words above the choices, after a kept `[box]`, are
+  still listed as "Reads badly".
+- Under `keep`, an old break counts as removed if it's at either end of the message or in a choice, if
+  it only set a lone code apart, or if it's a `[box]` inside a question. Only those in a choice are
+  checked for a hyphen, since no other becomes a space.
 - A pattern gets no warning if it matches a message that an earlier row takes. A row under a bad one
   counts the messages that are laid out in its box.
 - **As pasted** goes by the limit and by any bad row too.
