@@ -7,6 +7,7 @@ pub data BoxKind {
   name: Text,
   frame: Frame,
   limit: Limit? = none,
+  keeps_breaks: Bool = false,
   // The line of the row that it comes from, since names may repeat.
   row_line: Size? = none,
   // The line of the first bad row, if that might have been meant for this message.
@@ -33,6 +34,7 @@ pub fn kind_for(message: Message, main: Frame, table: BoxTable) -> BoxKind {
     name: row.name,
     frame: Frame { width: row.width, lines: row.lines, choice_indent: indent },
     limit: row.limit,
+    keeps_breaks: row.keeps_breaks,
     row_line: row.line,
     bad_line: if bad_line is some(line) and line < row.line { line } else { none },
   }
@@ -47,6 +49,7 @@ pub spec fn is_kind_for(kind: BoxKind, message: Message, main: Frame, table: Box
     row = table.rows[at]
     kind.name == row.name
       and kind.limit == row.limit
+      and kind.keeps_breaks == row.keeps_breaks
       and kind.row_line == row.line
       and kind.frame.width == row.width
       and kind.frame.lines == row.lines
@@ -55,6 +58,7 @@ pub spec fn is_kind_for(kind: BoxKind, message: Message, main: Frame, table: Box
   } else {
     kind.name == "main"
       and kind.limit is none
+      and not kind.keeps_breaks
       and kind.row_line is none
       and kind.frame == main
       and kind.bad_line == first_bad

@@ -98,3 +98,10 @@ test "the sample's table changes neither its fitted script nor what's listed" {
   expect rewrites_in(report) == rewrites_in(fit_as_sample(sample.script))
   expect rewrites_in(report).map(row => row.box) == ["main", "main", "main"]
 }
+
+test "a message keeps its breaks just when the row that takes it says so, whatever its name" {
+  table = "sign = 64 x 3 for @sign_*\nmain = 100 x 2, keep for Marta"
+  messages = fit_as_sample(saying_soup(["@sign_01 Marta", "@a Marta", "@b"]), boxes: table).messages
+  expect messages.map(it => (it.kind.name, it.kind.keeps_breaks))
+    == [("sign", false), ("main", true), ("main", false)]
+}

@@ -12,6 +12,7 @@ pub data BoxRow {
   lines: LineCount,
   indent: Indent?,
   limit: Limit?,
+  keeps_breaks: Bool,
   patterns: List<Pattern>,
 }
 
@@ -39,7 +40,7 @@ pub fn read_boxes(table: Str) -> BoxTable {
   boxes
 }
 
-const advice = "Write a row in this order, as in “item = 100 x 2, indent 4, max 1 for @item_* | Marta”. The width is 32 to 1920 and the lines 1 to 12. You can leave out the indent (0 to 255) and the max (1 to 99)."
+const advice = "Write a row in this order, as in “item = 100 x 2, indent 4, max 1, keep for @item_* | Marta”. The width is 32 to 1920 and the lines 1 to 12. You can leave out the indent (0 to 255), the max (1 to 99) and keep."
 
 fn read_row(row: Row) -> BoxRow? {
   (name, some(after)) = row.text.cut('=') else return none
@@ -57,7 +58,8 @@ fn read_row(row: Row) -> BoxRow? {
     (limit, read) = (try Limit.of(number), read + 1)
   }
 
-  if read < parts.size { return none }
+  keeps_breaks = parts.get(read) is some(part) and is_keep(part)
+  if read + Int(keeps_breaks) < parts.size { return none }
   var patterns = List<Pattern>()
   for pattern in list.split('|') { patterns.push(try read_pattern(pattern.trim())) }
   BoxRow {
@@ -67,6 +69,7 @@ fn read_row(row: Row) -> BoxRow? {
     lines: try LineCount.of(try lines.trim().parse_digits(10)),
     indent,
     limit,
+    keeps_breaks,
     patterns,
   }
 }
@@ -75,6 +78,8 @@ fn number_after(keyword: Str, setting: Str) -> Int? {
   [word, digits] = setting.words().list()[..] else return none
   if word == keyword { digits.parse_digits(10) } else { none }
 }
+
+fn is_keep(setting: Str) -> Bool { setting.trim() == "keep" }
 
 fn read_pattern(written: Str) -> Pattern? {
   name = written.trim_prefix("@")
@@ -86,8 +91,8 @@ fn read_pattern(written: Str) -> Pattern? {
 }
 
 // Taken for a name, "Marta, max 1" would leave Marta in the main box, with no limit.
-fn has_late_setting(pattern: Str) -> Bool {
-  pattern.split(',')
-    .list()[1..]
-    .any(part => number_after("indent", part) is not none or number_after("max", part) is not none)
+fn has_late_setting(pattern: Str) -> Bool { pattern.split(',').list()[1..].any(is_setting) }
+
+fn is_setting(text: Str) -> Bool {
+  number_after("indent", text) is not none or number_after("max", text) is not none or is_keep(text)
 }

@@ -23,6 +23,12 @@ test "a name or a pattern can have a row's own words and signs in it" {
     == ("box for max, x", 64, 3, none, none, ["Max for hire", "Osk, max", "a=b", "for"])
 }
 
+test "keep is only a setting where it stands alone after a comma" {
+  row = only_row("keep = 64 x 3 for keep | @keep | Osk, keeper | Osk, keep out")
+  expect not row.keeps_breaks and row.patterns.size == 4
+  expect only_row("sign=120x4,indent 4,keep for @sign_*").keeps_breaks
+}
+
 table Gap | text: Str {
   tight   | ""
   space   | " "
@@ -34,17 +40,19 @@ test "every row of the right form is read as it was written, however it's spaced
   lines: LineCount,
   indent: Indent?,
   limit: Limit?,
+  keeps_breaks: Bool,
   before: Gap,
   after: Gap,
 ) {
   var text = "big sign={width}x{lines}"
   if indent is some(pixels) { text += ",indent {pixels}" }
   if limit is some(most) { text += ",max {most}" }
+  if keeps_breaks { text += ",keep" }
   text += " for Elder *|@sign_*"
   for sign in ["=", ",", "|"] { text = text.replace(sign, "{before.text}{sign}{after.text}") }
   row = only_row(text.replace_first("x", "{before.text}x{after.text}"))
   expect (row.name, row.width, row.lines) == ("big sign", width, lines)
-  expect row.indent == indent and row.limit == limit
+  expect row.indent == indent and row.limit == limit and row.keeps_breaks == keeps_breaks
   expect row.patterns.map(it => it.written) == ["Elder *", "@sign_*"]
 }
 
@@ -82,6 +90,17 @@ test "a row of any other form is bad" {
     "a = 120 x 3, max 1, indent 4 for Marta",
     "a = 120 x 3 for Marta, max 1",
     "a = 120 x 3 for @a,indent 4 | Osk",
+    "sign = 120 x 4, keep, max 1 for @sign_*",
+    "sign = 120 x 4, keep 2 for @sign_*",
+    "sign = 120 x 4 for @sign_*, keep",
+    "a = 120 x 3, keep, indent 4 for Marta",
+    "a = 120 x 3, indent 4, keep, max 1 for Marta",
+    "a = 120 x 3, keep, keep for Marta",
+    "a = keep, 120 x 3 for Marta",
+    "a = 120 x 3 keep for Marta",
+    "a = 120 x 3, Keep for Marta",
+    "a = 120 x 3, keepfor Marta",
+    "a = 120 x 3, keep for Marta,keep | Osk",
     "a = 120 x 3, for Marta",
     "a = 120 x 3for Marta",
     "a = 120 x 3 forMarta",
