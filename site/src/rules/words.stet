@@ -3,7 +3,12 @@
 import unicode
 import ./markup { Piece, Token }
 
-pub data Word { pieces: List<Piece>, ends_page: Bool = false }
+// What the writer parted two words with. Of several in a row, the strongest counts.
+pub type Gap = space | line | box
+
+// The gap is noted for the messages that keep their breaks. It's the one before the first thing
+// that can be seen of the word, so a word of nothing but codes never begins a line.
+pub data Word { pieces: List<Piece>, gap_before: Gap = :space, ends_page: Bool = false }
 
 pub fn Word.is_visible(self) -> Bool { @pieces.any(piece => piece.is_visible()) }
 
@@ -38,18 +43,34 @@ pub spec fn spelled(word: Word) -> [Token] {
     + if word.ends_page { [Token.page_break] } else { [] }
 }
 
-// What a reader sees of a word, after the space that parts it from the one before.
+// What a reader sees of a word, after the gap that parts it from the one before.
 spec fn seen_in(word: Word) -> [Token] {
   seen = word.pieces.filter(piece => piece.is_visible()).map(piece => Token.piece(piece))
-  if seen.is_empty() { [] } else { [Token.space] + seen }
+  if seen.is_empty() { [] } else { [token_for(word.gap_before)] + seen }
 }
 
-// What a reader sees of some text, with one space before each word.
+spec fn token_for(gap: Gap) -> Token {
+  match gap {
+    :space => :space
+    :line => :line_break
+    :box => :box_break
+  }
+}
+
+// What a reader sees of some text, with one gap before each word.
 spec fn seen_of(tokens: [Token]) -> [Token] {
   last = tokens.last() else return []
   earlier = tokens[..tokens.size - 1]
   if not (last is :piece(piece) and piece.is_visible()) { return seen_of(earlier) }
-  seen_of(earlier) + if ends_in_word(earlier) { [last] } else { [Token.space, last] }
+  seen_of(earlier) + if ends_in_word(earlier) { [last] } else { [last_gap(earlier), last] }
+}
+
+// The strongest old break since anything was seen, or else a space.
+spec fn last_gap(tokens: [Token]) -> Token {
+  last = tokens.last() else return :space
+  if last is :piece(piece) and piece.is_visible() { return :space }
+  before = last_gap(tokens[..tokens.size - 1])
+  if last is :box_break or (last is :line_break and before is :space) { last } else { before }
 }
 
 // Whether something has been seen since the last space or break. Codes make no difference.
@@ -59,11 +80,12 @@ spec fn ends_in_word(tokens: [Token]) -> Bool {
 }
 
 // Only spaces and old breaks are dropped, and all else is kept in its order. The words are parted
-// just where the writer put a space or a break between them, and codes only stand alone at the
-// start of a page.
+// just where the writer put a space or a break between them, and note the strongest that was there.
+// Codes only stand alone at the start of a page.
 pub spec fn are_words_of(words: [Word], tokens: [Token]) -> Bool {
   words.flat_map(spelled) == tokens.filter(token => token is :piece(_) | :page_break)
     and words.flat_map(seen_in) == seen_of(tokens)
+    and (every word in words { word.is_visible() or word.gap_before is :space })
     and every at in 1..words.size { words[at].is_visible() or words[at - 1].ends_page }
 }
 
@@ -79,10 +101,13 @@ pub fn words_of(tokens: [Token]) -> List<Word> {
 
   var words = List<Word>(), pieces = List<Piece>()
   var has_text = false, is_after_gap = false
+  var gap_before = Gap.space, gap = Gap.space
   for at, token in tokens {
     invariant words.flat_map(spelled) + spelled(Word { pieces })
       == tokens[..at].filter(it => it is :piece(_) | :page_break)
-    invariant words.flat_map(seen_in) + seen_in(Word { pieces }) == seen_of(tokens[..at])
+    invariant words.flat_map(seen_in) + seen_in(Word { pieces, gap_before })
+      == seen_of(tokens[..at])
+    invariant token_for(gap) == last_gap(tokens[..at]) and (has_text or gap_before is :space)
     invariant has_text == Word { pieces }.is_visible() and (has_text or not is_after_gap)
     invariant every i in 1..words.size { words[i].is_visible() or words[i - 1].ends_page }
     invariant if words.last() is some(last) {
@@ -92,24 +117,31 @@ pub fn words_of(tokens: [Token]) -> List<Word> {
     invariant ends_in_word(tokens[..at]) == (has_text and not is_after_gap)
 
     match token {
-      :space | :line_break | :box_break => is_after_gap = has_text
+      :space | :line_break | :box_break => {
+        is_after_gap = has_text
+        if token is :box_break { gap = :box }
+        if token is :line_break and gap is :space { gap = :line }
+      }
       :page_break => {
-        words.push(Word { pieces, ends_page: true })
-        (pieces, has_text, is_after_gap) = ([], false, false)
+        words.push(Word { pieces, gap_before, ends_page: true })
+        (pieces, gap_before, has_text, is_after_gap) = ([], :space, false, false)
       }
       :piece(piece) => {
         if is_after_gap and begins_word(piece, tokens[at..]) {
-          words.push(Word { pieces })
-          (pieces, has_text, is_after_gap) = ([], false, false)
+          words.push(Word { pieces, gap_before })
+          (pieces, gap_before, has_text, is_after_gap) = ([], :space, false, false)
         }
 
         pieces.push(piece)
-        has_text = has_text or piece.is_visible()
+        if piece.is_visible() {
+          if not has_text { gap_before = gap }
+          (has_text, gap) = (true, :space)
+        }
       }
     }
   }
 
-  if not pieces.is_empty() { words.push(Word { pieces }) }
+  if not pieces.is_empty() { words.push(Word { pieces, gap_before }) }
   words
 }
 

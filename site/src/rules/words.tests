@@ -22,3 +22,16 @@ test "every page break is kept, even around an empty page" {
   expect split("One. [sound]\n[page]\nTwo.") == ["One.[sound]¶", "Two."]
   expect split("[page]a[page][page]") == ["¶", "a¶", "¶"]
 }
+
+fn gaps(text: Str) -> List<Gap> { words_of(tokens_of(text)).map(word => word.gap_before) }
+
+test "a word notes the strongest break before it, however that's written" {
+  expect gaps("a b\nc[BR]d<br/>e\\nf [box] gh")
+    == [:space, :space, :line, :line, :line, :line, :box]
+  expect gaps("a\n\n b\n[box]\nc[box][br]d e") == [:space, :line, :box, :box, :space]
+}
+
+test "a break is noted on whichever side of a lone code it falls, but not for codes alone" {
+  expect gaps("a\n[wait 5] b [face]\nc[box][face]\nd") == [:space, :line, :line, :box]
+  expect gaps("a\nb[page][box][end]") == [:space, :line, :space]
+}
