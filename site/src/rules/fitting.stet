@@ -2,6 +2,7 @@
 import ./box_kind { BoxKind }
 import ./boxes { Contents, Line }
 import ./colors { closing, colors_after, open_after, opening, read_in_turn }
+import ./kept { kept_boxes }
 import ./layout { Frame, Measured, measure, split_boxes, split_lines }
 import ./markup { Color, Piece }
 import ./question { leaves_question_whole, question_start }
@@ -41,7 +42,7 @@ pub fn fit(words: [Word], choices: [Line], kind: BoxKind, ruler: Ruler) -> List<
   // Those on each box, in one piece for callers to pass on.
   claim are_finished(result, kind, ruler)
 
-  carry_colors(pour(words, choices, kind, ruler), kind, ruler)
+  carry_colors(lay_out(words, choices, kind, ruler), kind, ruler)
 }
 
 // The rules of `fit` that are about each box's mark, page and colors.
@@ -94,16 +95,51 @@ pub spec fn pieces_in(contents: Contents) -> [Piece] {
   (contents.lines + contents.choices).flat_map(row => row).flat_map(word => word.pieces)
 }
 
-fn pour(words: [Word], choices: [Line], kind: BoxKind, ruler: Ruler) -> List<Contents> {
+fn lay_out(words: [Word], choices: [Line], kind: BoxKind, ruler: Ruler) -> List<Contents> {
   claim result.flat_map(text_of) == words
   claim result.flat_map(contents => contents.choices) == choices
   claim if not choices.is_empty() { ends_with_question(result, words, choices) }
   claim every box in result { ends_at_its_page(box) or not box.choices.is_empty() }
 
-  space = ruler.font.width_of(' ')
   question = if choices.is_empty() { words.size } else { question_start(words) }
+  var boxes = if kind.keeps_breaks {
+    kept_boxes(words, question)
+  } else {
+    pour(words, question, choices.size, kind, ruler)
+  }
+
+  if not choices.is_empty() {
+    last = boxes.pop() else Contents {}
+    boxes.push(Contents { ..last, choices: choices.list() })
+  }
+
+  boxes
+}
+
+// What either way of laying out the words has to give, before the choices go in the last box.
+pub spec fn is_layout_of(boxes: [Contents], words: [Word], question: Int) -> Bool {
+  boxes.flat_map(text_of) == words
+    and boxes.flat_map(contents => contents.choices) == []
+    and (every at, box in boxes {
+      ends_at_its_page(box) or (at + 1 == boxes.size and question < words.size)
+    })
+    and if 0 <= question < words.size {
+      boxes.size > 0 and text_of(boxes[boxes.size - 1]).ends_with(words[question..])
+    }
+}
+
+fn pour(
+  words: [Word],
+  question: Size,
+  choices: Size,
+  kind: BoxKind,
+  ruler: Ruler,
+) -> List<Contents> {
+  claim is_layout_of(result, words, question)
+
+  space = ruler.font.width_of(' ')
   parts =
-    split_boxes(measure(words, ruler), question, choices.size, kind.frame, space, limit: kind.limit)
+    split_boxes(measure(words, ruler), question, choices, kind.frame, space, limit: kind.limit)
   var boxes = List<Contents>()
   for at, part in parts {
     invariant boxes.flat_map(text_of) == parts[..at].flat_map(it => it).map(it => it.word)
@@ -121,15 +157,6 @@ fn pour(words: [Word], choices: [Line], kind: BoxKind, ruler: Ruler) -> List<Con
 
   prove every part in parts {
     every it in part { (it.pause is :page) == it.word.ends_page }
-  }
-
-  prove every i, box in boxes {
-    ends_at_its_page(box) or (i + 1 == boxes.size and not choices.is_empty())
-  }
-
-  if not choices.is_empty() {
-    last = boxes.pop() else Contents {}
-    boxes.push(Contents { ..last, choices: choices.list() })
   }
 
   boxes

@@ -4,6 +4,7 @@ import ./font { read_font }
 import ./markup { tokens_of }
 import ./placeholders { first_nameless_row, read_placeholders }
 import ./report { Report, fit_script }
+import ./rewrites { rewrites_in }
 import ./ruler { Ruler }
 import ./words { Word, words_of }
 
@@ -27,4 +28,22 @@ pub fn fit_as_sample(source: Str, boxes: Str = "") -> Report {
     ruler_of(sample.widths, sample.placeholders),
     table: read_boxes(boxes),
   )
+}
+
+// Fits a script, and checks that a second fit changes nothing.
+pub fn fitted_twice(source: Str, boxes: Str) -> Report {
+  report = fit_as_sample(source.replace(" / ", "\n"), boxes: boxes)
+  expect fit_as_sample(report.script(), boxes: boxes).script() == report.script()
+  report
+}
+
+// A message's text, with a slash for the end of each line.
+pub fn text_in(report: Report) -> Text { report.script().trim().replace("\n", " / ") }
+
+pub fn marks_in(report: Report) -> List<Bool> {
+  report.messages.flat_map(it => it.boxes.map(box => box.fits))
+}
+
+pub fn listed_in(report: Report) -> List<Text> {
+  rewrites_in(report).map(row => "{row.message} {row.problem}")
 }

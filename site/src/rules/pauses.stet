@@ -3,9 +3,10 @@ import unicode
 import ./words { Word }
 
 // What follows a word, from the best place for a break to the worst. The costs are what it takes
-// to end a box or a line there.
+// to end a box or a line there. A kept [box] is never guessed, but is the writer's own.
 pub table Pause | is_natural: Bool | box_cost: Int | line_cost: Int {
   page          | true             | 0             | 0
+  kept          | true             | 0             | 0
   sentence      | true             | 0             | 0
   clause        | true             | 120           | 100
   phrase        | false            | 0             | 350
