@@ -1,10 +1,16 @@
 // Messages whose row says to keep their breaks.
 import ./helpers { fitted_twice, listed_in, marks_in, text_in }
 import ./report { Report }
+import ./rewrites { rewrites_in }
+import ./tally { tally }
 
 const signs = "sign = 120 x 4, keep for @sign_*"
 
 fn kept(source: Str) -> Report { fitted_twice(source, signs) }
+
+fn advice_in(report: Report) -> List<Text> {
+  rewrites_in(report).map(row => "{row.problem}: {row.advice}")
+}
 
 const signpost = "@sign_01 / North: Ashby / South: the mines"
 
@@ -23,6 +29,8 @@ test "a color is closed and reopened at a kept [box], which isn't listed as mid-
   expect text_in(report)
     == "@sign_02 / <gold>When the last lantern / goes dark on the</gold> / [box] / <gold>pass, the hill wakes.</gold>"
   expect marks_in(report) == [true, true] and listed_in(report) == []
+  total = tally(report)
+  expect (total.old_breaks, total.splits_at_pauses, total.splits) == (0, 1, 1)
 }
 
 test "breaks in a row count as the strongest, and old ones make no empty line or box" {
@@ -41,7 +49,10 @@ test "a limit takes out no kept break" {
   source = "@sign_06 / Old. / [box] / Rusty."
   report = fitted_twice(source, "sign = 120 x 4, max 1, keep for @sign_*")
   expect text_in(report) == source
-  expect marks_in(report) == [true, false] and listed_in(report) == ["sign_06 Doesn't fit"]
+  expect marks_in(report) == [true, false]
+    and advice_in(report) == [
+      "Doesn't fit: It needs 2 boxes, and sign allows 1. Its breaks are kept, so remove a [box] or a [page].",
+    ]
 
   poured = fitted_twice(source, "sign = 120 x 4, max 1 for @sign_*")
   expect text_in(poured) == "@sign_06 / Old. Rusty." and marks_in(poured) == [true]
@@ -50,6 +61,7 @@ test "a limit takes out no kept break" {
 test "a question keeps its lines, and each choice is joined into one" {
   report = kept("@sign_07 / Ferry closed. / Ring the bell? / > Yes, ring[br]it / > No")
   expect text_in(report) == "@sign_07 / Ferry closed. / Ring the bell? / > Yes, ring it / > No"
+  expect tally(report).old_breaks == 1
   expect marks_in(report) == [true] and listed_in(report) == []
 }
 
@@ -89,4 +101,65 @@ test "a row under a bad one keeps its breaks, but can't be measured" {
   report = fitted_twice(signpost, "bad\n{signs}")
   expect text_in(report) == signpost
   expect marks_in(report) == [false] and listed_in(report) == ["sign_01 Can't measure"]
+}
+
+test "a kept break isn't listed for following a hyphen, but one in a choice is" {
+  report = kept(
+    `@sign_03 / Keep out[br][br]of the well-\nhouse. / [box] / [box] / [sound bell] / Thank   you. / [box]`
+  )
+  expect text_in(report)
+    == "@sign_03 / Keep out / of the well- / house. / [box] / [sound bell]Thank you."
+  expect marks_in(report) == [true, true] and listed_in(report) == []
+  expect kept(
+    "@sign_ / Up- / [box] / hill. Go on up? / > To the moun-[br]tain"
+  ).messages[0].problems == [:old_hyphen("moun-")]
+}
+
+test "only the breaks that aren't kept count as removed" {
+  (source, removed) = each(
+    ("One[br][br]Two / [box] / [box] / Three", 0),
+    ("One / [box] / [page] / Two / [page]", 0),
+    ("[box] / One / Two / [box]", 2),
+    ("One / [box] / [sound] / Two", 1),
+    ("One / [page] / [sound] / Two / Three", 1),
+    ("Closed. / [box] / Will you / [box] / ring it? / [box] / > Yes", 2),
+    ("[box] / > Yes", 1),
+  )
+  expect tally(kept("@sign_ / {source}")).old_breaks == removed
+}
+
+test "a line that's too wide stays so, and is quoted with its excess" {
+  source = `@sign_04 / Here lies / {hero} of {town}`
+  report = kept(source)
+  expect text_in(report) == source and marks_in(report) == [false]
+  expect advice_in(report)
+    == [`Doesn't fit: The line “{hero} of {town}” is 9 px too wide. Shorten it, or add a break.`]
+  expect marks_in(fitted_twice(source, signs.replace("120", "128"))) == [false]
+  wider = fitted_twice(source, signs.replace("120", "129"))
+  expect marks_in(wider) == [true] and listed_in(wider) == []
+}
+
+test "a box with too many lines stays so, and is told how many it can have" {
+  source = "@sign_05 / One / Two / Three / Four / Five"
+  report = kept(source)
+  expect text_in(report) == source and marks_in(report) == [false]
+  expect advice_in(report) == [
+    "Doesn't fit: The box that begins “One Two Three” takes 5 lines, and a box has 4. Cut some, or add a [box].",
+  ]
+}
+
+test "the lines above a question aren't blamed on it" {
+  report = kept("@sign_ / Closed. / No ferry. / Ring the bell? / > Yes / > No")
+  expect marks_in(report) == [false]
+    and advice_in(report) == [
+      "Doesn't fit: The last box takes 5 lines with its choices, and a box has 4. Cut some lines or choices.",
+    ]
+}
+
+test "a word or two above the choices is listed after a kept [box], but not after a [page]" {
+  source = "@sign_ / Closed. / [box] / Ring? / > Yes"
+  expect advice_in(kept(source)) == [
+    "Reads badly: The choices come up under just “Ring?”. Remove the [box] before that, or make it a [page] to accept the break.",
+  ]
+  expect listed_in(kept(source.replace("[box]", "[page]"))) == []
 }

@@ -22,7 +22,7 @@ test "a price isn't taken for part of the question after it" {
 test "a price can be a placeholder, in a color" {
   offer = `For that old sword I can give you <gold>{price} G</gold>.`
   (_, second) =
-    in_two_boxes("{offer} Sell it?\n> Yes\n> No", problems: [:question_scrap("Sell it?")])
+    in_two_boxes("{offer} Sell it?\n> Yes\n> No", problems: [:question_scrap("Sell it?", false)])
   expect second == "Sell it?\n> Yes\n> No"
 }
 

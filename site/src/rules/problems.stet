@@ -17,10 +17,13 @@ pub table Kind | label: Str {
 }
 
 pub type Problem =
-  | over_limit(boxes: Int, name: Text, limit: Int)
+  | over_limit(boxes: Int, name: Text, limit: Int, is_kept: Bool)
   | wide_word(word: Text, over: Int)
+  | wide_line(line: Text, over: Int)
   | wide_choice(choice: Text, over: Int)
   | tall_question(opening: Text, lines: Int, choices: Int, room: Int)
+  | tall_box(opening: Text, rows: Int, room: Int)
+  | tall_last_box(rows: Int, room: Int)
   | parted_question
   | bad_box_row(line: Size)
   | nameless_row(line: Size)
@@ -32,19 +35,20 @@ pub type Problem =
   | unclosed_color(Color)
   | piled_colors
   | split_clause(before: Text, after: Text)
-  | question_scrap(words: Text)
+  | question_scrap(words: Text, is_kept: Bool)
   | old_hyphen(word: Text)
   | joined_to_last_choice(words: Text)
 
 pub fn Problem.kind(self) -> Kind {
   match self {
     :over_limit(..) | :wide_word(..) | :wide_choice(..) | :tall_question(..) => :overflow
+    :wide_line(..) | :tall_box(..) | :tall_last_box(..) => :overflow
     :bad_box_row(_) => :unmeasured
     :nameless_row(_) | :unknown_placeholder(_) | :unmeasured_value(..) | :missing_widths(_) =>
       :unmeasured
     :parted_question | :stray_sign(_) | :unopened_color(_) | :unclosed_color(_) | :piled_colors =>
       :broken
-    :split_clause(..) | :question_scrap(_) | :old_hyphen(_) | :joined_to_last_choice(_) => :awkward
+    :split_clause(..) | :question_scrap(..) | :old_hyphen(_) | :joined_to_last_choice(_) => :awkward
   }
 }
 
@@ -55,12 +59,16 @@ pub spec fn Problem.is_misfit(self) -> Bool {
 
 pub fn Problem.advice(self) -> Text {
   match self {
-    :over_limit(boxes, name, limit) => "It needs {boxes} boxes, and {name} allows {limit}. Shorten it, or remove any [page] that it can do without."
+    :over_limit(boxes, name, limit, false) => "It needs {boxes} boxes, and {name} allows {limit}. Shorten it, or remove any [page] that it can do without."
+    :over_limit(boxes, name, limit, true) => "It needs {boxes} boxes, and {name} allows {limit}. Its breaks are kept, so remove a [box] or a [page]."
     :wide_word(word, over) =>
       "“{word}” is {over} px too wide for a line, and a word is never split."
+    :wide_line(line, over) => "The line “{line}” is {over} px too wide. Shorten it, or add a break."
     :wide_choice(choice, over) => "The choice “{choice}” is {over} px too wide for its line."
     :tall_question(opening, lines, choices, room) =>
       tall_question_advice(opening, lines, choices, room)
+    :tall_box(opening, rows, room) => "The box that begins “{opening}” takes {rows} lines, and a box has {room}. Cut some, or add a [box]."
+    :tall_last_box(rows, room) => "The last box takes {rows} lines with its choices, and a box has {room}. Cut some lines or choices."
     :parted_question => "A [page] would part the question from its choices. Move it or remove it."
     :bad_box_row(line) => "Line {line} of the boxes can't be read, so it could be for this message. Mend it or remove it."
     :nameless_row(line) => "Line {line} of the placeholders has no name before an “=”, so it could be for any of them. Mend it or remove it."
@@ -74,7 +82,8 @@ pub fn Problem.advice(self) -> Text {
       "{Piece.open(color).written()} is never closed, so it runs to the end of the message."
     :piled_colors => "This message has more than {most_open_colors} colors open at once, so it's left as it was pasted. Close each <color> with </color>, write any other code in [square brackets], and leave a blank line between messages."
     :split_clause(before, after) => "A box has to end mid-clause, between “{before}” and “{after}”. Shorten the sentence, or give it a pause."
-    :question_scrap(words) => "The choices come up under just “{words}”. Shorten what comes before, or put a [page] there to accept the break."
+    :question_scrap(words, false) => "The choices come up under just “{words}”. Shorten what comes before, or put a [page] there to accept the break."
+    :question_scrap(words, true) => "The choices come up under just “{words}”. Remove the [box] before that, or make it a [page] to accept the break."
     :old_hyphen(word) =>
       "An old break came after “{word}”, and is now a space. Join the word up if it was split."
     :joined_to_last_choice(words) =>
@@ -108,21 +117,22 @@ fn tall_question_advice(opening: Str, lines: Int, choices: Int, room: Int) -> Te
 pub fn kind_problems(kind: BoxKind, boxes: Int) -> List<Problem> {
   var problems = List<Problem>()
   if kind.limit is some(limit) and boxes > limit {
-    problems.push(:over_limit(boxes, kind.name, limit))
+    problems.push(:over_limit(boxes, kind.name, limit, kind.keeps_breaks))
   }
 
   if kind.bad_line is some(line) { problems.push(:bad_box_row(line)) }
   problems
 }
 
-// Each problem is listed once, and the worst come first. The old texts are the message's own and
-// each choice's, as they were pasted.
+// Each problem is listed once, and the worst come first. The old texts are those whose lines were
+// joined, as they were pasted.
 pub fn problems_in(
   old_texts: [List<Token>],
   under_choices: [Word],
   boxes: [Contents],
   frame: Frame,
   ruler: Ruler,
+  is_kept: Bool,
 ) -> List<Problem> {
   claim (any problem in result { problem.is_misfit() })
     == any box in boxes { not box.deserves_mark(frame, ruler) }
@@ -130,7 +140,8 @@ pub fn problems_in(
   claim if ends_in_scrap(boxes) { result.size > 0 }
 
   pieces = boxes.flat_map(box => box.spaced_pieces())
-  misfits = boxes.flat_map(box => size_problems(box, frame, ruler)) + unknowns(pieces, ruler)
+  misfits =
+    boxes.flat_map(box => size_problems(box, frame, ruler, is_kept)) + unknowns(pieces, ruler)
   prove (every piece in pieces { ruler.covers(piece) })
     == every box in boxes { box.is_measurable(ruler) }
   prove misfits.is_empty() or misfits[0].is_misfit()
@@ -138,7 +149,7 @@ pub fn problems_in(
   found = misfits
     + color_problems(pieces)
     + split_clauses(boxes)
-    + question_scraps(boxes)
+    + question_scraps(boxes, is_kept)
     + old_texts.flat_map(text => old_hyphens(text))
     + joined_words(under_choices)
 
@@ -147,7 +158,7 @@ pub fn problems_in(
   Set.of(found).keys().sorted_by(problem => Int(problem.kind()))
 }
 
-fn size_problems(box: Contents, frame: Frame, ruler: Ruler) -> List<Problem> {
+fn size_problems(box: Contents, frame: Frame, ruler: Ruler, is_kept: Bool) -> List<Problem> {
   claim every problem in result { problem.is_misfit() }
   claim if box.is_measurable(ruler) { result.is_empty() == box.deserves_mark(frame, ruler) }
 
@@ -158,7 +169,11 @@ fn size_problems(box: Contents, frame: Frame, ruler: Ruler) -> List<Problem> {
     }
 
     over = excess(line, frame.width, ruler)
-    if over > 0 { problems.push(:wide_word(quoted(line), over)) }
+    if over > 0 {
+      problems.push(
+        if is_kept { :wide_line(quoted(line), over) } else { :wide_word(quoted(line), over) }
+      )
+    }
   }
 
   spec do_lines_fit = problems.is_empty()
@@ -174,13 +189,25 @@ fn size_problems(box: Contents, frame: Frame, ruler: Ruler) -> List<Problem> {
   }
 
   if box.lines.size + box.choices.size > frame.lines {
-    // A box only has too many lines when it holds nothing but a question and its choices.
-    opening = quoted(box.lines.flatten().filter(word => word.is_visible()).first_items(3))
-    problems.push(:tall_question(opening, box.lines.size, box.choices.size, frame.lines))
+    problems.push(height_problem(box, frame, is_kept))
   }
 
   if box.parts_question() { problems.push(:parted_question) }
   problems
+}
+
+fn height_problem(box: Contents, frame: Frame, is_kept: Bool) -> Problem {
+  claim result.is_misfit()
+
+  opening = quoted(box.lines.flatten().filter(word => word.is_visible()).first_items(3))
+
+  // A poured box only has too many lines when it holds nothing but a question and its choices.
+  if not is_kept {
+    return :tall_question(opening, box.lines.size, box.choices.size, frame.lines)
+  }
+
+  if box.choices.is_empty() { return :tall_box(opening, box.lines.size, frame.lines) }
+  :tall_last_box(box.lines.size + box.choices.size, frame.lines)
 }
 
 fn unknowns(pieces: [Piece], ruler: Ruler) -> List<Problem> {
@@ -249,14 +276,14 @@ fn split_clauses(boxes: [Contents]) -> List<Problem> {
 }
 
 // The end of a sentence is a guess, so a word or two may be only the end of the question.
-fn question_scraps(boxes: [Contents]) -> List<Problem> {
+fn question_scraps(boxes: [Contents], is_kept: Bool) -> List<Problem> {
   claim every problem in result { not problem.is_misfit() }
   claim (result.size > 0) == ends_in_scrap(boxes)
 
   [.., before, last] = boxes else return []
   if last.choices.is_empty() or before.pause is :page { return [] }
   words = last.lines.flat_map(line => line).filter(word => word.is_visible())
-  if words.size is 1 | 2 { [:question_scrap(quoted(words))] } else { [] }
+  if words.size is 1 | 2 { [:question_scrap(quoted(words), is_kept)] } else { [] }
 }
 
 // Nobody can tell "moun-" + "tain" from "well-" + "known", so a person has to look.

@@ -29,7 +29,7 @@ test "a question is quoted from its own start, without codes or choices, however
     "Hi. Sit. [face 2]<red>\{hero},</red> may we have the room for the night?\n> Yes"
   ) == [:tall_question(`{hero}, may we`, 2, 1, 2)]
   expect problems_of("Hi. Stay {long}?\n> Yes")
-    == [:tall_question("Stay {long}?", 2, 1, 2), :question_scrap("Stay {long}?")]
+    == [:tall_question("Stay {long}?", 2, 1, 2), :question_scrap("Stay {long}?", false)]
   expect problems_of("Hi. Stay {long}?[page][end]\n> Yes")[0]
     == :tall_question("Stay {long}?", 2, 1, 2)
 }

@@ -5,6 +5,7 @@ import ./box_table { BoxTable }
 import ./boxes { Contents, ends_in_scrap, quoted }
 import ./colors { is_piled, piles_up }
 import ./fitting { TextBox, are_finished, ends_with_question, fit, text_of }
+import ./kept { count_unkept_breaks }
 import ./layout { Frame }
 import ./markup { Piece, Token, tokens_of }
 import ./notation { piece_in, reads_as }
@@ -27,7 +28,7 @@ pub type Fitted {
   claim (@kind.bad_line is not none or any box in @boxes { not box.fits })
     == any problem in @problems { problem.is_misfit() }
   claim if @kind.limit is some(limit) and @boxes.size > limit {
-    @problems.first() == Problem.over_limit(@boxes.size, @kind.name, limit)
+    @problems.first() == Problem.over_limit(@boxes.size, @kind.name, limit, @kind.keeps_breaks)
   } else if @kind.bad_line is some(line) {
     @problems.first() == Problem.bad_box_row(line)
   } else {
@@ -125,15 +126,16 @@ fn fit_message(message: Message, kind: BoxKind, ruler: Ruler) -> Fitted {
 
   boxes = fit(words, answers, kind, ruler)
 
-  old_texts = [tokens] + choices
+  old_texts = if kind.keeps_breaks { choices } else { [tokens] + choices }
   under_choices = words_of(tokens_of(message.text_under_choices()))
   contents = boxes.map(box => box.contents)
   problems = kind_problems(kind, boxes.size)
-    + problems_in(old_texts, under_choices, contents, kind.frame, ruler)
+    + problems_in(old_texts, under_choices, contents, kind.frame, ruler, kind.keeps_breaks)
   Fitted {
     message,
     kind,
-    old_breaks: old_texts.sum(text => count_old_breaks(text)),
+    old_breaks: old_texts.sum(text => count_old_breaks(text))
+      + if kind.keeps_breaks { count_unkept_breaks(tokens, contents) } else { 0 },
     boxes,
     problems,
   }
