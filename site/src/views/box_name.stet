@@ -6,5 +6,6 @@ pub view BoxName(kind: BoxKind) {
     <span class="badge" class.primary={kind.row_line is not none}>{kind.name}</span>
     " {kind.frame.width} px × {kind.frame.lines.with_noun("line", "lines")}"
     if kind.limit is some(limit) { ", at most {limit.with_noun("box", "boxes")}" }
+    if kind.keeps_breaks { ", breaks kept" }
   </p>
 }

@@ -67,6 +67,7 @@ view Caption(box: TextBox, kind: BoxKind, is_past_limit: Bool, shows_pause: Bool
 
 table ending(pause: Pause) -> Str {
   :page     => "page break"
+  :kept     => "kept break"
   :sentence => "sentence end"
   :clause   => "clause end"
   else      => "mid-clause"
