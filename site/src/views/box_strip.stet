@@ -51,16 +51,16 @@ view Caption(box: TextBox, kind: BoxKind, is_past_limit: Bool, shows_pause: Bool
       </b>
     }
     if is_past_limit and kind.limit is some(limit) {
-      " · past the limit of {limit.with_noun("box", "boxes")}"
+      " · " <span>"past the limit of {limit.with_noun("box", "boxes")}"</span>
     }
     if @is_measured {
-      " · {box.contents.width(@frame, workspace.ruler)} of {@frame.width} px"
+      " · " <span>"{box.contents.width(@frame, workspace.ruler)} of {@frame.width} px"</span>
     }
-    if @rows > @frame.lines { " · {@rows} lines" }
+    if @rows > @frame.lines { " · " <span>"{@rows} lines"</span> }
     if shows_pause {
       " · "
       <span class.warning={not box.contents.pause.is_natural}>{ending(box.contents.pause)}</span>
-      if not box.closed.is_empty() { " · color carried on" }
+      if not box.closed.is_empty() { " · " <span>"color carried on"</span> }
     }
   </figcaption>
 }

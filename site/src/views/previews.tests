@@ -87,3 +87,20 @@ test "a box is drawn at the game's size and in its colors, and spills only past 
   expect tab.attribute(css(".game-box"), "viewBox") == "0 0 216 53"
   expect tab.attribute(css(".outline"), "d") == "M1 0h174v1h1v51h-1v1h-174v-1h-1v-51h1z"
 }
+
+test "a caption wraps between its parts, and never inside one or past its box" {
+  row = "sign = {each(32, 64, 80, 100)} x 1, max 1, keep for @a"
+  tab = open_with("@a\n<red>So\nwe\ngo[box]on\nup[page]now", boxes: row)
+  one_line = tab.bounding_box(css("figure:first-child figcaption b")).height
+  for figure in 1..=2 {
+    within = "figure:nth-child({figure}) figcaption"
+    caption = tab.bounding_box(css(within))
+    parts = tab.count(css("{within} > *"))
+    expect parts == tab.texts(css(within))[0].split_text(" · ").list().size
+    expect caption.height > 1.5 * one_line
+    for at in 1..=parts {
+      part = tab.bounding_box(css("{within} > :nth-child({at})"))
+      expect part.height < 1.5 * one_line and part.x + part.width <= caption.x + caption.width
+    }
+  }
+}
