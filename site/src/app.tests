@@ -21,6 +21,7 @@ test "the notation is explained" {
   expect tab.has_text(css("dialog"), "no name before it, no placeholder can be measured")
   expect tab.has_text(css("dialog"), "The first row that matches takes the whole message")
   expect tab.has_text(css("dialog"), "the most boxes that one message may have")
+  expect tab.has_text(css("dialog"), "a line ends at each of your line breaks")
   expect tab.is_visible("In the script")
   expect tab.has_text(css("dialog"), "It ends at the next @, or at a blank line, unless a choice")
   expect tab.has_text(css("dialog"), "goes on in the lines under it, up to a blank line")

@@ -1,3 +1,4 @@
+import ../project { sample }
 import ./script { read_script }
 
 fn summary(row: BoxRow) -> (Text, Int, Int, Int?, Int?, List<Text>) {
@@ -162,4 +163,11 @@ test "a pattern matches the whole name, in its case, and only a star is special"
   )
   expect matches(spelled(pattern), "@a {spelled(name)}") == plainly_matches(pattern, name)
   expect matches("@{spelled(pattern)}", "@{spelled(name)} a") == plainly_matches(pattern, name)
+}
+
+test "the rows in the sample's comments are good ones" {
+  boxes = read_boxes(sample.boxes.replace("//   ", ""))
+  expect boxes.mistakes == []
+  expect boxes.rows.map(row => (row.name, row.keeps_breaks))
+    == [("shop", false), ("sign", true), ("popup", false)]
 }

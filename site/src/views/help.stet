@@ -25,7 +25,7 @@ const script_notation: List<Entry> = [
   },
   Entry {
     example: `[box] [br] \n`,
-    meaning: "Old breaks. They're removed, and so are the ends of your lines.",
+    meaning: "Old breaks. They're removed, and so are the ends of your lines, unless the message's row of the boxes says keep.",
   },
   Entry {
     example: `\n[1]`,
@@ -63,6 +63,10 @@ const table_notation: List<Entry> = [
   Entry {
     example: "item = 100 x 2, indent 4, max 1 for @item_*",
     meaning: "After @, a pattern is for a message's id. The choice indent is the main box's unless you give one. The max, from 1 to 99, is the most boxes that one message may have, counting those that a [page] ends. A row of any other form could be for anyone, so only the messages that the rows above it take can be measured.",
+  },
+  Entry {
+    example: "sign = 120 x 4, max 2, keep for @sign_*",
+    meaning: "With keep, after any indent and max, a line ends at each of your line breaks and a box at each [box] or [page], and no break is added. What doesn't fit stays so, and is listed. Each choice is still joined into one line, and a question still stays with its choices, so a [box] inside it ends only its line. A [page] can mark where the question starts.",
   },
 ]
 
