@@ -53,6 +53,13 @@ test "whatever a script repeats, four times as much of it takes about four times
   expect bytes_to_fit(text.repeat(600)) < 6 * bytes_to_fit(text.repeat(150))
 }
 
+test "that's so where breaks are kept too" (scraps: Scraps) {
+  set_time_limit(2m)
+  (text, boxes) = (scraps.map(scrap => "{scrap.text}").join(""), "sign = 120 x 4, keep for @*")
+  expect bytes_to_fit("@a\n{text.repeat(200)}", boxes: boxes)
+    < 6 * bytes_to_fit("@a\n{text.repeat(50)}", boxes: boxes)
+}
+
 test "that's so under a limit too" {
   speech = "Run now! The old bridge over the river is about to fall. Go north! "
   boxes = "battle = 120 x 2, max {each(1, 99)} for @*"

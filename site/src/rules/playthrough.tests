@@ -4,7 +4,7 @@ import ./box_table { read_boxes }
 import ./excerpt { Excerpt }
 import ./helpers { ruler_of }
 import ./layout { Frame }
-import ./report { fit_script }
+import ./report { Report, fit_script }
 import ./rewrites { rewrites_in }
 
 const widths = "il.,! 2\nabcdefghknorstuvy?@>(/) 5\nmwYSN 8\nspace 3"
@@ -383,7 +383,16 @@ table Audience | text: Str      | has_first: Bool | has_second: Bool {
 }
 
 type SmallLimit = Int where 1 <= it <= 4
-data TableRow { width: Width, lines: Lines, limit: SmallLimit?, audience: Audience, flaw: Flaw }
+
+data TableRow {
+  width: Width,
+  lines: Lines,
+  limit: SmallLimit?,
+  keeps: Bool,
+  audience: Audience,
+  flaw: Flaw,
+}
+
 type TableRows = List<TableRow> where it.size <= 3
 
 // Most rows are good, or few boxes would ever be marked.
@@ -393,7 +402,19 @@ fn TableRow.is_bad(self) -> Bool { @flaw == 7 }
 
 fn TableRow.source(self) -> Text {
   most = if @limit is some(limit) { ", max {limit}" } else { "" }
-  "row = {@width} {if @is_bad() { "by" } else { "x" }} {@lines}{most} for {@audience.text}"
+  keep = if @keeps { ", keep" } else { "" }
+  "row = {@width} {if @is_bad() { "by" } else { "x" }} {@lines}{most}{keep} for {@audience.text}"
+}
+
+// The words on each line of each box, leaving out the lines and boxes that show nothing.
+fn shape_of(text: Str) -> List<List<List<Text>>> {
+  var shape = List<List<List<Text>>>()
+  for box in text.replace("[page]", "[box]").split_text("[box]") {
+    rows = box.replace("[br]", "\n").lines().map(words_in_row).filter(row => not row.is_empty())
+    if not rows.is_empty() { shape.push(rows) }
+  }
+
+  shape
 }
 
 test "whatever the boxes' table says, nothing is lost, and each mark is true of its own box" (
@@ -419,7 +440,16 @@ test "whatever the boxes' table says, nothing is lost, and each mark is true of 
   ) else table.size
   is_in_doubt = table[..taken_at].any(row => row.is_bad())
   own = table.get(taken_at)
-    else TableRow { width: 90, lines: 3, limit: none, audience: :both, flaw: 0 }
+    else TableRow { width: 90, lines: 3, limit: none, keeps: false, audience: :both, flaw: 0 }
+
+  if own.keeps {
+    expect shape_of(output) == shape_of(heading + speech)
+  } else {
+    // Neither its own old breaks nor another row's keep make any difference.
+    unkept = read_boxes(table.map(row => TableRow { ..row, keeps: false }.source()).join("\n"))
+    unbroken = speech.replace("[br]", " ").replace("[box]", " ")
+    expect fit_script(heading + unbroken, main, ruler, table: unkept).script() == output
+  }
 
   marks = report.messages[0].boxes.map(box => box.fits)
   written = boxes_in(output.trim_prefix(heading))
@@ -429,7 +459,9 @@ test "whatever the boxes' table says, nothing is lost, and each mark is true of 
     holds = rows.size <= own.lines and rows.all(row => row_width(row) <= own.width)
     expect is_marked == (holds and at < limit and not is_in_doubt)
     expect play(written[at]).open == []
-    if rows.size > own.lines { expect play(written[at]).words == play(asked).words }
+    if rows.size > own.lines and not own.keeps {
+      expect play(written[at]).words == play(asked).words
+    }
   }
 
   last_box = written[written.size - 1]
@@ -441,5 +473,51 @@ test "whatever the boxes' table says, nothing is lost, and each mark is true of 
     expect listed == ["Doesn't fit"]
   } else if is_in_doubt {
     expect listed == ["Can't measure"]
+  } else if marks.has(false) {
+    expect listed == ["Doesn't fit"]
   }
+}
+
+fn fit_kept(source: Str) -> Report {
+  (main, ruler) = (Frame { width: 90, lines: 3, choice_indent: 6 }, ruler_of(widths, placeholders))
+  table = read_boxes("sign = 90 x 3, keep for @inn")
+  report = fit_script(source, main, ruler, table: table)
+  expect fit_script(report.script(), main, ruler, table: table).script() == report.script()
+  report
+}
+
+test "a kept message has just the writer's lines and boxes, and only a [page] leaves one empty" (
+  steps: List<Step>,
+) {
+  source = "@inn\n" + script_of(steps)
+  if most_colors_open(source) > 100 { return }
+  output = fit_kept(source).script()
+  expect play(output) == play(source) and shape_of(output) == shape_of(source)
+  expect fit_kept(output).messages[0].old_breaks == 0
+
+  rows = output.lines()
+  for at, row in rows {
+    if row is "[box]" | "[page]" or not words_in_row(row).is_empty() { continue }
+    expect rows[at - 1] == "[page]" and (rows.get(at + 1) else "[page]") == "[page]"
+  }
+}
+
+test "a kept question has all of its lines in one box with its choices" (
+  steps: List<Step>,
+  question: Question,
+) {
+  asked = question.source()
+  speech = script_of(steps, ending: each(" end![box]", " end[page]") + asked)
+  if most_colors_open(speech) > 100 { return }
+  output = fit_kept("@inn\n{speech}").script()
+  expect play(output) == play("@inn\n{speech}")
+  expect shape_of(output) == shape_of("@inn\n{speech.replace("\n[box]\n", "\n")}")
+  expect choices_in(output) == choices_in(asked)
+}
+
+test "whatever the order of a kept message's lines, nothing is lost" (script: List<AnyLine>) {
+  source = "@inn\n" + script.map(line => "{line.text}").join("\n")
+  report = fit_kept(source)
+  expect marks_in(report.script()) == marks_in(source)
+  expect report.messages.all(fitted => fitted.old_breaks >= 0)
 }
