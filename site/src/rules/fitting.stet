@@ -2,7 +2,7 @@
 import ./box_kind { BoxKind }
 import ./boxes { Contents, Line }
 import ./colors { closing, colors_after, open_after, opening, read_in_turn }
-import ./kept { kept_boxes }
+import ./kept { has_own_breaks, kept_boxes }
 import ./layout { Frame, Measured, measure, split_boxes, split_lines }
 import ./markup { Color, Piece }
 import ./question { leaves_question_whole, question_start }
@@ -30,6 +30,9 @@ pub fn fit(words: [Word], choices: [Line], kind: BoxKind, ruler: Ruler) -> List<
 
   // The last box has all of the choices, and all of their question.
   claim if not choices.is_empty() { ends_with_question(all_contents, words, choices) }
+
+  // Where the row says so, lines and boxes end just where the writer ended them.
+  claim if kind.keeps_breaks { keeps_own_breaks(all_contents, words, choices) }
 
   // A [page] ends its box, unless it's caught up among a question and its choices.
   claim every box in result {
@@ -82,6 +85,10 @@ pub spec fn ends_with_question(boxes: [Contents], words: [Word], choices: [Line]
     and text[text.size - (words.size - start)..] == words[start..]
 }
 
+pub spec fn keeps_own_breaks(boxes: [Contents], words: [Word], choices: [Line]) -> Bool {
+  has_own_breaks(boxes, if choices.is_empty() { 0 } else { words.size - question_start(words) })
+}
+
 pub spec fn keeps_colors(box: TextBox, earlier: [Contents]) -> Bool {
   at_start = open_after([], earlier.flat_map(pieces_in))
   at_end = open_after(at_start, pieces_in(box.contents))
@@ -100,6 +107,7 @@ fn lay_out(words: [Word], choices: [Line], kind: BoxKind, ruler: Ruler) -> List<
   claim result.flat_map(contents => contents.choices) == choices
   claim if not choices.is_empty() { ends_with_question(result, words, choices) }
   claim every box in result { ends_at_its_page(box) or not box.choices.is_empty() }
+  claim if kind.keeps_breaks { keeps_own_breaks(result, words, choices) }
 
   question = if choices.is_empty() { words.size } else { question_start(words) }
   var boxes = if kind.keeps_breaks {

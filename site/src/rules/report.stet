@@ -4,7 +4,7 @@ import ./box_kind { BoxKind, is_kind_for, kind_for }
 import ./box_table { BoxTable }
 import ./boxes { Contents, ends_in_scrap, quoted }
 import ./colors { is_piled, piles_up }
-import ./fitting { TextBox, are_finished, ends_with_question, fit, text_of }
+import ./fitting { TextBox, are_finished, ends_with_question, fit, keeps_own_breaks, text_of }
 import ./kept { count_unkept_breaks }
 import ./layout { Frame }
 import ./markup { Piece, Token, tokens_of }
@@ -95,11 +95,13 @@ pub fn has_piled_colors(message: Message) -> Bool {
 // The rules of `fit`, for the text that the message was written with.
 pub spec fn Fitted.keeps_rules(self, ruler: Ruler) -> Bool {
   opaque
-  has_wording(@boxes.map(box => box.contents), @message) and are_finished(@boxes, @kind, ruler)
+  has_wording(@boxes.map(box => box.contents), @message, @kind)
+    and are_finished(@boxes, @kind, ruler)
 }
 
-// The boxes have just the message's words and choices, and the last has its question.
-spec fn has_wording(boxes: [Contents], message: Message) -> Bool {
+// The boxes have just the message's words and choices, and the last has its question. Where the row
+// says so, they have its breaks too.
+spec fn has_wording(boxes: [Contents], message: Message, kind: BoxKind) -> Bool {
   opaque
   choices = boxes.flat_map(box => box.choices)
   choices.size == message.choices.size
@@ -108,6 +110,7 @@ spec fn has_wording(boxes: [Contents], message: Message) -> Bool {
       is_wording_of(words, message.lines.join("\n"))
         and boxes.flat_map(text_of) == words
         and (choices.is_empty() or ends_with_question(boxes, words, choices))
+        and (not kind.keeps_breaks or keeps_own_breaks(boxes, words, choices))
     }
 }
 
