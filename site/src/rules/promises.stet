@@ -70,20 +70,12 @@ pub proof fn page_comes_last(fitted: Fitted, ruler: Ruler, at: Int, row: Int) {
     after = lines[row + 1..].flat_map(it => it)
     prove ends_at_its_page(box.contents)
     prove text_of(box.contents) == before + line + after
-    prove if row + 1 < lines.size { after.size > 0 }
-    prove every i, word in line { word == text_of(box.contents)[before.size + i] }
     prove every i, word in line {
       if word.ends_page { i + 1 == line.size and row + 1 == lines.size }
     }
   } else {
     prove every word in line { not word.ends_page }
   }
-
-  prove every word in line[..max(line.size - 1, 0)] {
-    not (spelled(word) + [Token.space]).has(:page_break)
-  }
-
-  prove not word_tokens(line).has(:page_break)
 }
 
 // The text of each row of a box that fits can only be read as that row's tokens. It stays on one
@@ -237,6 +229,9 @@ pub proof fn row_is_as_measured(box: TextBox, at: Int) {
       + if at + 1 == rows_in(box).size { box.closed } else { [] }
 
   line_is_as_measured(rows_in(box)[at])
+
+  // Without this step, the proof takes a long search.
+  prove word_tokens(rows_in(box)[at]).flat_map(drawn_as) == with_spaces(rows_in(box)[at])
   pieces_are_kept(box.reopened)
   pieces_are_kept(box.closed)
 }
