@@ -47,8 +47,9 @@ pattern that matches nothing.
 
 - **A bad row could be for anyone.** A message that no row above it takes is laid out as if it weren't
   there, has no box marked as fitting, and is listed as "Can't measure", with the first bad row's line.
-- **Every box counts toward a limit,** even one that a `[page]` ends. The usual split is kept if it's
-  within the limit. Otherwise it's the split within the limit that has the fewest mid-clause ends.
+- **Every box counts toward a limit,** even one that a `[page]` ends. Without `keep`, the usual split
+  is used if it's within the limit. Otherwise it's the split within the limit that has the fewest
+  mid-clause ends.
 - **If no split is within the limit,** the message gets as few boxes as it can, and then the fewest
   mid-clause ends. It's listed as "Doesn't fit", and the boxes past the limit are written out but not
   marked as fitting. A limit never overfills a box, drops a `[page]`, parts a question or cuts text.
@@ -78,8 +79,13 @@ Start with the claims on `fit`, in [fitting.stet](site/src/rules/fitting.stet), 
 - **Every message reaches the fitted script, in order.** One with over 100 colors open at once gets no
   boxes, is listed, and is written with its lines and choices as they were read. Every other message
   is fitted, and its boxes keep the rules below.
-- **Each message gets the size and limit of the first row that matches it,** or else the main box.
-  Whether a pattern matches is only tested. The rules below hold whatever the rows say.
+- **Each message gets the size, limit and `keep` of the first row that matches it,** or else the main
+  box, which keeps no breaks. Whether a pattern matches is only tested. The rules below hold whatever
+  the rows say.
+- **Under `keep`, lines and boxes end just where you ended them.** Two words are parted by the strongest
+  break that was between them, and by no other. The exceptions are that a choice is one line, and that
+  no box ends inside a question or between it and its choices. Where a question begins is partly a
+  guess (see below).
 - **A box is marked as fitting just when it holds its text.** It has no more lines than its message's
   kind of box, the font has every letter, and no line is too wide, for any values that the placeholders
   are allowed. The only others turned down are past the limit, could be meant by a bad row of the boxes,
@@ -123,10 +129,13 @@ The rest is only tested:
 - That the fitted script as a whole is read back as the same messages, and that fitting it again
   changes nothing. The exception is a half-written code whose parts come together (see below). A
   separate player reads back the output for generated scripts, questions and tables of boxes, and checks
-  the words, colors, widths and choices.
-- That the breaks are good ones. On short generated messages, they're compared with every possible
+  the words, colors, widths, choices and kept breaks.
+- That the chosen breaks are good ones. On short generated messages, they're compared with every possible
   split: if any fits then the chosen one does, with the fewest boxes that end mid-clause. Splits under
   a limit are compared in the same way.
+- That a message with no `keep` comes out the same whatever its old breaks are, and whichever other rows
+  say `keep`.
+- How many old breaks count as removed, and which are listed for a hyphen.
 - Which places count as pauses, and all that the page shows, saves and downloads.
 
 The proofs are about runs that finish, and don't rule out a panic.
@@ -187,7 +196,7 @@ The proofs are about runs that finish, and don't rule out a panic.
   `\N[1]`, it's kept whole, can begin a sentence, and counts as a half-written code.
 - A code has to end on its own line. One that an old break cuts in two is listed as "Broken code", and
   its halves are fitted as words. If they land on one line, a second fit reads them as a code.
-- An old break after a hyphen becomes a space, and is listed for a person to look at.
+- An old break after a hyphen becomes a space, and is listed for a person to look at, unless it's kept.
 - The pauses are those of English. There's no kerning, and a `[code]` takes no room, so make a
   placeholder of one that draws something.
 - The previews use the page's own pixel font, spaced by your widths.
