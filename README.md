@@ -71,60 +71,70 @@ and choices are treated as in any other message. Previews and Rewrite say "break
 
 ## The rules, and how they're checked
 
-These are proved for every script, from its text to the fitted one, with the tables as they were read.
-Start with the claims on `fit`, in [fitting.stet](site/src/rules/fitting.stet), and on
-`fit_script` and `Report.script`, in [report.stet](site/src/rules/report.stet).
-[promises.stet](site/src/rules/promises.stet) has those on the text that ships.
+These are proved for every script, from its text to the fitted one. They take the three tables as they
+were read, and take it that colors and `[codes]` need no room. The proofs are about runs that finish,
+and don't rule out a panic.
 
 - **Every message reaches the fitted script, in order.** One with over 100 colors open at once gets no
   boxes, is listed, and is written with its lines and choices as they were read. Every other message
-  is fitted, and its boxes keep the rules below.
+  keeps the rules below, whatever the table of boxes says.
 - **Each message gets the size, limit and `keep` of the first row that matches it,** or else the main
-  box, which keeps no breaks. Whether a pattern matches is only tested. The rules below hold whatever
-  the rows say.
-- **Under `keep`, lines and boxes end just where you ended them.** Two words are parted by the strongest
-  break that was between them, and by no other. The exceptions are that a choice is one line, and that
-  no box ends inside a question or between it and its choices. Where a question begins is partly a
-  guess (see below).
-- **A box is marked as fitting just when it holds its text.** It has no more lines than its message's
-  kind of box, the font has every letter, and no line is too wide, for any values that the placeholders
-  are allowed. The only others turned down are past the limit, could be meant by a bad row of the boxes,
-  or have a half-written code, a placeholder with no values, any placeholder while their table has a
-  nameless row, or a `[page]` among a question and its choices. Each finished box is measured to decide
-  its mark, and one that fits is written with just the letters and spaces that were measured. Choosing
-  breaks so that boxes do fit is only tested.
-- **A message with more boxes than its limit is listed as "Doesn't fit",** and no box past the limit is
-  marked as fitting. Any other message that a bad row could be for is listed as "Can't measure". That a
-  limit is met whenever it can be is only tested.
-- **A box that doesn't fit puts its message on the list of rewrites,** and never as one that only
-  reads badly. A message is also listed if its choices have just one or two words above them, after a
-  `[box]`. That it's then called "Reads badly", what any advice says, and the other problems of boxes
-  that do fit, are only tested.
-- **No word or control code is lost, split or reordered.** Each line of dialogue and each choice goes
-  into one message, and a whole code is always read as that code. Only spaces and old breaks are
-  dropped, and words are parted just where the writer parted them. Every box is written, in order,
-  with all of its letters, codes and `[page]`s. The text of a row in a box that fits can't be read
-  back as anything else, and a line of dialogue is never written so that it begins like a heading,
-  a choice or a comment. Which word a lone code joins is only tested.
-- **A `[page]` ends its box,** and comes after the colors are closed. One in a box with choices stays
-  where it was, and that box is never marked as fitting.
-- **A color that crosses boxes is closed and reopened.** Each box is written to begin in the colors
-  that the unbroken message has there, and to leave none open. No other code is added.
-- **A question stays with its answer choices,** all in the message's last box, even if that box then
-  doesn't fit. Only a heading or a blank line begins a message, and a blank line never leaves choices
-  with no words above them. The last box has the last word on the last page that has a question mark,
-  or if none does, the last word. It has the rest of that word's sentence too, back to a `[page]` or
-  a word with `.`, `!`, `?` or `…` in it. Whether such a stop really ends a sentence is a guess, which
-  is only tested. A wrong guess can leave the start of a question in the box before, and if it leaves
-  three words or more above the choices, the message isn't listed for it.
+  box, which keeps no breaks. Whether a pattern matches is only tested.
+- **A box that's marked as fitting holds its text.** It has no more lines than are allowed, every letter
+  has a width, and no line is too wide, for any values that the placeholders may have. It's written with
+  just the letters and spaces that were measured. Choosing breaks so that boxes do fit is only tested.
+- **A box that holds its text is marked as fitting,** unless it's past the limit, a bad row of the boxes
+  could be for it, or it has one of these:
+  - a half-written code
+  - a placeholder with no values, or any placeholder while their table has a row with no name
+  - both a `[page]` and choices
+- **A box that isn't marked as fitting puts its message on the list of rewrites,** and never as "Reads
+  badly". A message with more boxes than its limit is listed as "Doesn't fit", and no box past the limit
+  is marked as fitting. Any other message that a bad row of the boxes could be for is listed as "Can't
+  measure". The other labels, and all the advice, are only tested.
+- **No word or control code is lost, split or reordered.** Only spaces and old breaks are dropped, and
+  words are parted just where you parted them. A whole code is always read as that code. Each line of a
+  box that fits reads back as the same text, and no line of dialogue is written so that it looks like a
+  heading, a choice or a comment.
+- **A color that crosses boxes is closed and reopened.** Each box begins in the colors that the unbroken
+  message has there, and leaves none open. No other code is added. This is only for colors written as
+  `<gold>…</gold>`, since `[color=gold]` is a control code like any other.
+- **A `[page]` ends its box,** after the colors are closed. One in a box with choices stays where it
+  was, and that box is never marked as fitting.
+- **Under `keep`, lines and boxes end just where you ended them.** Between two words of a message, the
+  strongest break that you wrote is kept, and none is added. But each choice is joined into one line,
+  and no box ends inside a question or between it and its choices. A blank line isn't such a break: it
+  ends the message, and so its `keep`.
+- **A question stays with its answer choices,** in the message's last box, even if that box then doesn't
+  fit. A blank line never leaves choices with no words above them, though a heading can. The box has
+  the sentence with the last question mark, and all that follows it. If no question mark comes after the
+  last `[page]`, or there's none at all, it has the last sentence. If just one or two words are above
+  the choices, after a `[box]`, the message is listed.
+
+**Where a sentence begins is a guess,** so the last two rules are proved only for the question as it was
+guessed. It's proved to begin at the start of the message, after a `[page]`, or after a word with `.`,
+`!`, `?` or `…` in it. Which of those is chosen is only tested, and can be wrong either way:
+
+- Too late, as after `Smith & Co.`, leaves the start of the question in the box before. That isn't
+  listed if three words or more are above the choices.
+- Too early, as when `The ferry is closed...` is taken for part of the question, puts more in the last
+  box, and removes any kept `[box]` in that text. Nothing is listed for that, unless the box then
+  doesn't fit.
+
+To read the claims, start with those on `fit`, in [fitting.stet](site/src/rules/fitting.stet), and on
+`fit_script` and `Report.script`, in [report.stet](site/src/rules/report.stet).
+[promises.stet](site/src/rules/promises.stet) has those on the text that ships.
 
 The rest is only tested:
 
 - Reading the three tables, and finding a nameless or a bad row. Generated tables are checked against
   every value that their text allows, and a miswritten range or an extra column has to be reported.
   Patterns are compared with a plain matcher.
-- That a blank line does end a message, which message a comment goes with, and how a heading is cut
-  into an id and a speaker.
+- That a heading's id and speaker are read as you wrote them, and so reach the fitted script and get
+  the right row of the boxes.
+- That a blank line does end a message, and which message a comment goes with. It's proved that only a
+  heading or a blank line can begin one.
+- Which word a lone code joins, and so which line or box it lands in, even under `keep`.
 - That memory grows no faster than the script.
 - That the fitted script as a whole is read back as the same messages, and that fitting it again
   changes nothing. The exception is a half-written code whose parts come together (see below). A
@@ -132,13 +142,11 @@ The rest is only tested:
   the words, colors, widths, choices and kept breaks.
 - That the chosen breaks are good ones. On short generated messages, they're compared with every possible
   split: if any fits then the chosen one does, with the fewest boxes that end mid-clause. Splits under
-  a limit are compared in the same way.
+  a limit are compared in the same way, so that a limit is met whenever it can be.
 - That a message with no `keep` comes out the same whatever its old breaks are, and whichever other rows
   say `keep`.
 - How many old breaks count as removed, and which are listed for a hyphen.
 - Which places count as pauses, and all that the page shows, saves and downloads.
-
-The proofs are about runs that finish, and don't rule out a panic.
 
 ## Where the brief was silent
 
