@@ -67,3 +67,82 @@ README.md or Notation gives most of these, but each could hurt. The first three 
    what was typed without asking.
 8. **Will the list be opened in Excel?** rewrites.csv has curly quotes in most advice, and no byte-order
    mark. `stet doc csv.Writer.for_people` says that Excel then garbles them. I had no Excel to try.
+
+## 2027-01-09, a second look, at 8dd8684
+
+The code is the same, so all of the above still stands. This review is also of the released page in
+Chromium, and writes its examples in the same way. It looked at the page's controls, at copying, at
+dialogue that resembles the notation, and at whether the list's advice is true.
+
+**Tried, with nothing found.** The Copy button, opening a file again after it changed, scrolling to the
+last of 20,000 previews, resizing the window during an edit, and boxes of 32 and 1,920 px. Also changing
+the width in a second tab while the first has unsaved work, and shortening the script there during Play.
+One message of 1.6 MB opens in 2 s. 20,000 messages open in under 9 s with 3,000 patterns, 1,500 items
+or a name of any kanji. With that many messages, a key typed in a table takes 0.3 to 0.7 s.
+
+### Bugs
+
+The first loses text from a copy. The others are small.
+
+1. **Selecting and copying a long fitted script leaves messages out.**
+   - Input: 5,000 messages, from `@m1 / Line number 1.` to `@m5000 / Line number 5000.`, with blank
+     lines between. In Fitted script, click before the first line, scroll to the end, Shift+click after
+     the last line, and press Ctrl+C.
+   - Right: all 14,999 lines, as the Copy button and the download give, or else a warning. README.md
+     says that this is the result "to copy or download", and SPEC.md that no word is lost.
+   - Seen: the copy begins and ends as it should, but has only 3,356 messages. After line 10,001, one
+     line that says `[… +4931]` stands for the missing ones, so m3334 runs on into m4978's text. The page
+     shows no warning. In this notation that line is a control code, so fitting the copy again says
+     "Every box fits, and nothing needs a rewrite."
+   - A script of 8,999 lines is copied whole, and one of 10,199 isn't. 2,000 messages like the sample's
+     lose 515. `stet doc PAGE-PARTS` gives a limit of 10,000 rows for a copy.
+2. **Above 400 px, the width's slider only goes down.**
+   - Input: type 960 as the box width. Drag the slider's knob 10 px to the left, a pixel at a time, and
+     then back to where it was.
+   - Right: 960 again, since the pointer is back where it began.
+   - Seen: 670 at the turn. The width goes on falling as the pointer moves right, and ends at 504, which
+     is saved and used for the whole script. The left arrow key gives 959, and the right one then does
+     nothing. The old width has to be remembered and typed again.
+3. **A message is listed for a break that the fitter chose, and could have avoided.**
+   - Input: `@a / Welcome. / [box] / A bed is ten crowns. Stay? / > Yes / > No`.
+   - Right: not listed. README.md says that the list has "what no choice of breaks can mend". The breaks
+     as pasted give two boxes that fit, split at a sentence's end, with six words above the choices.
+   - Seen: `Welcome. A bed is ten crowns. / [box] / Stay? / > Yes / > No`, listed as "Reads badly": "The
+     choices come up under just “Stay?”. Shorten what comes before, or put a [page] there…".
+4. **A hyphen before a `[page]` is listed for a space that isn't there.**
+   - Input: `@a / But I- / [page] / Never mind.`
+   - Right: not listed, since it comes out just as it went in, and no break was removed.
+   - Seen: "Reads badly": "An old break came after “I-”, and is now a space. Join the word up if it was
+     split." It's the same for `@a / What the- / [sound crash]`, which gets no space either.
+
+### For the owner to decide
+
+README.md or Notation allows most of these, but each could hurt. None of 1 to 5 is listed as needing a
+rewrite.
+
+1. **Should dialogue that looks like a heading or a choice be warned of?**
+   `@a Cid / You broke it, you / @#$%! Get out of my workshop, and never come back here again!` has one
+   box, with "You broke it, you". The rest becomes a heading and is never measured, and the page says
+   "Every box fits". Narration such as `> You slept well.` becomes a choice of the message above, even
+   after a blank line. `\@` avoids the first, but neither Notation nor README.md gives `\@`, `\>` or
+   `\/`. The fitter writes those itself at the start of a line, so the game has to know them too.
+2. **Should `\n` be cut out of a longer code?** `You got \ni[3], \name[1]!` comes out as
+   `You got i[3], ame[1]!`, and fits. Only `\n[1]` is protected, though `\i[3]` is kept and listed.
+3. **Should words under a choice be listed only if it's the last one?** A reply, as in
+   `Stay? / > Yes / Good. / > No`, gives the choice "Yes Good." In a box of 5 lines,
+   `Stay? / > Yes / > No / [box] / Soup too? / > Please / > No thanks` becomes one question with four
+   choices, of which one is "No Soup too?". So the second question is lost as a question.
+4. **Should a speaker who's nearly matched be warned of?** Under `portrait = 100 x 3 for Marta`, the
+   heading `@b Marta // angry` gets the main box, where a line of 140 px fits. So does `@b Marta` with a
+   Japanese or no-break space in the middle or at the end, which is hard to see. The Boxes tab has no
+   reason to warn, so long as one other message matches.
+5. **Do the games show words in square brackets?** `> [Persuade] Give it to me for free, please` fits in
+   137 of 160 px, and loses the space after the `]`. If the tag is drawn, the choice needs 187 px.
+6. **Should "couldn't be saved" come back after it's dismissed?** Open a script of 5.6 MB, dismiss that
+   notice, and save two rewrites. Nothing on the page says that they aren't kept. A reload doesn't ask,
+   and brings back the script from before the file was opened.
+7. **Should a code by itself take a line or a box?** `@a / [menu 1] / > A / > B / > C` needs 4 lines,
+   with the advice "Offer fewer choices", but fits without the code. `<gold>Farewell. / [page] / </gold>`
+   gets a second, empty box, and in the sample's popup such a box is over the limit.
+8. **Should As pasted count empty lines?** It draws `One[br][br]Two[br][br]Three` as three lines that
+   fit, where a game would need five.
