@@ -1,0 +1,67 @@
+// Undo and redo only give a text that the field really had.
+import test_tabs { BrowserTab, css, open_tab }
+import ../project { sample }
+
+with test_tabs
+
+fn paste_over(tab: BrowserTab, field: Str, text: Str) {
+  tab.press_in(field, "ctrl+a")
+  tab.paste(field, text)
+}
+
+const pasted = "@a Marta\nHello there.\n\n@b Pip\nBye."
+
+test "undo and redo after a saved rewrite never mix two scripts" {
+  tab = open_tab("/")
+  paste_over(tab, "Script text", pasted)
+  tab.click("Rewrite b")
+  tab.type("Message text", "@b Pip\nBye now.")
+  tab.click("Save to the script")
+  rewritten = "@a Marta\nHello there.\n\n@b Pip\nBye now.\n"
+  expect tab.value("Script text") == rewritten
+
+  if each(false, true) { tab.focus("Script text") }
+  for key in ["ctrl+z", "ctrl+shift+z"] {
+    for _ in 0..3 {
+      tab.press(key)
+      expect tab.value("Script text") == rewritten
+    }
+  }
+}
+
+test "undo after a file is opened never mixes two tables" {
+  tab = open_tab("/")
+  tab.click("Placeholders")
+  paste_over(tab, "Table of placeholders", "hero = Al")
+  tab.add_file("names.txt", "text/plain", "hero = Ren".bytes)
+  tab.type(css("input[type=file]"), "names.txt")
+  tab.click("Replace")
+  tab.press_in("Table of placeholders", "ctrl+z")
+  expect tab.value("Table of placeholders") == "hero = Ren"
+}
+
+test "a run of typing is undone and redone as one step" {
+  tab = open_tab("/")
+  paste_over(tab, "Script text", pasted)
+  for key in ["x", "y"] { tab.press(key) }
+  tab.press("ctrl+z")
+  expect tab.value("Script text") == pasted
+  tab.press("ctrl+shift+z")
+  expect tab.value("Script text") == "{pasted}xy"
+}
+
+test "a paste over the whole script is undone and redone, even after some typing" {
+  tab = open_tab("/")
+  paste_over(tab, "Script text", pasted)
+  tab.press("ctrl+a")
+  tab.press("x")
+  for (key, text) in [
+    ("ctrl+z", pasted),
+    ("ctrl+z", sample.script),
+    ("ctrl+shift+z", pasted),
+    ("ctrl+shift+z", "x"),
+  ] {
+    tab.press(key)
+    expect tab.value("Script text") == text
+  }
+}
