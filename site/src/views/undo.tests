@@ -1,6 +1,8 @@
 // Undo and redo only give a text that the field really had.
+import json
+import random
 import test_tabs { BrowserTab, css, open_tab }
-import ../project { sample }
+import ../project { Input, sample }
 
 with test_tabs
 
@@ -64,4 +66,55 @@ test "a paste over the whole script is undone and redone, even after some typing
     tab.press(key)
     expect tab.value("Script text") == text
   }
+}
+
+type Act =
+  | letter
+  | enter
+  | indent
+  | erase
+  | go_home
+  | paste
+  | paste_over
+  | from_outside
+  | undo
+  | redo
+
+// Undo and redo come up more often than the rest, so that several steps are taken in a row.
+const acts = Act.all.list() + [Act.undo, Act.undo, Act.undo, Act.redo, Act.redo]
+
+test "whatever is done to a field, undo and redo give a text that it had, and that text is saved" {
+  set_time_limit(3m)
+  input = each(Input.all)
+  field = if input is :script { "Script text" } else { "Table of {input.noun}" }
+  tab = open_tab("/")
+  tab.click(input.label)
+  tab.focus(field)
+  var rng = random.new(u64(Int(input))), had = [tab.value(field)].list()
+  for turn in 0..80 {
+    act = acts[rng.below(acts.size)]
+    match act {
+      :letter => tab.press("x")
+      :enter => tab.press("enter")
+      :indent => tab.press("tab")
+      :erase => tab.press("backspace")
+      :go_home => tab.press("ctrl+home")
+      :paste => tab.paste(field, "é {turn}\nand")
+      :paste_over => paste_over(tab, field, "All {turn}\nis\n\nnew")
+      :from_outside => {
+        var project = sample
+        project.set_text(input, "Outside {turn}\nwork")
+        tab.store(:local, "dialogue-box-fitter", json.encode(project))
+      }
+      :undo => tab.press("ctrl+z")
+      :redo => tab.press("ctrl+shift+z")
+    }
+
+    if act is :undo | :redo { expect had.has(tab.value(field)) }
+    had.push(tab.value(field))
+  }
+
+  tab.reload()
+  tab.click(input.label)
+  expect tab.value(field) == had[had.size - 1]
 }
