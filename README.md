@@ -22,6 +22,10 @@ The page opens on a sample. On the left, set the size of the game's main box, an
   a message again as you type, and saves it to the script. Both name the message's box.
 - **Fitted script** is the result, in the same notation, to copy or download.
 
+Undo and redo take back your own typing and pasting, and only ever give a text that the field had. They
+don't reach back past a change that the page made: a saved rewrite, an opened file, Clear, the sample or
+another tab's edit. Straight after one of those, they do nothing.
+
 **Notation** at the top of the page explains all four inputs. In short:
 
     @inn_01 Marta                                 ABC 6
@@ -221,5 +225,6 @@ toasts. It leaves out these parts:
 
 - diff_view, since refitting changes nearly every line. **As pasted** compares the boxes instead.
 - code_view's field in the Rewrite dialog, where the text should wrap.
-- undo, since the fields have the browser's own. Replacing your own text or box asks first.
+- undo, since it keeps a whole copy at each step, and a script can be megabytes. The fields have the
+  browser's own, which history.stet checks and corrects. Replacing your own text or box asks first.
 - shortcuts and tooltips, since there are few commands, and they're labeled.

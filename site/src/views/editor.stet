@@ -1,5 +1,6 @@
 // A field for one of the project's texts, with any mistakes marked in it and listed under it.
 import extra/code_view { CodeField, Mark }
+import ../rules/history { History }
 import ../rules/table_rows { Mistake }
 
 // A wrong paste can have a mistake on every line, and the first few say enough.
@@ -16,13 +17,15 @@ pub view Editor(
   placeholder: Str = "",
 ) {
   var draft = text
+  var history = History(text)
   live marks = marks_in(text, mistakes)
 
   // The text also changes from outside, as when a file is opened or another tab edits it.
+  // Undo doesn't reach back past that.
   task follow_text {
     restart on text
 
-    @draft = text
+    if text != @draft { (@draft, @history) = (text, History(text)) }
   }
 
   action send_soon() {
@@ -52,7 +55,11 @@ pub view Editor(
       placeholder={placeholder}
       value={edit @draft}
       marks={@marks}
-      on.input={send_soon()}
+      on.input={
+        @history.follow(@draft, event.input_type, event.selection)
+        @draft = @history.text
+        send_soon()
+      }
       on.blur={send_now()}
     />
   </div>

@@ -2,6 +2,7 @@
 import icons { Icon }
 import widgets/dialog
 import ../rules/excerpt { Excerpt }
+import ../rules/history { History }
 import ../rules/report { fit_script }
 import ../workspace
 import ./box_name { BoxName }
@@ -35,6 +36,7 @@ pub view Rewriter() {
 
 view Workbench(title: Text, excerpt: Excerpt, on.close) {
   var draft = excerpt.text()
+  var history = History(excerpt.text())
   var is_stale = false
   live messages =
     fit_script(@draft, workspace.frame, workspace.ruler, table: workspace.box_table).messages
@@ -48,7 +50,15 @@ view Workbench(title: Text, excerpt: Excerpt, on.close) {
   <dialog.AlertDialog class="workbench" aria-label="Rewriting {title}" on.close={on.close()}>
     <form on.submit={save()}>
       <h2>"Rewrite {title}"</h2>
-      <textarea aria-label="Message text" autofocus value={edit @draft}></textarea>
+      <textarea
+        aria-label="Message text"
+        autofocus
+        value={edit @draft}
+        on.input={
+          @history.follow(@draft, event.input_type, event.selection)
+          @draft = @history.text
+        }
+      ></textarea>
       for at, fitted in @messages key at {
         <BoxName kind={fitted.kind}/>
         <BoxStrip boxes={fitted.boxes} kind={fitted.kind} values={workspace.ruler.widest}/>

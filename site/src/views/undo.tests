@@ -14,6 +14,7 @@ fn paste_over(tab: BrowserTab, field: Str, text: Str) {
 const pasted = "@a Marta\nHello there.\n\n@b Pip\nBye."
 
 test "undo and redo after a saved rewrite never mix two scripts" {
+  set_time_limit(2m)
   tab = open_tab("/")
   paste_over(tab, "Script text", pasted)
   tab.click("Rewrite b")
@@ -68,6 +69,17 @@ test "a paste over the whole script is undone and redone, even after some typing
   }
 }
 
+test "so is one in Rewrite" {
+  tab = open_tab("/")
+  tab.click("Rewrite inn_01")
+  message = tab.value("Message text")
+  paste_over(tab, "Message text", pasted)
+  for (key, text) in [("ctrl+z", message[..]), ("ctrl+shift+z", pasted)] {
+    tab.press(key)
+    expect tab.value("Message text") == text
+  }
+}
+
 type Act =
   | letter
   | enter
@@ -88,7 +100,8 @@ test "whatever is done to a field, undo and redo give a text that it had, and th
   input = each(Input.all)
   field = if input is :script { "Script text" } else { "Table of {input.noun}" }
   tab = open_tab("/")
-  tab.click(input.label)
+  panel = css(".inputs [role=tab]", showing: input.label)
+  tab.click(panel)
   tab.focus(field)
   var rng = random.new(u64(Int(input))), had = [tab.value(field)].list()
   for turn in 0..80 {
@@ -115,6 +128,6 @@ test "whatever is done to a field, undo and redo give a text that it had, and th
   }
 
   tab.reload()
-  tab.click(input.label)
+  tab.click(panel)
   expect tab.value(field) == had[had.size - 1]
 }
