@@ -1,0 +1,66 @@
+// A selection is copied whole, or not at all.
+import test_tabs { BrowserTab, css }
+import ../page_helpers { open_with }
+
+with test_tabs
+
+const refusal = "That's too long to copy as a selection, so nothing was copied. Use Copy in Fitted script, or the download."
+
+// These messages are fitted as they stand, on three lines each but the last.
+fn numbered(count: Int) -> Text {
+  List.filled_by(count, at => "@m{at + 1}\nLine number {at + 1}.").join("\n\n")
+}
+
+// The clipboard begins with the box's width on it.
+fn open_fitted(script: Str) -> BrowserTab {
+  tab = open_with(script)
+  tab.press_in("Box width", "ctrl+a")
+  tab.press("ctrl+c")
+  tab.click("Fitted script")
+  tab
+}
+
+// `copied` only knows what the page itself has written, and not what the browser copied.
+fn clipboard_of(tab: BrowserTab) -> Text {
+  tab.press_in("Script text", "ctrl+a")
+  tab.press("ctrl+v")
+  tab.value("Script text")
+}
+
+fn row(line: Int) -> Text { css(".results [data-line='{line}']") }
+
+// Clicks before the first line, scrolls to the end, and Shift+clicks after the last line.
+fn copy_lines(tab: BrowserTab, lines: Int) {
+  tab.point_at(css(".results [data-line='1'] span"), 0.5, 8.0)
+  tab.pointer_down()
+  tab.pointer_up()
+  tab.scroll_by(row(1), 0.0, 1_000_000.0)
+  tab.key_down("shift")
+  tab.click(row(lines))
+  tab.key_up("shift")
+  tab.press("ctrl+c")
+}
+
+test "a selection of 5,000 messages is refused, and Copy gives them all" {
+  set_time_limit(2m)
+  script = numbered(5000)
+  tab = open_fitted(script)
+  copy_lines(tab, 14_999)
+  is_told = tab.is_visible(refusal)
+  tab.click("Copy code")
+  expect tab.copied() == "{script}\n"
+  expect clipboard_of(tab) == "160" and is_told
+}
+
+test "a selection of 100 messages is copied whole" {
+  tab = open_fitted(numbered(100))
+  copy_lines(tab, 299)
+  expect not tab.is_visible(refusal) and clipboard_of(tab) == numbered(100)
+}
+
+test "a no-break space is copied as it is, so that its word stays one" {
+  script = "@a\nOui\u{a0}!"
+  tab = open_fitted(script)
+  copy_lines(tab, 2)
+  expect clipboard_of(tab) == script
+}
