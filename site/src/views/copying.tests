@@ -64,3 +64,36 @@ test "a no-break space is copied as it is, so that its word stays one" {
   copy_lines(tab, 2)
   expect clipboard_of(tab) == script
 }
+
+type Selecting = lines | whole_page | whole_page_of_previews
+
+test "whatever is selected, every message is copied, or none is and the page says so" {
+  set_time_limit(3m)
+  (count, selecting) = (each(20, 3000, 3400), each(Selecting.all))
+  tab = open_fitted(numbered(count))
+  if selecting is :lines {
+    copy_lines(tab, 3 * count - 1)
+  } else {
+    if selecting is :whole_page_of_previews { tab.click("Previews") }
+    tab.press("ctrl+a")
+    tab.press("ctrl+c")
+  }
+
+  if tab.is_visible(refusal) {
+    expect count > 20 and clipboard_of(tab) == "160"
+    return
+  }
+
+  // A copy of the whole page has the pasted script too, above the results.
+  copied = clipboard_of(tab)
+  results = copied.cut_text("Fitted script").1 else copied
+  expect results.lines().filter(line => line.starts_with("Line number"))
+    == numbered(count).lines().filter(line => line.starts_with("Line number"))
+}
+
+test "a script that only looks shortened is still copied" {
+  script = "@a\n[… +5]\n\n{numbered(1000)}"
+  tab = open_fitted(script)
+  copy_lines(tab, 3002)
+  expect clipboard_of(tab) == script
+}
