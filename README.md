@@ -20,7 +20,9 @@ The page opens on a sample. On the left, set the size of the game's main box, an
   out as the game would.
 - **Needs a rewrite** lists what no choice of breaks can mend, and downloads as CSV. **Rewrite** fits
   a message again as you type, and saves it to the script. Both name the message's box.
-- **Fitted script** is the result, in the same notation, to copy or download.
+- **Fitted script** is the result, in the same notation, to copy or download. A selection of more than
+  about 10,000 lines can't be copied whole, so nothing is copied, and the page says to use **Copy** or
+  the download. Ctrl+A selects the whole page, and reaches that limit sooner.
 
 Undo and redo take back your own typing and pasting, and only ever give a text that the field had. They
 don't reach back past a change that the page made: a saved rewrite, an opened file, Clear, the sample or

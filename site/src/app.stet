@@ -2,6 +2,7 @@ import viewport
 import extra/panes { Pane, Panes }
 import widgets/dialog
 import widgets/toasts
+import ./copying { check_copy }
 import ./views/game_box { Glass }
 import ./views/inputs { Inputs }
 import ./views/player { Player }
@@ -18,7 +19,7 @@ const sides = [
 const side_by_side_from = 900
 
 view Page() {
-  <div class="app">
+  <div class="app" on.copy={check_copy(event)}>
     <TopBar/>
     <main>
       if viewport.width >= side_by_side_from {

@@ -1,6 +1,5 @@
-// A selection is copied whole, or not at all.
 import test_tabs { BrowserTab, css }
-import ../page_helpers { open_with }
+import ./page_helpers { open_with }
 
 with test_tabs
 
