@@ -1,4 +1,4 @@
-import test_tabs { css, open_tab }
+import test_tabs { BrowserTab, css, open_tab }
 import ../page_helpers { boxes_in, open_with }
 
 with test_tabs
@@ -80,4 +80,65 @@ test "a rewrite whose colors pile up says so" {
   tab.click("Rewrite gate")
   tab.paste("Message text", "<red>Go. ".repeat(101))
   expect tab.has_text(css("dialog [role=status]"), "more than 100 colors open at once")
+}
+
+fn fitted_script(tab: BrowserTab) -> Text {
+  tab.click("Download the fitted script")
+  tab.downloads()[0].text()
+}
+
+test "a rewrite with no heading keeps the message's own, and so stays a message" {
+  tab = open_with("@a Marta\nHello there, and welcome.\n{each("", "\n")}@b Pip\nBye.")
+  tab.click("Rewrite b")
+  tab.type("Message text", "Bye now.")
+  tab.click("Save to the script")
+  expect fitted_script(tab) == "@a Marta\nHello there, and welcome.\n\n@b Pip\nBye now.\n"
+}
+
+test "a rewrite is measured under the old heading, until another is typed" {
+  tab = open_tab("/")
+  tab.click("Rewrite chest_01")
+  found = `You found {item} in the old chest!`
+  tab.type("Message text", found)
+  expect tab.has_text(css("dialog .box-name"), "popup")
+  expect tab.has_text(css("dialog [role=status]"), "It needs 2 boxes, and popup allows 1.")
+  expect tab.is_visible("The heading “@chest_01” is kept, unless you begin with another.")
+
+  tab.type("Message text", "@note_01\n{found}")
+  expect tab.texts(css("dialog .box-name")) == ["main 160 px × 3 lines"]
+  expect tab.texts(css("dialog [role=status]")) == ["It fits, with nothing left to mend."]
+  expect not tab.has_text(css("dialog"), "is kept")
+}
+
+test "a rewrite that would join a neighbor can't be saved, and the dialog says why" {
+  (title, text, reason) = each(
+    (
+      "line 4",
+      "> Yes",
+      "This can't be saved, since its choices would join the message above, “@a Marta”. Put a question or a heading above them.",
+    ),
+    (
+      "a",
+      "@a Marta",
+      "This can't be saved, since the message below would join its last heading. Write something under that heading.",
+    ),
+  )
+  source = "@a Marta\nStay?\n\nBye."
+  tab = open_with(source)
+  tab.click("Rewrite {title}")
+  tab.type("Message text", text)
+  expect tab.texts(css("dialog [role=status]")) == [reason]
+  expect tab.is_disabled("Save to the script")
+  expect tab.value("Message text") == text and tab.value("Script text") == source
+}
+
+test "a rewrite isn't joined to a neighbor that another tab has just changed" {
+  tab = open_with("Hello.\n\nBye.")
+  tab.click("Rewrite line 3")
+  tab.type("Message text", "Bye now.")
+  other = open_tab("/")
+  other.type("Script text", "Hello.\nAnd\nBye.")
+  tab.click("Save to the script")
+  expect tab.has_text(css("dialog [role=alert]"), "The script was changed in another tab.")
+  expect other.value("Script text") == "Hello.\nAnd\nBye."
 }
