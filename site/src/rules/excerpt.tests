@@ -1,3 +1,4 @@
+import ./helpers { fit_as_sample }
 import ./script { read_script }
 
 const source = "One.\n\n// Note\n@two\nTwo?\n> Yes\n@three\nThree.\n"
@@ -13,4 +14,40 @@ test "only the message's own lines are replaced" {
 test "nothing is replaced if the message has moved or changed" {
   newer = each("\n" + source, source.replace("Two", "Too"), "")
   expect second().replaced_in(newer, "2.") is none
+}
+
+table AnyLine | text: Str {
+  blank       | ""
+  heading     | " @inn Marta"
+  comment     | "// note"
+  words       | "Stay?"
+  choice      | "> Yes"
+  code        | "[goto 3]"
+}
+
+type Lines = List<AnyLine> where it.size <= 9
+type FewLines = List<AnyLine> where it.size <= 3
+
+fn text_of(lines: [AnyLine]) -> Text { lines.map(line => "{line.text}").join("\n") }
+
+// Each message as the game gets it.
+fn shipped(script: Str) -> List<Text> {
+  lines = fit_as_sample(script).script().lines().filter(line => not line.starts_with("//"))
+  lines.split_where(line => line.is_empty()).map(it => it.join("\n")).filter(it => it != "")
+}
+
+test "a rewrite is saved just when it gives its own messages, and changes no other" (
+  script: Lines,
+  typed: FewLines,
+) {
+  (pasted, text) = (text_of(script), text_of(typed))
+  before = shipped(pasted)
+  for at, message in read_script(pasted).messages {
+    wanted = before[..at].list() + shipped(text) + before[at + 1..].list()
+    (above, below) =
+      (text_of(script[..message.first_line - 1]), text_of(script[message.last_line..]))
+    saved = Excerpt.of(pasted, message).replaced_in(pasted, text)
+    expect (saved is not none) == (shipped("{above}\n{text.trim()}\n{below}") == wanted)
+    if saved is some(it) { expect shipped(it) == wanted }
+  }
 }
