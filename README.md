@@ -75,6 +75,14 @@ and choices are treated as in any other message. Previews and Rewrite say "break
   one just above the choices is removed. A `[box]` before the question is kept. If the text above it
   doesn't end a sentence, it's taken for part of the question, so write a `[page]` there.
 
+### Rewriting a message
+
+- **A message keeps its heading** unless the new text begins with one, comments and blank lines aside.
+  The dialog says so, and measures the text in that heading's box.
+- **A text that would join a neighbor can't be saved,** and the dialog says why. That's choices with no
+  words or heading above them, or a last heading with nothing under it, above a message that has none.
+- A comment that you type at the very end is placed as any other is, so it may go with the next message.
+
 ## The rules, and how they're checked
 
 These are proved for every script, from its text to the fitted one. They take the three tables as they

@@ -16,6 +16,24 @@ test "nothing is replaced if the message has moved or changed" {
   expect second().replaced_in(newer, "2.") is none
 }
 
+test "the old heading is kept unless the text begins with one, comments and blank lines aside" {
+  (typed, text) = each(
+    ("2.", "@two\n2."),
+    ("\n// Note\n\n2.", "@two\n// Note\n\n2."),
+    ("2.\n@more\nMore.", "@two\n2.\n@more\nMore."),
+    (`\@2`, "@two\n\\@2"),
+    ("// Note\n\n @new\n2.", "// Note\n\n @new\n2."),
+  )
+  expect second().with_heading(typed) == text
+  expect Excerpt.of(source, read_script(source).messages[0]).with_heading(typed) == typed
+}
+
+test "a comment above a typed heading doesn't go to the message before" {
+  last = Excerpt.of(source, read_script(source).messages[2])
+  expect last.replaced_in(source, "// Why\n\n@3\n3.")
+    == "One.\n\n// Note\n@two\nTwo?\n> Yes\n\n// Why\n\n@3\n3.\n"
+}
+
 table AnyLine | text: Str {
   blank       | ""
   heading     | " @inn Marta"
@@ -46,8 +64,14 @@ test "a rewrite is saved just when it gives its own messages, and changes no oth
     wanted = before[..at].list() + shipped(text) + before[at + 1..].list()
     (above, below) =
       (text_of(script[..message.first_line - 1]), text_of(script[message.last_line..]))
-    saved = Excerpt.of(pasted, message).replaced_in(pasted, text)
+    excerpt = Excerpt.of(pasted, message)
+    saved = excerpt.replaced_in(pasted, text)
+    expect (saved is none) == (excerpt.refusal(text) is not none)
     expect (saved is not none) == (shipped("{above}\n{text.trim()}\n{below}") == wanted)
-    if saved is some(it) { expect shipped(it) == wanted }
+    rewritten = saved else continue
+    expect shipped(rewritten) == wanted
+
+    // Those above it keep just their own comments too.
+    expect read_script(rewritten).messages[..at] == read_script(pasted).messages[..at]
   }
 }

@@ -38,12 +38,14 @@ view Workbench(title: Text, excerpt: Excerpt, on.close) {
   var draft = excerpt.text()
   var history = History(excerpt.text())
   var is_stale = false
+  live text = excerpt.with_heading(@draft)
+  live refusal = if @draft.is_blank() { none } else { excerpt.refusal(@text) }
   live messages =
-    fit_script(@draft, workspace.frame, workspace.ruler, table: workspace.box_table).messages
+    fit_script(@text, workspace.frame, workspace.ruler, table: workspace.box_table).messages
   live problems = @messages.flat_map(fitted => fitted.problems)
 
   fn save() {
-    if workspace.rewrite(excerpt, @draft) { on.close() } else { @is_stale = true }
+    if workspace.rewrite(excerpt, @text) { on.close() } else { @is_stale = true }
   }
 
   // A click outside doesn't close this kind of dialog, so a slip of the mouse loses no work.
@@ -59,12 +61,17 @@ view Workbench(title: Text, excerpt: Excerpt, on.close) {
           @draft = @history.text
         }
       ></textarea>
+      if excerpt.kept_heading(@draft) is some(heading) {
+        <p class="muted">"The heading “{heading}” is kept, unless you begin with another."</p>
+      }
       for at, fitted in @messages key at {
         <BoxName kind={fitted.kind}/>
         <BoxStrip boxes={fitted.boxes} kind={fitted.kind} values={workspace.ruler.widest}/>
       }
       <div role="status">
-        if not @problems.is_empty() {
+        if @refusal is some(reason) {
+          <p class="alert danger">{reason}</p>
+        } else if not @problems.is_empty() {
           <ProblemList problems={@problems}/>
         } else if @messages.all(fitted => fitted.boxes.is_empty()) {
           <p class="muted">"There's no dialogue here yet."</p>
@@ -86,7 +93,9 @@ view Workbench(title: Text, excerpt: Excerpt, on.close) {
       }
       <footer>
         <button type="button" on.click={on.close()}>"Cancel"</button>
-        <button class="primary" disabled={@draft.is_blank()}>"Save to the script"</button>
+        <button class="primary" disabled={@draft.is_blank() or @refusal is not none}>
+          "Save to the script"
+        </button>
       </footer>
     </form>
   </dialog.AlertDialog>
