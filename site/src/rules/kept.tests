@@ -163,3 +163,41 @@ test "a word or two above the choices is listed after a kept [box], but not afte
   ]
   expect listed_in(kept(source.replace("[box]", "[page]"))) == []
 }
+
+fn taken_out(opening: Str) -> Text {
+  "A [box] was taken out, since it's inside the question, which was taken to begin at “{opening}”. A [page] there keeps the break."
+}
+
+const ferry = "@sign_1 / Ferry closed / [box] / Ring the bell? / > Yes / > No"
+
+test "a [box] that's taken out of a question is listed" {
+  report = kept(ferry)
+  expect text_in(report) == ferry.replace(" / [box]", "") and marks_in(report) == [true]
+  expect advice_in(report) == ["Reads badly: {taken_out("Ferry closed Ring")}"]
+}
+
+test "a break that's kept above a question, or a [box] just above the choices, isn't listed" {
+  (source, boxes) = each(
+    (ferry.replace("[box]", "[page]"), 2),
+    (ferry.replace("closed", "closed."), 2),
+    ("@sign_2 / Ring the bell? / [box] / > Yes / > No", 1),
+    ("@sign_2 / [sound] / [box] / Ring the bell? / [box] / [menu] / > Yes, [box] do / > No", 1),
+    (ferry.replace("@sign", "@post"), 1),
+  )
+  report = kept(source)
+  expect marks_in(report) == List.filled(boxes, true) and listed_in(report) == []
+}
+
+test "a riddle that overflows is told of its [box] too" {
+  riddle = "@sign_3 / I have no mouth / and yet I sing / I have no feet / and yet I run / [box] / What am I? / > A river / > The wind"
+  expect advice_in(kept(riddle)) == [
+    "Doesn't fit: The last box takes 7 lines with its choices, and a box has 4. Cut some lines or choices. {taken_out("I have no")}",
+  ]
+  paged = kept(riddle.replace("[box]", "[page]"))
+  expect marks_in(paged) == [true, true] and listed_in(paged) == []
+}
+
+test "the question is quoted from its own start, and not from its box's" {
+  report = kept("@sign_ / Closed. / <red>Will</red> [face] you[box]ring[box]it? / > Yes")
+  expect advice_in(report)[0].ends_with(taken_out("Will you ring"))
+}
