@@ -81,6 +81,13 @@ pub spec fn has_own_breaks(boxes: [Contents], asked: Int) -> Bool {
   }
 }
 
+// Whether a [box] between two words of these boxes' text doesn't end a box.
+pub spec fn drops_a_box(boxes: [Contents]) -> Bool {
+  any box in boxes {
+    any at in 1..text_of(box).size { text_of(box)[at].gap_before is :box }
+  }
+}
+
 spec fn are_own_lines(lines: [Line]) -> Bool {
   every row, line in lines {
     line.size > 0

@@ -201,3 +201,31 @@ test "the question is quoted from its own start, and not from its box's" {
   report = kept("@sign_ / Closed. / <red>Will</red> [face] you[box]ring[box]it? / > Yes")
   expect advice_in(report)[0].ends_with(taken_out("Will you ring"))
 }
+
+table Bit | text: Str {
+  word    | "river "
+  stop    | "Now. "
+  asking  | "Well? "
+  code    | "[face] "
+  line    | "[br]"
+  box     | "[box]"
+  page    | "[page]"
+}
+
+type Bits = List<Bit> where it.size <= 10
+
+// How many words each box shows, leaving out those that show none.
+fn box_sizes(text: Str) -> List<Int> {
+  shown = text.replace("[face]", "").replace("[br]", " ").replace("[page]", "[box]")
+  shown.split_text("[box]").list().map(box => box.words().list().size).filter(size => size > 0)
+}
+
+test "a message is listed for a [box] just when one between two words doesn't end its box" (
+  bits: Bits,
+) {
+  text = bits.map(bit => "{bit.text}").join("")
+  report = kept("@sign_ / {text}{each("", " / > Yes")}")
+  fitted = report.script().trim_prefix("@sign_").cut_text("\n> ").0
+  is_listed = advice_in(report).any(advice => advice.contains("A [box] was taken out"))
+  expect is_listed == (box_sizes(fitted) != box_sizes(text))
+}

@@ -2,6 +2,7 @@
 import csv
 import fields
 import ./boxes { ends_in_scrap }
+import ./kept { drops_a_box }
 import ./report { Report }
 
 // `problem` names the first of the message's problems, and `advice` covers them all.
@@ -40,6 +41,13 @@ pub fn rewrites_in(report: Report) -> List<Rewrite> {
   // So is one whose choices come up under a scrap, whatever was guessed about its sentences.
   claim every fitted in report.messages {
     if ends_in_scrap(fitted.boxes.map(box => box.contents)) {
+      any row in result { row.line == fitted.message.first_line }
+    }
+  }
+
+  // And so is one that keeps its breaks, but has lost a [box] between two words.
+  claim every fitted in report.messages {
+    if fitted.kind.keeps_breaks and drops_a_box(fitted.boxes.map(box => box.contents)) {
       any row in result { row.line == fitted.message.first_line }
     }
   }
