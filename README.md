@@ -74,6 +74,9 @@ and choices are treated as in any other message. Previews and Rewrite say "break
 - **A question still stays with its choices.** So a `[box]` inside the question ends only its line, and
   one just above the choices is removed. A `[box]` before the question is kept. If the text above it
   doesn't end a sentence, it's taken for part of the question, so write a `[page]` there.
+- **A `[box]` that's taken out of a question is listed,** as "Reads badly" unless the message has a worse
+  label. The advice quotes the first three words of what was taken for the question. One just above the
+  choices isn't listed.
 
 ### Rewriting a message
 
@@ -118,7 +121,8 @@ and don't rule out a panic.
 - **Under `keep`, lines and boxes end just where you ended them.** Between two words of a message, the
   strongest break that you wrote is kept, and none is added. But each choice is joined into one line,
   and no box ends inside a question or between it and its choices. A blank line isn't such a break: it
-  ends the message, and so its `keep`.
+  ends the message, and so its `keep`. If a `[box]` between two words above the choices doesn't end its
+  box, the message is listed.
 - **A question stays with its answer choices,** in the message's last box, even if that box then doesn't
   fit. A blank line never leaves choices with no words above them, though a heading can. The box has
   the sentence with the last question mark, and all that follows it. If no question mark comes after the
@@ -132,8 +136,7 @@ guessed. It's proved to begin at the start of the message, after a `[page]`, or 
 - Too late, as after `Smith & Co.`, leaves the start of the question in the box before. That isn't
   listed if three words or more are above the choices.
 - Too early, as when `The ferry is closed...` is taken for part of the question, puts more in the last
-  box, and removes any kept `[box]` in that text. Nothing is listed for that, unless the box then
-  doesn't fit.
+  box. That's listed only if it removes a kept `[box]`, or the box then doesn't fit.
 
 To read the claims, start with those on `fit`, in [fitting.stet](site/src/rules/fitting.stet), and on
 `fit_script` and `Report.script`, in [report.stet](site/src/rules/report.stet).

@@ -66,17 +66,22 @@ test "a question keeps its lines, and each choice is joined into one" {
 }
 
 test "a [box] is kept before a question, but never parts one from its choices" {
-  (source, expected) = each(
-    ("Closed. / [box] / Ring the bell?", "Closed. / [box] / Ring the bell?"),
-    ("Closed / [page] / Ring the bell?", "Closed / [page] / Ring the bell?"),
-    ("Ring the bell? / [box]", "Ring the bell?"),
-    ("Will you[box]ring the bell?", "Will you / ring the bell?"),
-    ("Ring the bell? / [box] / It is loud.", "Ring the bell? / It is loud."),
-    ("Closed. / [box] / Will you / [box] / ring it?", "Closed. / [box] / Will you / ring it?"),
+  (source, expected, is_listed) = each(
+    ("Closed. / [box] / Ring the bell?", "Closed. / [box] / Ring the bell?", false),
+    ("Closed / [page] / Ring the bell?", "Closed / [page] / Ring the bell?", false),
+    ("Ring the bell? / [box]", "Ring the bell?", false),
+    ("Will you[box]ring the bell?", "Will you / ring the bell?", true),
+    ("Ring the bell? / [box] / It is loud.", "Ring the bell? / It is loud.", true),
+    (
+      "Closed. / [box] / Will you / [box] / ring it?",
+      "Closed. / [box] / Will you / ring it?",
+      true,
+    ),
   )
   report = kept("@sign_ / {source} / > Yes / > No")
   expect text_in(report) == "@sign_ / {expected} / > Yes / > No"
-  expect not marks_in(report).has(false) and listed_in(report) == []
+  expect not marks_in(report).has(false)
+  expect listed_in(report) == if is_listed { ["sign_ Reads badly"] } else { [] }
 }
 
 test "a [page] just above the choices is listed, as in any other message" {

@@ -3,8 +3,10 @@ import ./box_kind { BoxKind }
 import ./boxes { Contents, ends_in_scrap, excess, is_always_within, quoted }
 import ./colors { follow, most_open_colors }
 import ./font { name_of }
+import ./kept { drops_a_box }
 import ./layout { Frame }
 import ./markup { Color, Piece, Token }
+import ./question { question_start }
 import ./ruler { Ruler }
 import ./words { Word, words_of }
 
@@ -35,6 +37,7 @@ pub type Problem =
   | unclosed_color(Color)
   | piled_colors
   | split_clause(before: Text, after: Text)
+  | dropped_box(opening: Text)
   | question_scrap(words: Text, is_kept: Bool)
   | old_hyphen(word: Text)
   | joined_to_last_choice(words: Text)
@@ -49,6 +52,7 @@ pub fn Problem.kind(self) -> Kind {
     :parted_question | :stray_sign(_) | :unopened_color(_) | :unclosed_color(_) | :piled_colors =>
       :broken
     :split_clause(..) | :question_scrap(..) | :old_hyphen(_) | :joined_to_last_choice(_) => :awkward
+    :dropped_box(_) => :awkward
   }
 }
 
@@ -82,6 +86,7 @@ pub fn Problem.advice(self) -> Text {
       "{Piece.open(color).written()} is never closed, so it runs to the end of the message."
     :piled_colors => "This message has more than {most_open_colors} colors open at once, so it's left as it was pasted. Close each <color> with </color>, write any other code in [square brackets], and leave a blank line between messages."
     :split_clause(before, after) => "A box has to end mid-clause, between “{before}” and “{after}”. Shorten the sentence, or give it a pause."
+    :dropped_box(opening) => "A [box] was taken out, since it's inside the question, which was taken to begin at “{opening}”. A [page] there keeps the break."
     :question_scrap(words, false) => "The choices come up under just “{words}”. Shorten what comes before, or put a [page] there to accept the break."
     :question_scrap(words, true) => "The choices come up under just “{words}”. Remove the [box] before that, or make it a [page] to accept the break."
     :old_hyphen(word) =>
@@ -138,6 +143,7 @@ pub fn problems_in(
     == any box in boxes { not box.deserves_mark(frame, ruler) }
   claim every problem in result { Int(result[0].kind()) <= Int(problem.kind()) }
   claim if ends_in_scrap(boxes) { result.size > 0 }
+  claim if is_kept and drops_a_box(boxes) { result.size > 0 }
 
   pieces = boxes.flat_map(box => box.spaced_pieces())
   misfits =
@@ -149,6 +155,7 @@ pub fn problems_in(
   found = misfits
     + color_problems(pieces)
     + split_clauses(boxes)
+    + dropped_boxes(boxes, is_kept)
     + question_scraps(boxes, is_kept)
     + old_texts.flat_map(text => old_hyphens(text))
     + joined_words(under_choices)
@@ -199,7 +206,7 @@ fn size_problems(box: Contents, frame: Frame, ruler: Ruler, is_kept: Bool) -> Li
 fn height_problem(box: Contents, frame: Frame, is_kept: Bool) -> Problem {
   claim result.is_misfit()
 
-  opening = quoted(box.lines.flatten().filter(word => word.is_visible()).first_items(3))
+  opening = opening_of(box.lines.flatten())
 
   // A poured box only has too many lines when it holds nothing but a question and its choices.
   if not is_kept {
@@ -208,6 +215,10 @@ fn height_problem(box: Contents, frame: Frame, is_kept: Bool) -> Problem {
 
   if box.choices.is_empty() { return :tall_box(opening, box.lines.size, frame.lines) }
   :tall_last_box(box.lines.size + box.choices.size, frame.lines)
+}
+
+fn opening_of(words: [Word]) -> Text {
+  quoted(words.filter(word => word.is_visible()).first_items(3))
 }
 
 fn unknowns(pieces: [Piece], ruler: Ruler) -> List<Problem> {
@@ -273,6 +284,22 @@ fn split_clauses(boxes: [Contents]) -> List<Problem> {
   }
 
   problems
+}
+
+// Where the question begins is a guess, so a kept [box] inside it may have been meant to go before
+// it.
+fn dropped_boxes(boxes: [Contents], is_kept: Bool) -> List<Problem> {
+  claim every problem in result { not problem.is_misfit() }
+  claim (result.size > 0) == (is_kept and drops_a_box(boxes))
+
+  if not is_kept { return [] }
+  texts = boxes.map(box => box.lines.flat_map(line => line))
+  if not texts.any(text => text.size > 1 and text[1..].any(word => word.gap_before is :box)) {
+    return []
+  }
+
+  words = texts.flatten()
+  [:dropped_box(opening_of(words[question_start(words)..]))]
 }
 
 // The end of a sentence is a guess, so a word or two may be only the end of the question.

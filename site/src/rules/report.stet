@@ -5,7 +5,7 @@ import ./box_table { BoxTable }
 import ./boxes { Contents, ends_in_scrap, quoted }
 import ./colors { is_piled, piles_up }
 import ./fitting { TextBox, are_finished, ends_with_question, fit, keeps_own_breaks, text_of }
-import ./kept { count_unkept_breaks }
+import ./kept { count_unkept_breaks, drops_a_box }
 import ./layout { Frame }
 import ./markup { Piece, Token, tokens_of }
 import ./notation { piece_in, reads_as }
@@ -36,6 +36,7 @@ pub type Fitted {
   }
   claim if @kind.bad_line is some(line) { @problems.has(:bad_box_row(line)) }
   claim if ends_in_scrap(@boxes.map(box => box.contents)) { @problems.size > 0 }
+  claim if @kind.keeps_breaks and drops_a_box(@boxes.map(box => box.contents)) { @problems.size > 0 }
 
 pub data Report { messages: List<Fitted>, last_comments: List<Text> }
 

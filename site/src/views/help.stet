@@ -66,7 +66,7 @@ const table_notation: List<Entry> = [
   },
   Entry {
     example: "sign = 120 x 4, max 2, keep for @sign_*",
-    meaning: "With keep, after any indent and max, a line ends at each of your line breaks and a box at each [box] or [page], and no break is added. What doesn't fit stays so, and is listed. Each choice is still joined into one line, and a question still stays with its choices, so a [box] inside it ends only its line. A [page] can mark where the question starts.",
+    meaning: "With keep, after any indent and max, a line ends at each of your line breaks and a box at each [box] or [page], and no break is added. What doesn't fit stays so, and is listed. Each choice is still joined into one line, and a question still stays with its choices, so a [box] inside it ends only its line, and is listed. A [page] can mark where the question starts.",
   },
 ]
 
