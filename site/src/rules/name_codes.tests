@@ -1,5 +1,5 @@
-// RPG Maker writes a name as \n[1], which begins just as an old break does.
-import ./helpers { counting_ruler, fit_as_sample }
+// Games have codes such as \n[1] and \ni[3], which begin just as an old break does.
+import ./helpers { counting_ruler, fit_as_sample, fitted_twice, marks_in, text_in }
 import ./layout { Frame }
 import ./report { fit_script }
 import ./rewrites { rewrites_in }
@@ -12,10 +12,33 @@ test "a name code is kept whole and listed, and its box isn't marked as fitting"
   expect rewrites_in(report).map(row => row.problem) == ["Broken code"]
 }
 
+fn placeholder_advice(code: Str) -> Text {
+  "“{code}” is a game's code, so its width isn't known. Make a placeholder of it, since a second backslash would make it plain letters."
+}
+
+test "a code with letters after the n is kept whole too, and each is told to be a placeholder" {
+  source = `@a / You got \ni[3], \name[1], \n[2]!`
+  report = fitted_twice(source, "")
+  expect text_in(report) == source and report.messages[0].old_breaks == 0
+  expect marks_in(report) == [false]
+  expect rewrites_in(report).map(row => (row.problem, row.advice))
+    == [("Broken code", [`\ni[3]`, `\name[1]`, `\n[2]`].map(placeholder_advice).join(" "))]
+}
+
+test "any other backslash is still told to be finished or doubled" {
+  source = each(`\i[3]`, `\N[1]`, `Go\ / north[3]`)
+  report = fitted_twice("@sign / {source}", "sign = 120 x 4, keep for @sign")
+  expect rewrites_in(report).map(row => row.advice)
+    == [`A “\” doesn't begin a whole code. Finish it, or write \\ for the sign itself.`]
+}
+
 test "what only looks like a name code is still an old break, or plain letters" {
   (source, fitted) = each(
     (`Hello,\n[wait 30]friend.`, "Hello,[wait 30] friend."),
     (`Hello,\n [1]friend.`, "Hello, [1]friend."),
+    (`Hello\nthere[wait 30] and\nyou.`, "Hello there[wait 30] and you."),
+    (`Hello\nthere [3]you.`, "Hello there [3]you."),
+    (`Hello, \\ni[3]!`, `Hello, \\ni[3]!`),
     (`Hello, \\n[1]!`, `Hello, \\n[1]!`),
   )
   report = fit_as_sample(source)
