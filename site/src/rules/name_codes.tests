@@ -58,6 +58,19 @@ table Inside | text: Str | is_digit: Bool {
 
 type Insides = List<Inside> where it.size <= 3
 
+table Between | text: Str | is_letter: Bool {
+  first       | "a"       | true
+  last        | "z"       | true
+  capital     | "Z"       | true
+  again       | "n"       | true
+  accented    | "é"       | false
+  digit       | "1"       | false
+  underscore  | "_"       | false
+  space       | " "       | false
+}
+
+type Betweens = List<Between> where it.size <= 3
+
 table Setting | before: Str                 | after: Str {
   alone       | ""                          | ""
   glued       | "<red>Sir"                  | "'s</red> hat"
@@ -73,13 +86,18 @@ fn outcome(source: Str) -> (Text, List<Bool>, List<Text>) {
   (report.script().lower_ascii(), marks, rewrites_in(report).map(row => row.problem))
 }
 
-test "a backslash and an n fit as with a capital before digits in brackets, or else as a break" (
+test "a backslash and an n fit as with a capital before letters and [digits], or else as a break" (
   setting: Setting,
+  betweens: Betweens,
   insides: Insides,
 ) {
   closer = each("]", "", "}")
-  rest = "[{insides.map(it => "{it.text}").join("")}{closer}{setting.after}"
-  is_name = closer == "]" and insides.size > 0 and insides.all(it => it.is_digit)
+  name = betweens.map(it => "{it.text}").join("")
+  rest = "{name}[{insides.map(it => "{it.text}").join("")}{closer}{setting.after}"
+  is_name = betweens.all(it => it.is_letter)
+    and closer == "]"
+    and insides.size > 0
+    and insides.all(it => it.is_digit)
   expect outcome("{setting.before}\\n{rest}")
     == outcome("{setting.before}{if is_name { `\N` } else { "[br]" }}{rest}")
 }

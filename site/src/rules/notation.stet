@@ -107,10 +107,14 @@ pub spec fn begins_with(text: [u8], token: Token, size: Int) -> Bool {
     }
 }
 
-// Whether the text begins with \n and then digits in square brackets.
+// Whether the text begins with \n, then any letters, and then digits in square brackets.
 pub spec fn begins_name_code(text: [u8]) -> Bool {
-  text.starts_with(`\n[`) and any end in 4..text.size {
-    text[end] == ']' and every at in 3..end { text[at] is '0'..='9' }
+  text.starts_with(`\n`) and any open in 2..text.size {
+    text[open] == '['
+      and (every at in 2..open { text[at] is 'a'..='z' | 'A'..='Z' })
+      and any end in open + 2..text.size {
+        text[end] == ']' and every at in open + 1..end { text[at] is '0'..='9' }
+      }
   }
 }
 
