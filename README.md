@@ -217,8 +217,11 @@ The rest is only tested:
   marked as fitting. A letter that's given two widths gets the greater.
 - A stray backslash is kept a space away from a code after it, which it would otherwise turn into
   letters.
-- `\n` straight before digits in square brackets, as in RPG Maker's `\n[1]`, isn't an old break. Like
-  `\N[1]`, it's kept whole, can begin a sentence, and counts as a half-written code.
+- `\n`, then any letters (A-Z, a-z), then digits in square brackets, with nothing between, is a game's
+  code, as in `\n[1]`, `\ni[3]` or `\name[1]`. It's kept whole, can begin a sentence, counts as a
+  half-written code, and is listed as "Broken code" with advice to make a placeholder. Every other `\n`
+  is an old break. That rule has a limit either way: `\name`, `\n<Ren>` and `\ni[x]` lose their `\n`
+  without being listed, and an old break in `Hello\nthere[3]` is taken for a code.
 - A code has to end on its own line. One that an old break cuts in two is listed as "Broken code", and
   its halves are fitted as words. If they land on one line, a second fit reads them as a code.
 - An old break after a hyphen becomes a space, and is listed for a person to look at, unless it's kept.

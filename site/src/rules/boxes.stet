@@ -34,24 +34,13 @@ pub spec fn with_spaces(line: [Word]) -> [Piece] {
   first.pieces + line[1..].flat_map(word => [Piece.letter(' ')] + word.pieces)
 }
 
-// All that's measured in the box, with the spaces between its words.
-pub fn Contents.spaced_pieces(self) -> List<Piece> {
+// All that's measured in each row of the box, with the spaces between its words.
+pub fn Contents.spaced_rows(self) -> List<List<Piece>> {
   claim every ruler: Ruler {
-    @is_measurable(ruler) == every piece in result { ruler.covers(piece) }
+    @is_measurable(ruler) == every row in result { every piece in row { ruler.covers(piece) } }
   }
 
-  var pieces = List<Piece>()
-  rows = @rows()
-  for at, row in rows {
-    invariant every ruler: Ruler {
-      (every piece in pieces { ruler.covers(piece) })
-        == every i in 0..at { is_covered(rows[i], ruler) }
-    }
-
-    pieces.append(spaced(row))
-  }
-
-  pieces
+  @rows().map(row => spaced(row))
 }
 
 // Some words as a reader would quote them, with no colors or control codes.

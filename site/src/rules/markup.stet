@@ -63,13 +63,18 @@ fn scan(text: Str) -> Scanned? {
   scan_code(first, rest) else Scanned { token: plain_token(first), rest }
 }
 
-// RPG Maker writes a name as \n[1], which mustn't be dropped as an old break.
+const name_letters = ascii_set_where(c => c is 'a'..='z' | 'A'..='Z')
+const digits = ascii_set("0123456789")
+
+// Games write names as \n[1] or \ni[3], whose start mustn't be dropped as an old break.
 fn is_name_code(text: [u8]) -> Bool {
   claim result == begins_name_code(text)
 
-  rest = text.strip_prefix(`\n[`) else return false
-  end = rest.find_where(byte => not byte.is_digit()) else return false
-  end > 0 and rest[end] == ']'
+  if not text.starts_with(`\n`) { return false }
+  open = text.skip(2, name_letters)
+  if text.get(open) != '[' { return false }
+  end = text.skip(open + 1, digits)
+  end > open + 1 and text.get(end) == ']'
 }
 
 table plain_token(letter: Char) -> Token {

@@ -33,6 +33,7 @@ pub type Problem =
   | unmeasured_value(name: Text, example: Char)
   | missing_widths(List<Char>)
   | stray_sign(Char)
+  | name_code(code: Text)
   | unopened_color(tag: Text)
   | unclosed_color(Color)
   | piled_colors
@@ -51,6 +52,7 @@ pub fn Problem.kind(self) -> Kind {
       :unmeasured
     :parted_question | :stray_sign(_) | :unopened_color(_) | :unclosed_color(_) | :piled_colors =>
       :broken
+    :name_code(_) => :broken
     :split_clause(..) | :question_scrap(..) | :old_hyphen(_) | :joined_to_last_choice(_) => :awkward
     :dropped_box(_) => :awkward
   }
@@ -58,7 +60,7 @@ pub fn Problem.kind(self) -> Kind {
 
 // Whether this is a reason for a box not to be marked as fitting.
 pub spec fn Problem.is_misfit(self) -> Bool {
-  @kind() is :overflow | :unmeasured or self is :stray_sign(_) | :parted_question
+  @kind() is :overflow | :unmeasured or self is :stray_sign(_) | :name_code(_) | :parted_question
 }
 
 pub fn Problem.advice(self) -> Text {
@@ -81,6 +83,7 @@ pub fn Problem.advice(self) -> Text {
     :missing_widths(letters) => missing_widths_advice(letters)
     :stray_sign(sign) =>
       "A “{sign}” doesn't begin a whole code. Finish it, or write \\{sign} for the sign itself."
+    :name_code(code) => "“{code}” is a game's code, so its width isn't known. Make a placeholder of it, since a second backslash would make it plain letters."
     :unopened_color(tag) => "</{tag}> doesn't match the color that's open there."
     :unclosed_color(color) =>
       "{Piece.open(color).written()} is never closed, so it runs to the end of the message."
@@ -145,15 +148,16 @@ pub fn problems_in(
   claim if ends_in_scrap(boxes) { result.size > 0 }
   claim if is_kept and drops_a_box(boxes) { result.size > 0 }
 
-  pieces = boxes.flat_map(box => box.spaced_pieces())
-  misfits =
-    boxes.flat_map(box => size_problems(box, frame, ruler, is_kept)) + unknowns(pieces, ruler)
-  prove (every piece in pieces { ruler.covers(piece) })
-    == every box in boxes { box.is_measurable(ruler) }
+  rows = boxes.flat_map(box => box.spaced_rows())
+  misfits = boxes.flat_map(box => size_problems(box, frame, ruler, is_kept)) + unknowns(rows, ruler)
+  prove (every row in rows {
+    every piece in row { ruler.covers(piece) }
+  }) == every box in boxes { box.is_measurable(ruler) }
+
   prove misfits.is_empty() or misfits[0].is_misfit()
 
   found = misfits
-    + color_problems(pieces)
+    + color_problems(rows.flatten())
     + split_clauses(boxes)
     + dropped_boxes(boxes, is_kept)
     + question_scraps(boxes, is_kept)
@@ -221,27 +225,46 @@ fn opening_of(words: [Word]) -> Text {
   quoted(words.filter(word => word.is_visible()).first_items(3))
 }
 
-fn unknowns(pieces: [Piece], ruler: Ruler) -> List<Problem> {
+fn unknowns(rows: [List<Piece>], ruler: Ruler) -> List<Problem> {
   claim every problem in result { problem.is_misfit() }
-  claim result.is_empty() == every piece in pieces { ruler.covers(piece) }
+  claim result.is_empty() == every row in rows {
+    every piece in row { ruler.covers(piece) }
+  }
 
   var problems = List<Problem>(), letters = List<Char>()
-  for at, piece in pieces {
+  for done, row in rows {
     invariant (problems.is_empty() and every letter in letters { ruler.font.has(letter) })
-      == every i in 0..at { ruler.covers(pieces[i]) }
+      == every earlier in rows[..done] {
+        every piece in earlier { ruler.covers(piece) }
+      }
 
-    if ruler.knows(piece) { continue }
-    match piece {
-      :letter(letter) => letters.push(letter)
-      :stray(sign) => problems.push(:stray_sign(sign))
-      :placeholder(name) => problems.append(placeholder_problems(name, ruler))
-      :open(_) | :close(_) | :code(_) => {}
+    spec was_covered = problems.is_empty() and every letter in letters { ruler.font.has(letter) }
+    for at, piece in row {
+      invariant (problems.is_empty() and every letter in letters { ruler.font.has(letter) })
+        == (was_covered and every i in 0..at { ruler.covers(row[i]) })
+
+      if ruler.knows(piece) { continue }
+      match piece {
+        :letter(letter) => letters.push(letter)
+        :stray(sign) => problems.push(stray_problem(sign, row[at + 1..]))
+        :placeholder(name) => problems.append(placeholder_problems(name, ruler))
+        :open(_) | :close(_) | :code(_) => {}
+      }
     }
   }
 
   missing = Set.of(letters).keys().filter(letter => not ruler.font.has(letter))
   if not missing.is_empty() { problems.push(:missing_widths(missing)) }
   problems
+}
+
+// A backslash is only left before an n where it begins a code such as \ni[3].
+fn stray_problem(sign: Char, rest: [Piece]) -> Problem {
+  claim result.is_misfit()
+
+  if sign != '\\' or rest.first() != Piece.letter('n') { return :stray_sign(sign) }
+  end = rest.find_where(piece => piece is :code(_)) else panic("such a code ends in its brackets")
+  :name_code("{sign}{rest[..end + 1].map(piece => piece.written()).join("")}")
 }
 
 // A name may hold thousands of letters, which are too many to list in each message.

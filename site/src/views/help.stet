@@ -28,8 +28,8 @@ const script_notation: List<Entry> = [
     meaning: "Old breaks. They're removed, and so are the ends of your lines, unless the message's row of the boxes says keep.",
   },
   Entry {
-    example: `\n[1]`,
-    meaning: "With digits in the brackets, this is RPG Maker's code for a name, and not an old break. It's kept whole and listed as a broken code, so make a placeholder of it.",
+    example: `\n[1] \ni[3]`,
+    meaning: "With just letters (A-Z, a-z) or nothing after the n, and digits in the brackets, this is taken for RPG Maker's code for a name, and not an old break. It's kept whole and listed as a broken code, so make a placeholder of it.",
   },
   Entry {
     example: "[page]",
