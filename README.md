@@ -38,6 +38,10 @@ another tab's edit. Straight after one of those, they do nothing.
     > Yes                                         item = Potion | Phoenix Feather
     > No
 
+`\<`, `\[`, `\{` and `\\` are the signs themselves. So are `\@`, `\>` and `\/`, which keep a line of
+dialogue from being taken for a heading, a choice or a comment. The fitter writes those where a line
+would begin with `@`, `>` or `//`, so the game has to know them too.
+
 ### Boxes
 
     portrait = 120 x 3 for Marta | Elder Osk
@@ -138,6 +142,11 @@ guessed. It's proved to begin at the start of the message, after a `[page]`, or 
 - Too early, as when `The ferry is closed...` is taken for part of the question, puts more in the last
   box. That's listed only if it removes a kept `[box]`, or the box then doesn't fit.
 
+**Saving a rewrite puts just its own messages in the old one's place,** and leaves every other message's
+heading, lines and choices as they were. That's checked on every save, by reading the script again.
+Keeping the heading, where comments go, that the dialog draws the text that it saves, and that no harmless
+rewrite is refused are only tested.
+
 To read the claims, start with those on `fit`, in [fitting.stet](site/src/rules/fitting.stet), and on
 `fit_script` and `Report.script`, in [report.stet](site/src/rules/report.stet).
 [promises.stet](site/src/rules/promises.stet) has those on the text that ships.
@@ -164,6 +173,8 @@ The rest is only tested:
   say `keep`.
 - How many old breaks count as removed, and which are listed for a hyphen.
 - Which places count as pauses, and all that the page shows, saves and downloads.
+- That undo and redo only give a text that the field had, and that a selection is copied whole or not at
+  all. Both are tested in Chromium.
 
 ## Where the brief was silent
 
@@ -228,6 +239,32 @@ The rest is only tested:
 - The pauses are those of English. There's no kerning, and a `[code]` takes no room, so make a
   placeholder of one that draws something.
 - The previews use the page's own pixel font, spaced by your widths.
+
+## Known limits
+
+[REVIEWS.md](REVIEWS.md) has examples of these.
+
+- Dialogue that begins with `@`, as `@#$%!` does, becomes a heading and is never measured. Narration that
+  begins with `>` becomes a choice of the message above. Write `\@` or `\>`.
+- A reply or a second question under any choice but the last is joined into that choice.
+- A blank line between verses, or between a question and a remark above its choices, begins a new message
+  with no heading.
+- A speaker that's nearly matched, as by a `// note` or an unusual space in the heading, gets the main
+  box. A pattern that matches nothing is only warned of inside the Boxes tab.
+- A bad row of the widths is reported, but an earlier width for its letters is still used.
+- Words in square brackets, such as `[Persuade]`, take no room, and can lose the space after them.
+- A code by itself can take a line above choices, or an empty box after a `[page]`.
+- A line that can't be measured may be listed as "Doesn't fit", by a made-up number of pixels.
+- A message can be listed for one or two words above its choices when the fitter chose that break, and
+  the pasted breaks were fine.
+- A hyphen just before a `[page]` or a last lone code is listed for a space that isn't there.
+- **As pasted** doesn't count empty lines.
+- Above 400 px, the width's slider only goes down, so type the width.
+- A field's undo is lost when you look at another input's tab. Escape in Rewrite drops what was typed
+  without asking.
+- Once the notice that your work couldn't be saved is dismissed, it doesn't come back. That happens with
+  a script of over about 5 MB.
+- The list's CSV has no byte-order mark, so Excel may garble its curly quotes.
 
 ## The code
 

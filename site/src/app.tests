@@ -18,6 +18,7 @@ test "the notation is explained" {
   expect tab.has_text(css("dialog"), "A break between boxes that you want to keep.")
   expect tab.has_text(css("dialog"), "Choices with just one or two words above them are listed")
   expect tab.has_text(css("dialog"), "RPG Maker's code for a name, and not an old break")
+  expect tab.is_visible(`\n[1] \ni[3]`) and tab.is_visible(`\@ \> \/`)
   expect tab.has_text(css("dialog"), "no name before it, no placeholder can be measured")
   expect tab.has_text(css("dialog"), "The first row that matches takes the whole message")
   expect tab.has_text(css("dialog"), "the most boxes that one message may have")

@@ -37,6 +37,10 @@ const script_notation: List<Entry> = [
   },
   Entry { example: "// note", meaning: "A line that's a comment." },
   Entry { example: `\< \[ \{ \\`, meaning: "The sign itself." },
+  Entry {
+    example: `\@ \> \/`,
+    meaning: "The sign itself, so that a line of dialogue isn't taken for a heading, a choice or a comment. The fitter writes these where a line would begin with @, > or //, so the game has to know them too.",
+  },
 ]
 
 const table_notation: List<Entry> = [
