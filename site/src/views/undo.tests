@@ -80,6 +80,17 @@ test "so is one in Rewrite" {
   }
 }
 
+test "an undo in a dialog leaves the script behind it alone, and its steps too" {
+  tab = open_tab("/")
+  paste_over(tab, "Script text", pasted)
+  tab.click(each("Rewrite b", "Notation"))
+  tab.press("ctrl+z")
+  tab.press("escape")
+  expect tab.value("Script text") == pasted
+  tab.press_in("Script text", "ctrl+z")
+  expect tab.value("Script text") == sample.script
+}
+
 type Act =
   | letter
   | enter
