@@ -55,6 +55,7 @@ pub view Editor(
       placeholder={placeholder}
       value={edit @draft}
       marks={@marks}
+      on.beforeinput={if is_behind_dialog() { event.prevent_default() }}
       on.input={
         @history.follow(@draft, event.input_type, event.selection)
         @draft = @history.text
@@ -72,6 +73,9 @@ pub view Editor(
     </ul>
   }
 }
+
+// An undo that a dialog has no use for is sent to the last field that was edited, even out of reach.
+fn is_behind_dialog() -> Bool { not Window.find("dialog[open]", "").is_empty() }
 
 fn marks_in(text: Str, mistakes: [Mistake]) -> List<Mark> {
   if mistakes.is_empty() { return [] }
