@@ -35,8 +35,8 @@ pub fn restore_sample() { @saved.set(sample) }
 
 pub fn set_frame(next: Frame) { @saved.change(it => it.frame = next) }
 
-// Returns false if the script has changed there since the excerpt was taken, or if the excerpt has a
-// refusal for this text.
+// Returns false if the script has changed there since the excerpt was taken, or if the excerpt has
+// a refusal for this text.
 pub fn rewrite(excerpt: Excerpt, text: Str) -> Bool {
   @saved.change(it => {
     it.script = excerpt.replaced_in(it.script, text) else return false

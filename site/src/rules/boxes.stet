@@ -37,7 +37,9 @@ pub spec fn with_spaces(line: [Word]) -> [Piece] {
 // All that's measured in each row of the box, with the spaces between its words.
 pub fn Contents.spaced_rows(self) -> List<List<Piece>> {
   claim every ruler: Ruler {
-    @is_measurable(ruler) == every row in result { every piece in row { ruler.covers(piece) } }
+    @is_measurable(ruler) == every row in result {
+      every piece in row { ruler.covers(piece) }
+    }
   }
 
   @rows().map(row => spaced(row))

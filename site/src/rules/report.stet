@@ -36,7 +36,9 @@ pub type Fitted {
   }
   claim if @kind.bad_line is some(line) { @problems.has(:bad_box_row(line)) }
   claim if ends_in_scrap(@boxes.map(box => box.contents)) { @problems.size > 0 }
-  claim if @kind.keeps_breaks and drops_a_box(@boxes.map(box => box.contents)) { @problems.size > 0 }
+  claim if @kind.keeps_breaks and drops_a_box(@boxes.map(box => box.contents)) {
+    @problems.size > 0
+  }
 
 pub data Report { messages: List<Fitted>, last_comments: List<Text> }
 

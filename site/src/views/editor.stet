@@ -74,7 +74,8 @@ pub view Editor(
   }
 }
 
-// An undo that a dialog has no use for is sent to the last field that was edited, even out of reach.
+// An undo that a dialog has no use for is sent to the last field that was edited, even out of
+// reach.
 fn is_behind_dialog() -> Bool { not Window.find("dialog[open]", "").is_empty() }
 
 fn marks_in(text: Str, mistakes: [Mistake]) -> List<Mark> {

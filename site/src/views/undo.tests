@@ -69,7 +69,7 @@ test "a paste over the whole script is undone and redone, even after some typing
   }
 }
 
-test "so is one in Rewrite" {
+test "a paste over the text in Rewrite is undone and redone" {
   tab = open_tab("/")
   tab.click("Rewrite inn_01")
   message = tab.value("Message text")
