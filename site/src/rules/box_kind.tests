@@ -1,6 +1,6 @@
 import ../project { sample }
 import ./box_table { read_boxes }
-import ./helpers { fit_as_sample, ruler_of }
+import ./helpers { advice_in, fit_as_sample, listed_in, ruler_of }
 import ./report { Fitted, fit_script }
 import ./rewrites { rewrites_in }
 
@@ -73,8 +73,8 @@ test "a bad row could be for any message that no row above it takes" {
     == [[(3, true)], [(2, false)], [(1, false)]]
   advice =
     "Line 2 of the boxes can't be read, so it could be for this message. Mend it or remove it."
-  expect rewrites_in(report).map(it => "{it.message} {it.problem}: {it.advice}")
-    == ["item_01 Can't measure: {advice}", "a Can't measure: {advice}"]
+  expect listed_in(report) == ["item_01 Can't measure", "a Can't measure"]
+  expect advice_in(report) == List.filled(2, "Can't measure: {advice}")
 
   mended = fit_as_sample(source, boxes: with_second_row("// {row}"))
   expect mended.messages.all(it => it.boxes[0].fits and it.problems == [])

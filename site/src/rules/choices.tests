@@ -1,5 +1,5 @@
 // Questions whose choices have old breaks and codes among them.
-import ./helpers { fit_as_sample }
+import ./helpers { advice_in, fit_as_sample }
 import ./report { Fitted }
 
 // The script has to come out as one message, in one box that fits.
@@ -38,11 +38,9 @@ test "a blank line and a code don't part choices from their question" {
 }
 
 test "words under the last choice are joined to it, and listed" {
-  fitted = in_one_box(
-    "Will you stay?\n> Yes\n> No\nSuit yourself.",
-    "Will you stay?\n> Yes\n> No Suit yourself.",
-  )
-  expect fitted.problems.map(problem => "{problem.kind().label}: {problem.advice()}") == [
+  source = "Will you stay?\n> Yes\n> No\nSuit yourself."
+  _ = in_one_box(source, "Will you stay?\n> Yes\n> No Suit yourself.")
+  expect advice_in(fit_as_sample(source)) == [
     "Reads badly: “Suit yourself.” was joined to the last choice. A blank line above it would begin a new message.",
   ]
 }

@@ -1,16 +1,11 @@
 // Messages whose row says to keep their breaks.
-import ./helpers { fitted_twice, listed_in, marks_in, text_in }
+import ./helpers { advice_in, fitted_twice, listed_in, marks_in, text_in }
 import ./report { Report }
-import ./rewrites { rewrites_in }
 import ./tally { tally }
 
 const signs = "sign = 120 x 4, keep for @sign_*"
 
 fn kept(source: Str) -> Report { fitted_twice(source, signs) }
-
-fn advice_in(report: Report) -> List<Text> {
-  rewrites_in(report).map(row => "{row.problem}: {row.advice}")
-}
 
 const signpost = "@sign_01 / North: Ashby / South: the mines"
 

@@ -1,7 +1,5 @@
 // Games have codes such as \n[1] and \ni[3], which begin just as an old break does.
-import ./helpers { counting_ruler, fit_as_sample, fitted_twice, marks_in, text_in }
-import ./layout { Frame }
-import ./report { fit_script }
+import ./helpers { fit_as_sample, fit_small, fitted_twice, marks_in, text_in }
 import ./rewrites { rewrites_in }
 
 test "a name code is kept whole and listed, and its box isn't marked as fitting" {
@@ -79,11 +77,10 @@ table Setting | before: Str                 | after: Str {
   after_blank | "Hi.\n\n"                   | "\n> Yes"
 }
 
-// The letters of this ruler are all as wide, so a capital moves no break.
+// The letters are all as wide here, so a capital moves no break.
 fn outcome(source: Str) -> (Text, List<Bool>, List<Text>) {
-  report = fit_script(source, Frame { width: 32, lines: 2, choice_indent: 2 }, counting_ruler())
-  marks = report.messages.flat_map(fitted => fitted.boxes.map(box => box.fits))
-  (report.script().lower_ascii(), marks, rewrites_in(report).map(row => row.problem))
+  report = fit_small(source)
+  (report.script().lower_ascii(), marks_in(report), rewrites_in(report).map(row => row.problem))
 }
 
 test "a backslash and an n fit as with a capital before letters and [digits], or else as a break" (

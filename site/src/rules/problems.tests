@@ -1,10 +1,8 @@
-import ./helpers { counting_ruler, ruler_of }
+import ./helpers { fit_small, ruler_of, small_frame }
 import ./report { fit_script }
 
-const frame = Frame { width: 32, lines: 2, choice_indent: 2 }
-
 fn problems_of(source: Str) -> List<Problem> {
-  fit_script(source, frame, counting_ruler()).messages.flat_map(fitted => fitted.problems)
+  fit_small(source).messages.flat_map(fitted => fitted.problems)
 }
 
 expect problems_of("<red>Hello</red>, \{hero}. Stay?\n> Yes") == []
@@ -37,20 +35,20 @@ test "a question is quoted from its own start, without codes or choices, however
 test "each gap in the tables is reported once" {
   expect problems_of(`é {pet} é {pet}`) == [:unknown_placeholder("pet"), :missing_widths(['é'])]
   ruler = ruler_of("a 1", "pet = aß")
-  expect fit_script(`a {pet}`, frame, ruler).messages[0].problems
+  expect fit_script(`a {pet}`, small_frame, ruler).messages[0].problems
     == [:unmeasured_value("pet", 'ß'), :missing_widths([' '])]
 }
 
 test "a row with no name is reported once, and hides no other gap" {
   ruler = ruler_of("a? 1", "pet = aß\n| a")
-  expect fit_script(`{pet}{town}`, frame, ruler).messages[0].problems
+  expect fit_script(`{pet}{town}`, small_frame, ruler).messages[0].problems
     == [:nameless_row(2), :unmeasured_value("pet", 'ß'), :unknown_placeholder("town")]
 }
 
 test "a name that can hold thousands of unmeasured letters is one short problem" {
   ruler = ruler_of("", "hero = up to 2 of \u{4e00}-\u{9fff}")
   [problem] =
-    fit_script(`{hero}`, frame, ruler).messages[0].problems[..] else panic("not one problem")
+    fit_script(`{hero}`, small_frame, ruler).messages[0].problems[..] else panic("not one problem")
   expect problem.advice()
     == `{hero} can hold letters that have no width, such as “一”. They're listed under Letter widths.`
 }
@@ -108,7 +106,7 @@ test "a message is listed for its fit just when one of its boxes doesn't fit" (
   scraps: List<Scrap>,
 ) {
   source = scraps.map(scrap => "{scrap.text}").join("")
-  for fitted in fit_script(source, frame, counting_ruler()).messages {
+  for fitted in fit_small(source).messages {
     is_listed = fitted.problems.any(
       it => it.kind() is :overflow | :unmeasured or it is :stray_sign(_) | :parted_question
     )

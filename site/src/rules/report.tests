@@ -1,8 +1,6 @@
-import ./helpers { counting_ruler }
+import ./helpers { fit_small }
 
-fn refitted(source: Str, lines: Int = 2) -> Text {
-  fit_script(source, Frame { width: 32, lines, choice_indent: 2 }, counting_ruler()).script()
-}
+fn refitted(source: Str) -> Text { fit_small(source).script() }
 
 expect refitted("") == ""
 
@@ -41,12 +39,11 @@ test "a color that's never closed stops at the end of its message" {
 }
 
 test "a message is left unfitted just when it has over 100 colors open at once" {
-  (frame, ruler) = (Frame { width: 32, lines: 2, choice_indent: 2 }, counting_ruler())
   full = "{"<red>a</red>".repeat(200)}{"<red>".repeat(100)}Stay?"
-  fitted = fit_script("{full}\n\n{full}", frame, ruler)
+  fitted = fit_small("{full}\n\n{full}")
   expect fitted.messages.map(it => it.boxes.size) == [1, 1]
 
-  report = fit_script("Hello.\n\n{full}{each("", "\n> ")}<gold>Yes</gold>", frame, ruler)
+  report = fit_small("Hello.\n\n{full}{each("", "\n> ")}<gold>Yes</gold>")
   expect report.messages.map(it => it.boxes.size) == [1, 0]
   expect report.messages[1].problems == [:piled_colors]
 }
@@ -131,9 +128,8 @@ test "however garbled a script is, the fitted one is read as the same messages" 
   scraps: List<Scrap>,
 ) {
   source = scraps.map(scrap => "{scrap.text}").join("")
-  frame = Frame { width: 32, lines: 2, choice_indent: 2 }
-  first = fit_script(source, frame, counting_ruler())
-  second = fit_script(first.script(), frame, counting_ruler())
+  first = fit_small(source)
+  second = fit_small(first.script())
   expect outline(second) == outline(first)
   expect second.script() == first.script()
 }

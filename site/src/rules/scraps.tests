@@ -1,6 +1,6 @@
 // Choices that come up under just a word or two, which may be a scrap of their question.
 import ../project { sample }
-import ./helpers { fit_as_sample }
+import ./helpers { advice_in, fit_as_sample }
 import ./rewrites { rewrites_in }
 
 const choices = "\n> Yes\n> No"
@@ -10,7 +10,7 @@ test "a scrap of a question is listed, and its breaks and marks stay as they are
   report = fit_as_sample("Would you like to buy this Exp. Share?{choices}")
   expect report.script() == "Would you like to buy this Exp.\n[box]\nShare?{choices}\n"
   expect report.messages[0].boxes.map(box => box.fits) == [true, true]
-  expect rewrites_in(report).map(row => "{row.problem}: {row.advice}") == [
+  expect advice_in(report) == [
     "Reads badly: The choices come up under just “Share?”. Shorten what comes before, or put a [page] there to accept the break.",
   ]
 }

@@ -2,7 +2,7 @@
 // mark, and tries every value that the text allows.
 import ../project { sample }
 import ./font { read_font }
-import ./helpers { ruler_of }
+import ./helpers { advice_in, marks_in, ruler_of }
 import ./layout { Frame }
 import ./placeholders { read_placeholders }
 import ./report { Report, fit_script }
@@ -141,16 +141,12 @@ fn fit_with_second_row(row: Str) -> Report {
   fit_script("Hello, \{hero}!\n\nYou found \{item}!\n\nGood night.", sample.frame, ruler)
 }
 
-fn marks_in(report: Report) -> List<Bool> {
-  report.messages.flat_map(fitted => fitted.boxes.map(box => box.fits))
-}
-
 test "a row with no name keeps every placeholder from being measured" {
   report = fit_with_second_row(each("hero: up to 6 of A-Z", "| Alexander", "= Alexander"))
   expect marks_in(report) == [false, false, true]
   advice = "Line 2 of the placeholders has no name before an “=”, so it could be for any of them. Mend it or remove it."
-  expect rewrites_in(report).map(row => "{row.line} {row.problem}: {row.advice}")
-    == ["1 Can't measure: {advice}", "3 Can't measure: {advice}"]
+  expect rewrites_in(report).map(row => row.line) == [1, 3]
+  expect advice_in(report) == List.filled(2, "Can't measure: {advice}")
 }
 
 test "a comment spoils no placeholder, and a bad row with a name spoils only its own" {
