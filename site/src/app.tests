@@ -1,4 +1,5 @@
 import test_tabs { css, open_blank_tab, open_tab }
+import ./page_helpers { store_json }
 
 with test_tabs
 
@@ -60,9 +61,8 @@ test "all four inputs' tabs are in sight on a phone, even with mistakes counted 
 
 test "damaged saved work gives way to the sample" {
   tab = open_tab("/")
-  tab.store(
-    :local,
-    "dialogue-box-fitter",
+  store_json(
+    tab,
     `{"script": "x", "widths": "", "placeholders": "", "frame": {"width": 0, "lines": 0, "choice_indent": 0}}`,
   )
   tab.reload()

@@ -1,7 +1,7 @@
 // How the page shows each message in its own kind of box.
 import json
 import test_tabs { BrowserTab, css, open_tab, wait }
-import ../page_helpers { boxes_in, open_with }
+import ../page_helpers { boxes_in, open_with, store_json }
 import ../project { sample }
 
 with test_tabs
@@ -94,9 +94,8 @@ test "a changed table outlasts a reload" {
 test "work that was saved before there were boxes opens whole, with an empty table" {
   tab = open_tab("/")
   texts = [sample.script, sample.widths, sample.placeholders].map(text => json.encode(text))
-  tab.store(
-    :local,
-    "dialogue-box-fitter",
+  store_json(
+    tab,
     "\{\"script\": {texts[0]}, \"widths\": {texts[1]}, \"placeholders\": {texts[2]}, "
       + `"frame": {"width": 208, "lines": 3, "choice_indent": 8}}`,
   )

@@ -1,13 +1,14 @@
 // How the page shows a message that keeps its breaks.
 import test_tabs { BrowserTab, css, open_tab }
 import ../page_helpers { boxes_in }
+import ../rules/helpers { with_line_ends }
 
 with test_tabs
 
 // The widths and placeholders are the sample's.
 fn open_signs(script: Str, row: Str = "sign = 120 x 4, keep for @sign_*") -> BrowserTab {
   tab = open_tab("/")
-  tab.type("Script text", script.replace(" / ", "\n"))
+  tab.type("Script text", with_line_ends(script))
   tab.click("Boxes")
   tab.type("Table of boxes", row)
   tab

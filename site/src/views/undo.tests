@@ -1,7 +1,7 @@
 // Undo and redo only give a text that the field really had.
-import json
 import random
 import test_tabs { BrowserTab, css, open_tab }
+import ../page_helpers { store_project }
 import ../project { Input, sample }
 
 with test_tabs
@@ -128,7 +128,7 @@ test "whatever is done to a field, undo and redo give a text that it had, and th
       :from_outside => {
         var project = sample
         project.set_text(input, "Outside {turn}\nwork")
-        tab.store(:local, "dialogue-box-fitter", json.encode(project))
+        store_project(tab, project)
       }
       :undo => tab.press("ctrl+z")
       :redo => tab.press("ctrl+shift+z")
