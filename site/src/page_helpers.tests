@@ -30,6 +30,14 @@ pub fn open_with(script: Str, boxes: Str = "") -> BrowserTab {
   tab
 }
 
+// The same, but with the sample's widths and placeholders.
+pub fn open_sample_with(script: Str) -> BrowserTab {
+  tab = open_tab("/")
+  tab.resize(1280, 1200)
+  store_project(tab, Project { ..sample, script: with_line_ends(script) })
+  tab
+}
+
 // What each box inside some element says, with a slash between its lines.
 pub fn boxes_in(tab: BrowserTab, within: Str = "main") -> List<Text> {
   tab.texts(css("{within} .transcript"))

@@ -1,5 +1,5 @@
 // What the tests of the rules share. Every helper that takes a script, here or in
-// page_helpers.tests, reads a spaced slash as the end of a line.
+// page_helpers.tests, reads a spaced slash as the end of a line, so two in a row leave a blank one.
 import ../project { sample }
 import ./box_table { read_boxes }
 import ./font { read_font }

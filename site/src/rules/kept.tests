@@ -202,6 +202,31 @@ test "the question is quoted from its own start, and not from its box's" {
   expect advice_in(report)[0].ends_with(taken_out("Will you ring"))
 }
 
+const one_short_sign = "sign = 120 x 4, max 1, keep for @sign_1\n{signs}"
+
+test "a kept message's limit, lost [box] and scrap of a question are all advised on, in that order" {
+  report =
+    fitted_twice("@sign_1 / Closed. / [box] / Ring / [box] / it? / > Yes / > No", one_short_sign)
+  expect text_in(report) == "@sign_1 / Closed. / [box] / Ring / it? / > Yes / > No"
+  expect marks_in(report) == [true, false]
+  over = "It needs 2 boxes, and sign allows 1. Its breaks are kept, so remove a [box] or a [page]."
+  scrap = "The choices come up under just “Ring it?”. Remove the [box] before that, or make it a [page] to accept the break."
+  expect advice_in(report) == ["Doesn't fit: {over} {taken_out("Ring it?")} {scrap}"]
+}
+
+test "a [box] beside a [page] counts as removed only where the breaks aren't kept" {
+  (heading, fitted, removed) = each(
+    ("@sign_3", "One / Two / [box] / Three / [page] / Four", 1),
+    ("@post_3", "One Two Three / [page] / Four", 4),
+  )
+  report = fitted_twice(
+    "{heading} / One / [br] / Two / [box] / [box] / Three / [page] / [box] / Four / [box]",
+    one_short_sign,
+  )
+  expect text_in(report) == "{heading} / {fitted}" and not marks_in(report).has(false)
+  expect tally(report).old_breaks == removed
+}
+
 table Bit | text: Str {
   word    | "river "
   stop    | "Now. "

@@ -1,5 +1,5 @@
 // Games have codes such as \n[1] and \ni[3], which begin just as an old break does.
-import ./helpers { fit_as_sample, fit_small, fitted_twice, marks_in, text_in }
+import ./helpers { advice_in, fit_as_sample, fit_small, fitted_twice, marks_in, text_in }
 import ./rewrites { rewrites_in }
 
 test "a name code is kept whole and listed, and its box isn't marked as fitting" {
@@ -21,6 +21,17 @@ test "a code with letters after the n is kept whole too, and each is told to be 
   expect marks_in(report) == [false]
   expect rewrites_in(report).map(row => (row.problem, row.advice))
     == [("Broken code", [`\ni[3]`, `\name[1]`, `\n[2]`].map(placeholder_advice).join(" "))]
+}
+
+test "a code that comes up twice is advised on once" {
+  source = `@sign_2 / Ask \n[1] or \n[1] / [box] / about \ni[3].`
+  report = fitted_twice(
+    source,
+    "sign = 120 x 4, max 1, keep for @sign_1\nsign = 120 x 4, keep for @sign_*",
+  )
+  expect text_in(report) == source and marks_in(report) == [false, false]
+  expect advice_in(report)
+    == ["Broken code: {placeholder_advice(`\n[1]`)} {placeholder_advice(`\ni[3]`)}"]
 }
 
 test "any other backslash is still told to be finished or doubled" {

@@ -1,4 +1,4 @@
-import ./helpers { fit_small }
+import ./helpers { fit_small, fitted_twice, listed_in, marks_in, text_in }
 
 fn refitted(source: Str) -> Text { fit_small(source).script() }
 
@@ -56,6 +56,14 @@ test "a word that lands at the start of a line isn't mistaken for markup" {
   sign = each("@", ">", "//")
   long = "x".repeat(32)
   expect refitted("{long} {sign}y") == "{long}\n\\{sign}y\n"
+}
+
+test "a sign that would mark its line is written with a backslash just where it begins one" {
+  source = `@a / \@#$%! Get out! /  / @b / \> You slept well.`
+  report = fitted_twice(source, "")
+  expect text_in(report) == source and report.messages.size == 2
+  expect marks_in(report) == [true, true] and listed_in(report) == []
+  expect text_in(fitted_twice(`@c / He said / \@ home.`, "")) == "@c / He said @ home."
 }
 
 test "page breaks are all written, even where they make no sense" {

@@ -43,6 +43,16 @@ test "a mistake in a table is listed by its line, and counted on its tab" {
   expect tab.is_visible("Letter widths 1")
 }
 
+test "only a table's first five mistakes are listed, but its tab counts them all" {
+  tab = open_with("")
+  tab.click("Letter widths")
+  tab.type("Table of letter widths", "wrong\n".repeat(7))
+  advice = "Write the letters, a space, and a width from 0 to 255, as in “ABC 6”."
+  expect tab.texts(css(".mistakes li"))
+    == List.filled_by(5, at => "Line {at + 1}: {advice}") + ["And 2 more."]
+  expect tab.is_visible("Letter widths 7")
+}
+
 test "the work outlasts a reload, and shows in another tab" {
   tab = open_with("")
   tab.type("Script text", "Hello.")

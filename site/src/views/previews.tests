@@ -1,5 +1,5 @@
 import test_tabs { css }
-import ../page_helpers { boxes_in, open_with, set_number }
+import ../page_helpers { boxes_in, open_sample_with, open_with, set_number }
 
 with test_tabs
 
@@ -103,4 +103,13 @@ test "a caption wraps between its parts, and never inside one or past its box" {
       expect part.height < 1.5 * one_line and part.x + part.width <= caption.x + caption.width
     }
   }
+}
+
+test "a preview gives the advice for its first four problems, and the list gives it for all" {
+  tab = open_sample_with(`@a / {a} {b} {c} {d} {e} {f}`)
+  advice = "abcdef".char_list().map(name => "\{{name}} has no values. Add it under Placeholders.")
+  expect tab.texts(css(".problems li"))
+    == advice[..4].map(it => "Can't measure {it}") + ["And 2 more."]
+  tab.click("Needs a rewrite 1")
+  expect tab.texts(css("tbody .advice")) == [advice.join(" ")]
 }

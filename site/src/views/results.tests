@@ -1,5 +1,6 @@
+import csv
 import test_tabs { css }
-import ../page_helpers { open_with, set_number }
+import ../page_helpers { open_sample_with, open_with, set_number }
 
 with test_tabs
 
@@ -129,4 +130,33 @@ test "the list and its CSV end with the name of each message's box" {
   expect tab.texts(css("tbody tr")) == ["item_03 1 Doesn't fit {advice} item Rewrite"]
   tab.click("Download the list")
   expect tab.downloads()[0].text().lines()[1] == "1,item_03,,Doesn't fit,\"{advice}\",item"
+}
+
+const four_labels = `@a Old "Bo", Jr. / {pet} /  / @b / So moun- / tain. /  / @c / Hi <red>you.`
+  + " /  / @d / N{"O".repeat(40)}"
+
+test "each label has its color in the list, and is read back from the CSV" {
+  tab = open_sample_with(four_labels)
+  tab.click("Needs a rewrite 4")
+  labels: List<Text> = ["Can't measure", "Reads badly", "Broken code", "Doesn't fit"]
+  expect tab.texts(css("tbody td:nth-child(2)")) == ["1", "4", "8", "11"]
+  expect tab.texts(css("tbody .badge")) == labels
+  expect tab.texts(css("tbody .badge.warning")) == ["Reads badly"]
+  expect tab.texts(css("tbody .badge.danger")) == ["Can't measure", "Broken code", "Doesn't fit"]
+
+  tab.click("Download the list")
+  rows = csv.rows(tab.downloads()[0].text(), ',')
+  expect rows[1..].map(row => row[3]) == labels and rows[1][2] == `Old "Bo", Jr.`
+}
+
+test "the list is sorted and searched by the labels that it shows" {
+  tab = open_sample_with(four_labels)
+  tab.click("Needs a rewrite 4")
+  tab.click("Problem")
+  expect tab.texts(css("tbody .badge"))
+    == ["Broken code", "Can't measure", "Doesn't fit", "Reads badly"]
+  tab.type("Search the list", "badly")
+  expect tab.texts(css("tbody .badge")) == ["Reads badly"]
+  tab.type("Search the list", "awkward")
+  expect tab.count(css("tbody .badge")) == 0
 }

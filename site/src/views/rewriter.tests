@@ -1,5 +1,5 @@
 import test_tabs { BrowserTab, css, open_tab }
-import ../page_helpers { boxes_in, open_with }
+import ../page_helpers { boxes_in, open_sample_with, open_with }
 
 with test_tabs
 
@@ -93,6 +93,17 @@ test "a rewrite with no heading keeps the message's own, and so stays a message"
   tab.type("Message text", "Bye now.")
   tab.click("Save to the script")
   expect fitted_script(tab) == "@a Marta\nHello there, and welcome.\n\n@b Pip\nBye now.\n"
+}
+
+test "a rewrite can add a message, and the first keeps the old heading" {
+  tab = open_sample_with("@a Marta / Hello. /  / @b Pip / Bye.")
+  tab.click("Rewrite a")
+  tab.type("Message text", "Hi.\n\n@a2 Marta\nCome in.")
+  expect boxes_in(tab, within: "dialog") == ["Hi.", "Come in."]
+  expect tab.count(css("dialog .box-name")) == 2
+  expect tab.is_visible("The heading “@a Marta” is kept, unless you begin with another.")
+  tab.click("Save to the script")
+  expect tab.value("Script text") == "@a Marta\nHi.\n\n@a2 Marta\nCome in.\n\n@b Pip\nBye.\n"
 }
 
 test "a rewrite is measured under the old heading, until another is typed" {

@@ -1,7 +1,7 @@
 // Undo and redo only give a text that the field really had.
 import random
 import test_tabs { BrowserTab, css, open_tab }
-import ../page_helpers { store_project }
+import ../page_helpers { open_sample_with, store_project }
 import ../project { Input, sample }
 
 with test_tabs
@@ -78,6 +78,21 @@ test "a paste over the text in Rewrite is undone and redone" {
     tab.press(key)
     expect tab.value("Message text") == text
   }
+}
+
+test "what Rewrite draws and says follows an undo and a redo" {
+  tab = open_sample_with("@a Marta / Hello. /  / @b Pip / Bye.")
+  tab.click("Rewrite b")
+  paste_over(tab, "Message text", "Bye now.")
+  note = "The heading “@b Pip” is kept, unless you begin with another."
+  expect tab.is_visible(note)
+
+  tab.press("ctrl+z")
+  expect tab.value("Message text") == "@b Pip\nBye." and not tab.is_visible(note)
+  expect tab.texts(css("dialog figcaption")) == ["Fits · 18 of 160 px"]
+  tab.press("ctrl+shift+z")
+  expect tab.value("Message text") == "Bye now." and tab.is_visible(note)
+  expect tab.texts(css("dialog figcaption")) == ["Fits · 39 of 160 px"]
 }
 
 test "an undo in a dialog leaves the script behind it alone, and its steps too" {
