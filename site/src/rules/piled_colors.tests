@@ -53,7 +53,7 @@ test "every message comes out in its place, as it was pasted or as it's fitted b
   for at, fitted in report.messages {
     expect fitted.boxes.is_empty() == script[at].is_piled
     if script[at].is_piled {
-      expect fitted.problems.map(problem => problem.kind()) == [:broken]
+      expect fitted.problems.map(problem => problem.severity()) == [:broken]
     }
   }
 }

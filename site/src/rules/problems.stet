@@ -10,12 +10,12 @@ import ./question { question_start }
 import ./ruler { Ruler }
 import ./words { Word, words_of }
 
-// The kinds of problem, worst first. An awkward message still works in the game.
-pub table Kind | label: Str {
-  overflow     | "Doesn't fit"
-  unmeasured   | "Can't measure"
-  broken       | "Broken code"
-  awkward      | "Reads badly"
+// How bad a problem is, worst first. An awkward message still works in the game.
+pub table Severity | label: Str {
+  overflow         | "Doesn't fit"
+  unmeasured       | "Can't measure"
+  broken           | "Broken code"
+  awkward          | "Reads badly"
 }
 
 pub type Problem =
@@ -43,24 +43,38 @@ pub type Problem =
   | old_hyphen(word: Text)
   | joined_to_last_choice(words: Text)
 
-pub fn Problem.kind(self) -> Kind {
+pub fn Problem.severity(self) -> Severity {
   match self {
-    :over_limit(..) | :wide_word(..) | :wide_choice(..) | :tall_question(..) => :overflow
-    :wide_line(..) | :tall_box(..) | :tall_last_box(..) => :overflow
-    :bad_box_row(_) => :unmeasured
-    :nameless_row(_) | :unknown_placeholder(_) | :unmeasured_value(..) | :missing_widths(_) =>
-      :unmeasured
-    :parted_question | :stray_sign(_) | :unopened_color(_) | :unclosed_color(_) | :piled_colors =>
-      :broken
-    :name_code(_) => :broken
-    :split_clause(..) | :question_scrap(..) | :old_hyphen(_) | :joined_to_last_choice(_) => :awkward
-    :dropped_box(_) => :awkward
+    :over_limit(..)
+      | :wide_word(..)
+      | :wide_line(..)
+      | :wide_choice(..)
+      | :tall_question(..)
+      | :tall_box(..)
+      | :tall_last_box(..) => :overflow
+    :bad_box_row(_)
+      | :nameless_row(_)
+      | :unknown_placeholder(_)
+      | :unmeasured_value(..)
+      | :missing_widths(_) => :unmeasured
+    :parted_question
+      | :stray_sign(_)
+      | :name_code(_)
+      | :unopened_color(_)
+      | :unclosed_color(_)
+      | :piled_colors => :broken
+    :split_clause(..)
+      | :dropped_box(_)
+      | :question_scrap(..)
+      | :old_hyphen(_)
+      | :joined_to_last_choice(_) => :awkward
   }
 }
 
 // Whether this is a reason for a box not to be marked as fitting.
 pub spec fn Problem.is_misfit(self) -> Bool {
-  @kind() is :overflow | :unmeasured or self is :stray_sign(_) | :name_code(_) | :parted_question
+  @severity() is :overflow | :unmeasured
+    or self is :stray_sign(_) | :name_code(_) | :parted_question
 }
 
 pub fn Problem.advice(self) -> Text {
@@ -122,7 +136,7 @@ fn tall_question_advice(opening: Str, lines: Int, choices: Int, room: Int) -> Te
 }
 
 // These go before a message's other problems, which may only come of its having the wrong box.
-pub fn kind_problems(kind: BoxKind, boxes: Int) -> List<Problem> {
+pub fn box_row_problems(kind: BoxKind, boxes: Int) -> List<Problem> {
   var problems = List<Problem>()
   if kind.limit is some(limit) and boxes > limit {
     problems.push(:over_limit(boxes, kind.name, limit, kind.keeps_breaks))
@@ -144,7 +158,7 @@ pub fn problems_in(
 ) -> List<Problem> {
   claim (any problem in result { problem.is_misfit() })
     == any box in boxes { not box.deserves_mark(frame, ruler) }
-  claim every problem in result { Int(result[0].kind()) <= Int(problem.kind()) }
+  claim every problem in result { Int(result[0].severity()) <= Int(problem.severity()) }
   claim if ends_in_scrap(boxes) { result.size > 0 }
   claim if is_kept and drops_a_box(boxes) { result.size > 0 }
 
@@ -166,7 +180,7 @@ pub fn problems_in(
 
   prove (any problem in found { problem.is_misfit() })
     == any box in boxes { not box.deserves_mark(frame, ruler) }
-  Set.of(found).keys().sorted_by(problem => Int(problem.kind()))
+  Set.of(found).keys().sorted_by(problem => Int(problem.severity()))
 }
 
 fn size_problems(box: Contents, frame: Frame, ruler: Ruler, is_kept: Bool) -> List<Problem> {

@@ -108,7 +108,7 @@ test "a message is listed for its fit just when one of its boxes doesn't fit" (
   source = scraps.map(scrap => "{scrap.text}").join("")
   for fitted in fit_small(source).messages {
     is_listed = fitted.problems.any(
-      it => it.kind() is :overflow | :unmeasured or it is :stray_sign(_) | :parted_question
+      it => it.severity() is :overflow | :unmeasured or it is :stray_sign(_) | :parted_question
     )
     expect is_listed == fitted.boxes.any(box => not box.fits)
   }

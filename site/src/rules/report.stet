@@ -10,7 +10,7 @@ import ./layout { Frame }
 import ./markup { Piece, Token, tokens_of }
 import ./notation { piece_in, reads_as }
 import ./output { write_lines, write_message }
-import ./problems { Problem, kind_problems, problems_in }
+import ./problems { Problem, box_row_problems, problems_in }
 import ./ruler { Ruler }
 import ./script { Message, read_script }
 import ./transcript { lines_text, message_text }
@@ -32,7 +32,7 @@ pub type Fitted {
   } else if @kind.bad_line is some(line) {
     @problems.first() == Problem.bad_box_row(line)
   } else {
-    every problem in @problems { Int(@problems[0].kind()) <= Int(problem.kind()) }
+    every problem in @problems { Int(@problems[0].severity()) <= Int(problem.severity()) }
   }
   claim if @kind.bad_line is some(line) { @problems.has(:bad_box_row(line)) }
   claim if ends_in_scrap(@boxes.map(box => box.contents)) { @problems.size > 0 }
@@ -58,7 +58,7 @@ pub fn fit_script(source: Str, main: Frame, ruler: Ruler, table: BoxTable = BoxT
 
     kind = kind_for(message, main, table)
     if has_piled_colors(message) {
-      problems = kind_problems(kind, 0) + [Problem.piled_colors]
+      problems = box_row_problems(kind, 0) + [Problem.piled_colors]
       messages.push(Fitted { message, kind, old_breaks: 0, boxes: [], problems })
     } else {
       messages.push(fit_message(message, kind, ruler))
@@ -135,7 +135,7 @@ fn fit_message(message: Message, kind: BoxKind, ruler: Ruler) -> Fitted {
   old_texts = if kind.keeps_breaks { choices } else { [tokens] + choices }
   under_choices = words_of(tokens_of(message.text_under_choices()))
   contents = boxes.map(box => box.contents)
-  problems = kind_problems(kind, boxes.size)
+  problems = box_row_problems(kind, boxes.size)
     + problems_in(old_texts, under_choices, contents, kind.frame, ruler, kind.keeps_breaks)
   Fitted {
     message,

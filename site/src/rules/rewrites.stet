@@ -3,10 +3,21 @@ import csv
 import fields
 import ./boxes { ends_in_scrap }
 import ./kept { drops_a_box }
+import ./problems { Severity }
 import ./report { Report }
 
-// `problem` names the first of the message's problems, and `advice` covers them all.
-pub data Rewrite { line: Int, message: Text, speaker: Text, problem: Text, advice: Text, box: Text }
+// `severity` is that of the message's first problem, and `advice` covers them all. `problem` is the
+// severity's label, which is what the table sorts and searches by.
+pub data Rewrite {
+  line: Int,
+  message: Text,
+  speaker: Text,
+  severity: Severity,
+  problem: Text,
+  advice: Text,
+  box: Text,
+}
+
 pub Rewrite is fields.Fields
 
 pub fn rewrites_in(report: Report) -> List<Rewrite> {
@@ -15,6 +26,8 @@ pub fn rewrites_in(report: Report) -> List<Rewrite> {
     == report.messages
       .filter(fitted => fitted.problems.size > 0)
       .map(fitted => Int(fitted.message.first_line))
+
+  claim every row in result { row.problem == row.severity.label }
 
   // A message with a box that doesn't fit is listed, and never as one that only reads badly.
   claim every fitted in report.messages {
@@ -59,7 +72,8 @@ pub fn rewrites_in(report: Report) -> List<Rewrite> {
       line: fitted.message.first_line,
       message: fitted.message.title(),
       speaker: fitted.message.speaker(),
-      problem: worst.kind().label,
+      severity: worst.severity(),
+      problem: worst.severity().label,
       advice: fitted.problems.map(problem => problem.advice()).join(" "),
       box: fitted.kind.name,
     })

@@ -2,10 +2,9 @@ import browser
 import icons { Icon }
 import viewport
 import extra/data_table
-import ../rules/problems { Kind }
 import ../rules/rewrites { to_csv }
 import ../workspace
-import ./problem_list { KindBadge }
+import ./problem_list { SeverityBadge }
 import ./rewriter { RewriteButton }
 
 // In a narrower window than this, the advice has no room as a column, so rows may become cards.
@@ -45,9 +44,7 @@ pub view RewriteTable() {
       view cell(row, field) {
         match field {
           "message" => <div>{row.message}" "<small class="muted">{row.speaker}</small></div>
-          "problem" => if Kind.all.first_where(kind => kind.label == row.problem) is some(kind) {
-            <KindBadge kind={kind}/>
-          }
+          "problem" => <SeverityBadge severity={row.severity}/>
           "advice" => <div class="advice">{row.advice}</div>
           "box" => <div class="box">{row.box}</div>
           "line" => "{row.line}"
