@@ -87,7 +87,7 @@ test "the first bad row is named, even for a message with no boxes or a word tha
   expect report.messages.map(it => it.problems) == [
     [:bad_box_row(2)],
     [:bad_box_row(2), :piled_colors],
-    [:bad_box_row(2), :wide_word("W".repeat(21), 8)],
+    [:bad_box_row(2), :wide_line("W".repeat(21), 8)],
   ]
   expect rewrites_in(report).all(it => it.problem == "Can't measure")
 }

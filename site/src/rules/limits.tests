@@ -59,5 +59,5 @@ test "a message that's over its limit doesn't fit, even under a bad row, which i
   report = fitted_twice("@a / Old. [page] Rusty. / @b / New.", "bad\nitem = 100 x 2, max 1 for @*")
   expect marks_in(report) == [false, false, false]
   expect listed_in(report) == ["a Doesn't fit", "b Can't measure"]
-  expect report.messages[0].problems == [:over_limit(2, "item", 1, false), :bad_box_row(1)]
+  expect report.messages[0].problems == [:over_limit(2, "item", 1), :bad_box_row(1)]
 }

@@ -22,7 +22,7 @@ test "a price isn't taken for part of the question after it" {
 test "a price can be a placeholder, in a color" {
   offer = `For that old sword I can give you <gold>{price} G</gold>.`
   (_, second) =
-    in_two_boxes("{offer} Sell it?\n> Yes\n> No", problems: [:question_scrap("Sell it?", false)])
+    in_two_boxes("{offer} Sell it?\n> Yes\n> No", problems: [:question_scrap("Sell it?")])
   expect second == "Sell it?\n> Yes\n> No"
 }
 
@@ -40,7 +40,7 @@ test "where a sentence's end is a guess, the advice shows what was taken for the
   )
   fitted = fit_as_sample("{question}\n> Yes\n> No").messages[0]
   expect fitted.boxes.map(box => (box.contents.rows().size, box.fits)) == [(4, false)]
-  expect fitted.problems.map(problem => problem.advice()) == [
+  expect fitted.notes().map(note => note.advice) == [
     "The question and its choices take 4 lines, and a box has 3. Cut the question to 1 line. It was taken to begin at “{opening}”, and a [page] can mark a later start.",
   ]
 }

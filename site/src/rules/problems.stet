@@ -1,8 +1,7 @@
-// Why a message needs a rewrite, in words that say what to do about it.
+// Why a message needs a rewrite.
 import ./box_kind { BoxKind }
 import ./boxes { Contents, ends_in_scrap, excess, is_always_within, quoted }
-import ./colors { follow, most_open_colors }
-import ./font { name_of }
+import ./colors { follow }
 import ./kept { drops_a_box }
 import ./layout { Frame }
 import ./markup { Color, Piece, Token }
@@ -19,13 +18,10 @@ pub table Severity | label: Str {
 }
 
 pub type Problem =
-  | over_limit(boxes: Int, name: Text, limit: Int, is_kept: Bool)
-  | wide_word(word: Text, over: Int)
+  | over_limit(boxes: Int, name: Text, limit: Int)
   | wide_line(line: Text, over: Int)
   | wide_choice(choice: Text, over: Int)
-  | tall_question(opening: Text, lines: Int, choices: Int, room: Int)
-  | tall_box(opening: Text, rows: Int, room: Int)
-  | tall_last_box(rows: Int, room: Int)
+  | tall_box(opening: Text, lines: Int, choices: Int, room: Int)
   | parted_question
   | bad_box_row(line: Size)
   | nameless_row(line: Size)
@@ -39,19 +35,13 @@ pub type Problem =
   | piled_colors
   | split_clause(before: Text, after: Text)
   | dropped_box(opening: Text)
-  | question_scrap(words: Text, is_kept: Bool)
+  | question_scrap(words: Text)
   | old_hyphen(word: Text)
   | joined_to_last_choice(words: Text)
 
 pub fn Problem.severity(self) -> Severity {
   match self {
-    :over_limit(..)
-      | :wide_word(..)
-      | :wide_line(..)
-      | :wide_choice(..)
-      | :tall_question(..)
-      | :tall_box(..)
-      | :tall_last_box(..) => :overflow
+    :over_limit(..) | :wide_line(..) | :wide_choice(..) | :tall_box(..) => :overflow
     :bad_box_row(_)
       | :nameless_row(_)
       | :unknown_placeholder(_)
@@ -65,7 +55,7 @@ pub fn Problem.severity(self) -> Severity {
       | :piled_colors => :broken
     :split_clause(..)
       | :dropped_box(_)
-      | :question_scrap(..)
+      | :question_scrap(_)
       | :old_hyphen(_)
       | :joined_to_last_choice(_) => :awkward
   }
@@ -77,69 +67,11 @@ pub spec fn Problem.is_misfit(self) -> Bool {
     or self is :stray_sign(_) | :name_code(_) | :parted_question
 }
 
-pub fn Problem.advice(self) -> Text {
-  match self {
-    :over_limit(boxes, name, limit, false) => "It needs {boxes} boxes, and {name} allows {limit}. Shorten it, or remove any [page] that it can do without."
-    :over_limit(boxes, name, limit, true) => "It needs {boxes} boxes, and {name} allows {limit}. Its breaks are kept, so remove a [box] or a [page]."
-    :wide_word(word, over) =>
-      "“{word}” is {over} px too wide for a line, and a word is never split."
-    :wide_line(line, over) => "The line “{line}” is {over} px too wide. Shorten it, or add a break."
-    :wide_choice(choice, over) => "The choice “{choice}” is {over} px too wide for its line."
-    :tall_question(opening, lines, choices, room) =>
-      tall_question_advice(opening, lines, choices, room)
-    :tall_box(opening, rows, room) => "The box that begins “{opening}” takes {rows} lines, and a box has {room}. Cut some, or add a [box]."
-    :tall_last_box(rows, room) => "The last box takes {rows} lines with its choices, and a box has {room}. Cut some lines or choices."
-    :parted_question => "A [page] would part the question from its choices. Move it or remove it."
-    :bad_box_row(line) => "Line {line} of the boxes can't be read, so it could be for this message. Mend it or remove it."
-    :nameless_row(line) => "Line {line} of the placeholders has no name before an “=”, so it could be for any of them. Mend it or remove it."
-    :unknown_placeholder(name) => "\{{name}} has no values. Add it under Placeholders."
-    :unmeasured_value(name, example) => "\{{name}} can hold letters that have no width, such as “{name_of(example)}”. They're listed under Letter widths."
-    :missing_widths(letters) => missing_widths_advice(letters)
-    :stray_sign(sign) =>
-      "A “{sign}” doesn't begin a whole code. Finish it, or write \\{sign} for the sign itself."
-    :name_code(code) => "“{code}” is a game's code, so its width isn't known. Make a placeholder of it, since a second backslash would make it plain letters."
-    :unopened_color(tag) => "</{tag}> doesn't match the color that's open there."
-    :unclosed_color(color) =>
-      "{Piece.open(color).written()} is never closed, so it runs to the end of the message."
-    :piled_colors => "This message has more than {most_open_colors} colors open at once, so it's left as it was pasted. Close each <color> with </color>, write any other code in [square brackets], and leave a blank line between messages."
-    :split_clause(before, after) => "A box has to end mid-clause, between “{before}” and “{after}”. Shorten the sentence, or give it a pause."
-    :dropped_box(opening) => "A [box] was taken out, since it's inside the question, which was taken to begin at “{opening}”. A [page] there keeps the break."
-    :question_scrap(words, false) => "The choices come up under just “{words}”. Shorten what comes before, or put a [page] there to accept the break."
-    :question_scrap(words, true) => "The choices come up under just “{words}”. Remove the [box] before that, or make it a [page] to accept the break."
-    :old_hyphen(word) =>
-      "An old break came after “{word}”, and is now a space. Join the word up if it was split."
-    :joined_to_last_choice(words) =>
-      "“{words}” was joined to the last choice. A blank line above it would begin a new message."
-  }
-}
-
-// A line that was never translated has dozens of such letters.
-const most_named = 12
-
-fn missing_widths_advice(letters: [Char]) -> Text {
-  var names = letters.first_items(most_named).map(letter => "“{name_of(letter)}”").join(", ")
-  if letters.size > most_named {
-    names += " and {(letters.size - most_named).with_commas()} more"
-  }
-
-  "There's no width for {names}. Add to the letter widths, or change the text."
-}
-
-fn tall_question_advice(opening: Str, lines: Int, choices: Int, room: Int) -> Text {
-  needed = (lines + choices).with_noun("line", "lines")
-  if choices > room or (choices == room and lines > 0) {
-    return "The question and its choices take {needed}, and a box has {room}. Offer fewer choices."
-  }
-
-  "The question and its choices take {needed}, and a box has {room}. Cut the question to {(room - choices).with_noun("line", "lines")}."
-    + " It was taken to begin at “{opening}”, and a [page] can mark a later start."
-}
-
 // These go before a message's other problems, which may only come of its having the wrong box.
 pub fn box_row_problems(kind: BoxKind, boxes: Int) -> List<Problem> {
   var problems = List<Problem>()
   if kind.limit is some(limit) and boxes > limit {
-    problems.push(:over_limit(boxes, kind.name, limit, kind.keeps_breaks))
+    problems.push(:over_limit(boxes, kind.name, limit))
   }
 
   if kind.bad_line is some(line) { problems.push(:bad_box_row(line)) }
@@ -152,18 +84,17 @@ pub fn problems_in(
   old_texts: [List<Token>],
   under_choices: [Word],
   boxes: [Contents],
-  frame: Frame,
+  kind: BoxKind,
   ruler: Ruler,
-  is_kept: Bool,
 ) -> List<Problem> {
   claim (any problem in result { problem.is_misfit() })
-    == any box in boxes { not box.deserves_mark(frame, ruler) }
+    == any box in boxes { not box.deserves_mark(kind.frame, ruler) }
   claim every problem in result { Int(result[0].severity()) <= Int(problem.severity()) }
   claim if ends_in_scrap(boxes) { result.size > 0 }
-  claim if is_kept and drops_a_box(boxes) { result.size > 0 }
+  claim if kind.keeps_breaks and drops_a_box(boxes) { result.size > 0 }
 
   rows = boxes.flat_map(box => box.spaced_rows())
-  misfits = boxes.flat_map(box => size_problems(box, frame, ruler, is_kept)) + unknowns(rows, ruler)
+  misfits = boxes.flat_map(box => size_problems(box, kind.frame, ruler)) + unknowns(rows, ruler)
   prove (every row in rows {
     every piece in row { ruler.covers(piece) }
   }) == every box in boxes { box.is_measurable(ruler) }
@@ -173,17 +104,17 @@ pub fn problems_in(
   found = misfits
     + color_problems(rows.flatten())
     + split_clauses(boxes)
-    + dropped_boxes(boxes, is_kept)
-    + question_scraps(boxes, is_kept)
+    + (if kind.keeps_breaks { dropped_boxes(boxes) } else { [] })
+    + question_scraps(boxes)
     + old_texts.flat_map(text => old_hyphens(text))
     + joined_words(under_choices)
 
   prove (any problem in found { problem.is_misfit() })
-    == any box in boxes { not box.deserves_mark(frame, ruler) }
+    == any box in boxes { not box.deserves_mark(kind.frame, ruler) }
   Set.of(found).keys().sorted_by(problem => Int(problem.severity()))
 }
 
-fn size_problems(box: Contents, frame: Frame, ruler: Ruler, is_kept: Bool) -> List<Problem> {
+fn size_problems(box: Contents, frame: Frame, ruler: Ruler) -> List<Problem> {
   claim every problem in result { problem.is_misfit() }
   claim if box.is_measurable(ruler) { result.is_empty() == box.deserves_mark(frame, ruler) }
 
@@ -194,11 +125,7 @@ fn size_problems(box: Contents, frame: Frame, ruler: Ruler, is_kept: Bool) -> Li
     }
 
     over = excess(line, frame.width, ruler)
-    if over > 0 {
-      problems.push(
-        if is_kept { :wide_line(quoted(line), over) } else { :wide_word(quoted(line), over) }
-      )
-    }
+    if over > 0 { problems.push(:wide_line(quoted(line), over)) }
   }
 
   spec do_lines_fit = problems.is_empty()
@@ -214,25 +141,12 @@ fn size_problems(box: Contents, frame: Frame, ruler: Ruler, is_kept: Bool) -> Li
   }
 
   if box.lines.size + box.choices.size > frame.lines {
-    problems.push(height_problem(box, frame, is_kept))
+    opening = opening_of(box.lines.flatten())
+    problems.push(:tall_box(opening, box.lines.size, box.choices.size, frame.lines))
   }
 
   if box.parts_question() { problems.push(:parted_question) }
   problems
-}
-
-fn height_problem(box: Contents, frame: Frame, is_kept: Bool) -> Problem {
-  claim result.is_misfit()
-
-  opening = opening_of(box.lines.flatten())
-
-  // A poured box only has too many lines when it holds nothing but a question and its choices.
-  if not is_kept {
-    return :tall_question(opening, box.lines.size, box.choices.size, frame.lines)
-  }
-
-  if box.choices.is_empty() { return :tall_box(opening, box.lines.size, frame.lines) }
-  :tall_last_box(box.lines.size + box.choices.size, frame.lines)
 }
 
 fn opening_of(words: [Word]) -> Text {
@@ -325,11 +239,10 @@ fn split_clauses(boxes: [Contents]) -> List<Problem> {
 
 // Where the question begins is a guess, so a kept [box] inside it may have been meant to go before
 // it.
-fn dropped_boxes(boxes: [Contents], is_kept: Bool) -> List<Problem> {
+fn dropped_boxes(boxes: [Contents]) -> List<Problem> {
   claim every problem in result { not problem.is_misfit() }
-  claim (result.size > 0) == (is_kept and drops_a_box(boxes))
+  claim (result.size > 0) == drops_a_box(boxes)
 
-  if not is_kept { return [] }
   texts = boxes.map(box => box.lines.flat_map(line => line))
   if not texts.any(text => text.size > 1 and text[1..].any(word => word.gap_before is :box)) {
     return []
@@ -340,14 +253,14 @@ fn dropped_boxes(boxes: [Contents], is_kept: Bool) -> List<Problem> {
 }
 
 // The end of a sentence is a guess, so a word or two may be only the end of the question.
-fn question_scraps(boxes: [Contents], is_kept: Bool) -> List<Problem> {
+fn question_scraps(boxes: [Contents]) -> List<Problem> {
   claim every problem in result { not problem.is_misfit() }
   claim (result.size > 0) == ends_in_scrap(boxes)
 
   [.., before, last] = boxes else return []
   if last.choices.is_empty() or before.pause is :page { return [] }
   words = last.lines.flat_map(line => line).filter(word => word.is_visible())
-  if words.size is 1 | 2 { [:question_scrap(quoted(words), is_kept)] } else { [] }
+  if words.size is 1 | 2 { [:question_scrap(quoted(words))] } else { [] }
 }
 
 // Nobody can tell "moun-" + "tain" from "well-" + "known", so a person has to look.

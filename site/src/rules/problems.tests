@@ -5,31 +5,36 @@ fn problems_of(source: Str) -> List<Problem> {
   fit_small(source).messages.flat_map(fitted => fitted.problems)
 }
 
+fn advice_for(source: Str) -> List<Text> {
+  fit_small(source).messages.flat_map(fitted => fitted.notes().map(note => note.advice))
+}
+
 expect problems_of("<red>Hello</red>, \{hero}. Stay?\n> Yes") == []
 
 test "what's too wide is named, with the pixels to cut" {
   long = "x".repeat(29)
-  expect problems_of("Oh, <red>{long}</red>\{hero} no") == [:wide_word("{long}\{hero}", 3)]
+  expect problems_of("Oh, <red>{long}</red>\{hero} no") == [:wide_line("{long}\{hero}", 3)]
+  expect advice_for("{long}long")
+    == ["“{long}long” is 1 px too wide for a line, and a word is never split."]
   expect problems_of("Well?\n> a {long}") == [:wide_choice("a {long}", 1)]
 }
 
 test "a question that's too tall is told how many lines it can have" {
-  advice = problems_of("Will you stay the night with us here?\n> Yes").map(it => it.advice())
+  advice = advice_for("Will you stay the night with us here?\n> Yes")
   expect advice == [
     "The question and its choices take 3 lines, and a box has 2. Cut the question to 1 line. It was taken to begin at “Will you stay”, and a [page] can mark a later start.",
   ]
-  expect problems_of("Stay?\n> Yes\n> No")[0].advice().ends_with("Offer fewer choices.")
+  expect advice_for("Stay?\n> Yes\n> No")[0].ends_with("Offer fewer choices.")
 }
 
 test "a question is quoted from its own start, without codes or choices, however few its words" {
   long = "x".repeat(29)
   expect problems_of(
     "Hi. Sit. [face 2]<red>\{hero},</red> may we have the room for the night?\n> Yes"
-  ) == [:tall_question(`{hero}, may we`, 2, 1, 2)]
+  ) == [:tall_box(`{hero}, may we`, 2, 1, 2)]
   expect problems_of("Hi. Stay {long}?\n> Yes")
-    == [:tall_question("Stay {long}?", 2, 1, 2), :question_scrap("Stay {long}?", false)]
-  expect problems_of("Hi. Stay {long}?[page][end]\n> Yes")[0]
-    == :tall_question("Stay {long}?", 2, 1, 2)
+    == [:tall_box("Stay {long}?", 2, 1, 2), :question_scrap("Stay {long}?")]
+  expect problems_of("Hi. Stay {long}?[page][end]\n> Yes")[0] == :tall_box("Stay {long}?", 2, 1, 2)
 }
 
 test "each gap in the tables is reported once" {
@@ -47,14 +52,14 @@ test "a row with no name is reported once, and hides no other gap" {
 
 test "a name that can hold thousands of unmeasured letters is one short problem" {
   ruler = ruler_of("", "hero = up to 2 of \u{4e00}-\u{9fff}")
-  [problem] =
-    fit_script(`{hero}`, small_frame, ruler).messages[0].problems[..] else panic("not one problem")
-  expect problem.advice()
+  [note] =
+    fit_script(`{hero}`, small_frame, ruler).messages[0].notes()[..] else panic("not one problem")
+  expect note.advice
     == `{hero} can hold letters that have no width, such as “一”. They're listed under Letter widths.`
 }
 
 test "only the first few of a line's unmeasured letters are named" {
-  expect problems_of("あいうえおかきくけこさしすせ")[1].advice().contains("“し” and 2 more.")
+  expect advice_for("あいうえおかきくけこさしすせ")[1].contains("“し” and 2 more.")
 }
 
 test "broken codes are reported" {

@@ -1,5 +1,6 @@
 // Runs the pipeline over a whole script.
 import text_search
+import ./advice { Note, note_on }
 import ./box_kind { BoxKind, is_kind_for, kind_for }
 import ./box_table { BoxTable }
 import ./boxes { Contents, ends_in_scrap, quoted }
@@ -28,7 +29,7 @@ pub type Fitted {
   claim (@kind.bad_line is not none or any box in @boxes { not box.fits })
     == any problem in @problems { problem.is_misfit() }
   claim if @kind.limit is some(limit) and @boxes.size > limit {
-    @problems.first() == Problem.over_limit(@boxes.size, @kind.name, limit, @kind.keeps_breaks)
+    @problems.first() == Problem.over_limit(@boxes.size, @kind.name, limit)
   } else if @kind.bad_line is some(line) {
     @problems.first() == Problem.bad_box_row(line)
   } else {
@@ -136,7 +137,7 @@ fn fit_message(message: Message, kind: BoxKind, ruler: Ruler) -> Fitted {
   under_choices = words_of(tokens_of(message.text_under_choices()))
   contents = boxes.map(box => box.contents)
   problems = box_row_problems(kind, boxes.size)
-    + problems_in(old_texts, under_choices, contents, kind.frame, ruler, kind.keeps_breaks)
+    + problems_in(old_texts, under_choices, contents, kind, ruler)
   Fitted {
     message,
     kind,
@@ -165,6 +166,8 @@ pub fn Report.script(self) -> Text {
   if not @last_comments.is_empty() { blocks.push(write_lines(@last_comments)) }
   blocks.join("\n")
 }
+
+pub fn Fitted.notes(self) -> List<Note> { @problems.map(problem => note_on(problem, @kind)) }
 
 // The words of the message and its choices, even if it was left with no boxes.
 pub fn Fitted.words(self) -> List<Word> {

@@ -74,7 +74,7 @@ pub fn rewrites_in(report: Report) -> List<Rewrite> {
       speaker: fitted.message.speaker(),
       severity: worst.severity(),
       problem: worst.severity().label,
-      advice: fitted.problems.map(problem => problem.advice()).join(" "),
+      advice: fitted.notes().map(note => note.advice).join(" "),
       box: fitted.kind.name,
     })
   }

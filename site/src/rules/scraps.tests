@@ -76,7 +76,7 @@ test "a message is listed for a scrap just when its fitted text has one under a 
     if words.size is 1 | 2 { scraps.push("{words.join(" ")}") }
   }
 
-  advice = report.messages[0].problems.map(problem => problem.advice())
+  advice = report.messages[0].notes().map(note => note.advice)
   listed = advice.filter(it => it.starts_with("The choices come up"))
   expect listed.size == scraps.size
   for scrap in scraps { expect listed[0].contains("“{scrap}”") }

@@ -89,7 +89,7 @@ view MessageCard(fitted: Fitted) {
       />
     } else {
       <BoxStrip boxes={fitted.boxes} kind={fitted.kind} values={@values}/>
-      <ProblemList problems={fitted.problems}/>
+      <ProblemList notes={fitted.notes()}/>
     }
   </article>
 }

@@ -1,16 +1,17 @@
-import ../rules/problems { Problem, Severity }
+import ../rules/advice { Note }
+import ../rules/problems { Severity }
 
 // With an empty table of widths, every letter is a problem.
 const most_listed = 4
 
-pub view ProblemList(problems: List<Problem>) {
-  if not problems.is_empty() {
+pub view ProblemList(notes: List<Note>) {
+  if not notes.is_empty() {
     <ul class="problems">
-      for at, problem in problems.first_items(most_listed) key at {
-        <li><SeverityBadge severity={problem.severity()}/>" "<span>{problem.advice()}</span></li>
+      for at, note in notes.first_items(most_listed) key at {
+        <li><SeverityBadge severity={note.severity}/>" "<span>{note.advice}</span></li>
       }
-      if problems.size > most_listed {
-        <li class="muted">"And {problems.size - most_listed} more."</li>
+      if notes.size > most_listed {
+        <li class="muted">"And {notes.size - most_listed} more."</li>
       }
     </ul>
   }

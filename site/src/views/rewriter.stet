@@ -42,7 +42,7 @@ view Workbench(title: Text, excerpt: Excerpt, on.close) {
   live refusal = if @draft.is_blank() { none } else { excerpt.refusal(@text) }
   live messages =
     fit_script(@text, workspace.frame, workspace.ruler, table: workspace.box_table).messages
-  live problems = @messages.flat_map(fitted => fitted.problems)
+  live notes = @messages.flat_map(fitted => fitted.notes())
 
   fn save() {
     if workspace.rewrite(excerpt, @text) { on.close() } else { @is_stale = true }
@@ -71,8 +71,8 @@ view Workbench(title: Text, excerpt: Excerpt, on.close) {
       <div role="status">
         if @refusal is some(reason) {
           <p class="alert danger">{reason}</p>
-        } else if not @problems.is_empty() {
-          <ProblemList problems={@problems}/>
+        } else if not @notes.is_empty() {
+          <ProblemList notes={@notes}/>
         } else if @messages.all(fitted => fitted.boxes.is_empty()) {
           <p class="muted">"There's no dialogue here yet."</p>
         } else {
