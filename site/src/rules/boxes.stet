@@ -50,6 +50,11 @@ pub fn quoted(line: [Word]) -> Text {
   spaced(line).filter(piece => piece.is_visible()).map(piece => piece.written()).join("")
 }
 
+// The first few words, by which advice names a box or a question.
+pub fn opening_of(words: [Word]) -> Text {
+  quoted(words.filter(word => word.is_visible()).first_items(3))
+}
+
 // In a playthrough with these values, the font has every letter of the line, and they fit the room.
 spec fn is_within(line: [Word], room: Int, ruler: Ruler, values: Values) -> Bool {
   with_spaces(line).sum(piece => ruler.font.span(drawn(piece, values))) <= room

@@ -5,13 +5,14 @@ import ./box_kind { BoxKind, is_kind_for, kind_for }
 import ./box_table { BoxTable }
 import ./boxes { Contents, ends_in_scrap, quoted }
 import ./colors { is_piled, piles_up }
+import ./findings { box_row_problems, joining_problems, problems_in }
 import ./fitting { TextBox, are_finished, ends_with_question, fit, keeps_own_breaks, text_of }
 import ./kept { count_unkept_breaks, drops_a_box }
 import ./layout { Frame }
 import ./markup { Piece, Token, tokens_of }
 import ./notation { piece_in, reads_as }
 import ./output { write_lines, write_message }
-import ./problems { Problem, box_row_problems, problems_in }
+import ./problems { Problem }
 import ./ruler { Ruler }
 import ./script { Message, read_script }
 import ./transcript { lines_text, message_text }
@@ -137,7 +138,8 @@ fn fit_message(message: Message, kind: BoxKind, ruler: Ruler) -> Fitted {
   under_choices = words_of(tokens_of(message.text_under_choices()))
   contents = boxes.map(box => box.contents)
   problems = box_row_problems(kind, boxes.size)
-    + problems_in(old_texts, under_choices, contents, kind, ruler)
+    + problems_in(contents, kind, ruler)
+    + joining_problems(old_texts, under_choices)
   Fitted {
     message,
     kind,
