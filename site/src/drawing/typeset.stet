@@ -56,7 +56,7 @@ pub fn typeset(box: TextBox, frame: Frame, ruler: Ruler, values: Values) -> List
 
 fn signs_of(piece: Piece, values: Values) -> List<Char> {
   match piece {
-    :letter(sign) | :stray(sign) => [sign]
+    :letter(sign) | :stray(sign, _) => [sign]
     :placeholder(name) => values.get(name) else unknown_value
     :open(_) | :close(_) | :code(_) => []
   }

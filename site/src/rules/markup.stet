@@ -13,9 +13,12 @@ pub type Piece =
   | open(Color)
   | close(tag: Text)
   | code(Text)
-  | stray(sign: Char)  // This sign should have begun a code, and is kept just as it was written.
+  // This sign should have begun a code, and is kept just as it was written. A backslash that begins
+  // a name code, such as \ni[3], notes that whole code, whose other pieces follow it as usual.
+  | stray(sign: Char, name_code: Text?)
 
-// An old line break or box break is removed. A page break is one that the writer means to keep.
+// An old line break or box break is removed, unless the message's row says `keep`. A page break
+// always stays.
 pub type Token = piece(Piece) | space | line_break | box_break | page_break
 
 // The text after a token.
@@ -24,7 +27,7 @@ data Scanned { token: Token, rest: Str }
 pub fn Piece.is_visible(self) -> Bool {
   claim result == (self is not :open(_) | :close(_) | :code(_))
 
-  self is :letter(_) | :placeholder(_) | :stray(_)
+  self is :letter(_) | :placeholder(_) | :stray(..)
 }
 
 // Whether this is a code such as [wait 30], at which the game holds the text for a moment.
@@ -59,7 +62,10 @@ fn scan(text: Str) -> Scanned? {
   var rest = text
   first = try rest.next_char()
   prove text == "{first}".bytes + rest.bytes
-  if first == '\\' and is_name_code(text) { return Scanned { token: :piece(:stray(first)), rest } }
+  if first == '\\' and name_code_size(text) is some(size) {
+    return Scanned { token: :piece(:stray(first, text[..size])), rest }
+  }
+
   scan_code(first, rest) else Scanned { token: plain_token(first), rest }
 }
 
@@ -67,20 +73,21 @@ const name_letters = ascii_set_where(c => c is 'a'..='z' | 'A'..='Z')
 const digits = ascii_set("0123456789")
 
 // Games write names as \n[1] or \ni[3], whose start mustn't be dropped as an old break.
-fn is_name_code(text: [u8]) -> Bool {
-  claim result == begins_name_code(text)
+fn name_code_size(text: [u8]) -> Size? {
+  claim (result is not none) == begins_name_code(text)
+  claim if result is some(size) { text.find(']') == size - 1 }
 
-  if not text.starts_with(`\n`) { return false }
+  if not text.starts_with(`\n`) { return none }
   open = text.skip(2, name_letters)
-  if text.get(open) != '[' { return false }
+  if text.get(open) != '[' { return none }
   end = text.skip(open + 1, digits)
-  end > open + 1 and text.get(end) == ']'
+  if end > open + 1 and text.get(end) == ']' { end + 1 } else { none }
 }
 
 table plain_token(letter: Char) -> Token {
   '\n'                           => :line_break
   ' ' or '\t' or '\r' or '\u{c}' => :space
-  '{' or '[' or '<' or '\\'      => :piece(:stray(letter))
+  '{' or '[' or '<' or '\\'      => :piece(:stray(letter, none))
   else                           => :piece(:letter(letter))
 }
 
@@ -212,7 +219,7 @@ pub fn Piece.written(self) -> Text {
 
   match self {
     :letter(letter) if letter is '{' | '[' | '<' | '\\' => "\\{letter}"
-    :letter(letter) | :stray(letter) => "{letter}"
+    :letter(letter) | :stray(letter, _) => "{letter}"
     :placeholder(name) => "\{{name}}"
     :open(color) => if color.value is some(value) {
       "<{color.tag}={value}>"

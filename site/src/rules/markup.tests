@@ -1,5 +1,7 @@
 fn letter(letter: Char) -> Token { :piece(:letter(letter)) }
 
+fn stray(sign: Char) -> Token { :piece(:stray(sign, none)) }
+
 test "each kind of code is one token, even with a space in it" {
   expect tokens_of(`<gold>{old man}</gold>[wait 30] é`) == [
     :piece(:open(Color { tag: "gold" })),
@@ -22,11 +24,20 @@ test "a backslash makes a sign into a letter" {
 }
 
 test "a code that's never closed is a stray sign, and swallows nothing" {
-  expect tokens_of(`{a {b}`)
-    == [:piece(:stray('{')), letter('a'), :space, :piece(:placeholder("b"))]
-  expect tokens_of("[a\n]") == [:piece(:stray('[')), letter('a'), :line_break, letter(']')]
-  expect tokens_of("<3 >") == [:piece(:stray('<')), letter('3'), :space, letter('>')]
-  expect tokens_of(`\c`) == [:piece(:stray('\\')), letter('c')]
+  expect tokens_of(`{a {b}`) == [stray('{'), letter('a'), :space, :piece(:placeholder("b"))]
+  expect tokens_of("[a\n]") == [stray('['), letter('a'), :line_break, letter(']')]
+  expect tokens_of("<3 >") == [stray('<'), letter('3'), :space, letter('>')]
+  expect tokens_of(`\c`) == [stray('\\'), letter('c')]
+}
+
+test "the backslash of a name code notes the whole code" {
+  expect tokens_of(`\ni[3][4]`) == [
+    :piece(:stray('\\', `\ni[3]`)),
+    letter('n'),
+    letter('i'),
+    :piece(:code("3")),
+    :piece(:code("4")),
+  ]
 }
 
 table Scrap      | text: Str {

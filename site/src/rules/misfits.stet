@@ -61,7 +61,8 @@ pub fn unknowns(rows: [List<Piece>], ruler: Ruler) -> List<Problem> {
       if ruler.knows(piece) { continue }
       match piece {
         :letter(letter) => letters.push(letter)
-        :stray(sign) => problems.push(stray_problem(sign, row[at + 1..]))
+        :stray(sign, none) => problems.push(:stray_sign(sign))
+        :stray(_, some(code)) => problems.push(:name_code(code))
         :placeholder(name) => problems.append(placeholder_problems(name, ruler))
         :open(_) | :close(_) | :code(_) => {}
       }
@@ -71,15 +72,6 @@ pub fn unknowns(rows: [List<Piece>], ruler: Ruler) -> List<Problem> {
   missing = Set.of(letters).keys().filter(letter => not ruler.font.has(letter))
   if not missing.is_empty() { problems.push(:missing_widths(missing)) }
   problems
-}
-
-// A backslash is only left before an n where it begins a code such as \ni[3].
-fn stray_problem(sign: Char, rest: [Piece]) -> Problem {
-  claim result.is_misfit()
-
-  if sign != '\\' or rest.first() != Piece.letter('n') { return :stray_sign(sign) }
-  end = rest.find_where(piece => piece is :code(_)) else panic("such a code ends in its brackets")
-  :name_code("{sign}{rest[..end + 1].map(piece => piece.written()).join("")}")
 }
 
 // A name may hold thousands of letters, which are too many to list in each message.

@@ -5,7 +5,7 @@ import ./markup { Piece, Token }
 pub spec fn spelling(token: Token) -> [u8] {
   match token {
     :piece(:letter(letter)) => if is_sign(letter) { "\\{letter}".bytes } else { "{letter}".bytes }
-    :piece(:stray(sign)) => "{sign}".bytes
+    :piece(:stray(sign, _)) => "{sign}".bytes
     :piece(:placeholder(name)) => between('{', name, '}')
     :piece(:open(color)) => between(
       '<',
@@ -64,7 +64,7 @@ pub spec fn is_whole(token: Token) -> Bool {
   :piece(piece) = token else return true
   match piece {
     :letter(letter) => letter is not ' ' | '\t' | '\r' | '\u{c}' | '\n'
-    :stray(_) => false
+    :stray(..) => false
     :placeholder(name) => name.size > 0 and has_no_brackets(name)
     :open(color) => is_name(color.tag)
       and if color.value is some(value) {
@@ -91,15 +91,17 @@ pub spec fn is_name(text: [u8]) -> Bool {
 }
 
 // The text begins with the token, in `size` bytes. A whole code there is never read as anything
-// else, and the start of a name code is never taken for a break.
+// else, and the start of a name code is never taken for a break, but notes that code.
 pub spec fn begins_with(text: [u8], token: Token, size: Int) -> Bool {
   0 < size <= text.size
     and spells(text[..size], token)
-    and (is_whole(token) or token is :piece(:stray(_)))
+    and (is_whole(token) or token is :piece(:stray(..)))
     and if begins_name_code(text) {
-      token is :piece(:stray(_))
+      token is :piece(:stray(_, some(code)))
+        and text.starts_with(code)
+        and text.find(']') == code.size - 1
     } else {
-      every meant: Token {
+      token is not :piece(:stray(_, some(_))) and every meant: Token {
         every length in 1..=text.size {
           if is_whole(meant) and spells(text[..length], meant) { token == meant and size == length }
         }

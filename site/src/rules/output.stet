@@ -119,7 +119,7 @@ fn write_tokens(tokens: [Token]) -> Text {
   var text = ""
   for at, token in tokens {
     // A stray backslash would turn a code that's been moved up against it into letters.
-    if at > 0 and tokens[at - 1] is :piece(:stray('\\')) and is_code(token) { text += " " }
+    if at > 0 and tokens[at - 1] is :piece(:stray('\\', _)) and is_code(token) { text += " " }
     text += token.written()
   }
 

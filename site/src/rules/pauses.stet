@@ -44,7 +44,7 @@ spec fn is_stop(point: Int) -> Bool {
 
 pub spec fn has_stop(word: Word) -> Bool {
   any piece in word.pieces {
-    piece is :letter(letter) | :stray(letter) and is_stop(Int(letter))
+    piece is :letter(letter) | :stray(letter, _) and is_stop(Int(letter))
   }
 }
 
@@ -59,21 +59,20 @@ pub fn pauses_in(words: [Word]) -> List<Pause> {
   }
 
   texts = words.map(plain_text)
-  List.filled_by(
-    words.size,
-    at => pause_after(words[..at], words[at], texts[at], texts.get(at + 1) else ""),
-  )
+  List.filled_by(words.size, at => pause_after(words, at, texts[at], texts.get(at + 1) else ""))
 }
 
-fn pause_after(earlier: [Word], word: Word, text: Str, next: Str) -> Pause {
-  claim (result is :page) == word.ends_page
+fn pause_after(words: [Word], at: Int, text: Str, next: Str) -> Pause {
+  require 0 <= at < words.size
+  claim (result is :page) == words[at].ends_page
   claim if result is :sentence { next.is_empty() or utf8_chars(text).any(is_stop) }
 
+  (earlier, word) = (words[..at], words[at])
   if word.ends_page { return :page }
   if next.is_empty() { return :sentence }
   if text.ends_with(".") and is_spaced_dot(next) { return :clinging }
   if is_abbreviation(last_part(text), next) and not is_unit(earlier, text) { return :clinging }
-  if punctuated_pause(earlier, word, text, next) is some(pause) { return pause }
+  if punctuated_pause(words, at, text, next) is some(pause) { return pause }
   if word.pieces.last_where(piece => piece.is_visible() or piece.is_wait()) is some(:code(_)) {
     return :clause
   }
@@ -83,24 +82,34 @@ fn pause_after(earlier: [Word], word: Word, text: Str, next: Str) -> Pause {
   if phrase_starters.has(bare(next)) { :phrase } else { :word }
 }
 
-fn punctuated_pause(earlier: [Word], word: Word, text: Str, next: Str) -> Pause? {
+fn punctuated_pause(words: [Word], at: Int, text: Str, next: Str) -> Pause? {
   claim result != :page
   claim if result == :sentence { utf8_chars(text).any(is_stop) }
 
-  next_letter = next.char_list().first_where(unicode.is_word_char) else 'A'
-  if ends_with_any(text, ["...", "…"]) or ends_spaced_ellipsis(earlier, text) {
+  if ends_with_any(text, ["...", "…"]) or ends_spaced_ellipsis(words[..at], text) {
     // A capital isn't enough here, or `Will you marry... Celes?` would lose most of its question.
-    is_fresh_start = unicode.is_upper(next_letter) and sentence_starters.has(bare(next).cut('\'').0)
+    is_fresh_start =
+      not begins_small(words[at + 1]) and sentence_starters.has(bare(next).cut('\'').0)
     return if is_fresh_start { :sentence } else { :clause }
   }
 
   if ends_with_any(text, [".", "!", "?"]) {
     // The sentence goes on in `"Run!" she said` and in `Tea? Or coffee?`.
-    goes_on = unicode.is_lower(next_letter) or (word.asks() and bare(next) == "or")
+    goes_on = begins_small(words[at + 1]) or (words[at].asks() and bare(next) == "or")
     return if goes_on { :clause } else { :sentence }
   }
 
   if ends_with_any(text, [",", ";", ":", "—", "–", "--", "♪"]) { :clause } else { none }
+}
+
+// A placeholder or a name code stands for a name, so it can begin a sentence however it's spelled.
+fn begins_small(word: Word) -> Bool {
+  for piece in word.pieces {
+    if piece is :placeholder(_) | :stray(_, some(_)) { return false }
+    if piece is :letter(letter) and unicode.is_word_char(letter) { return unicode.is_lower(letter) }
+  }
+
+  false
 }
 
 // Whether a word begins with one of the dots of ". . .".
@@ -146,19 +155,14 @@ fn is_unit(earlier: [Word], text: Str) -> Bool {
   }
 }
 
-// A word as it's read. A placeholder becomes a letter that's neither upper nor lower case.
+// A word as it's read. A placeholder becomes a letter that no English word has.
 fn plain_text(word: Word) -> Text {
   claim result.is_empty() == not word.is_visible()
   claim if utf8_chars(result).any(is_stop) { has_stop(word) }
 
   var text = ""
-  for at, piece in word.pieces {
-    if piece is :letter('n') and at > 0 and word.pieces[at - 1] is :stray('\\') {
-      text.push_char('N')  // \n[1] is a name, so it can begin a sentence.
-    } else if piece is :letter(letter) | :stray(letter) {
-      text.push_char(letter)
-    }
-
+  for piece in word.pieces {
+    if piece is :letter(letter) | :stray(letter, _) { text.push_char(letter) }
     if piece is :placeholder(_) { text.push_char('名') }
   }
 

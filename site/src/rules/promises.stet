@@ -114,7 +114,7 @@ proof fn is_safe_on_a_line(tokens: [Token]) {
   prove spelling(first).size > 0 and text[0] == spelling(first)[0]
 }
 
-spec fn is_whole_or_stray(piece: Piece) -> Bool { piece is :stray(_) or is_whole(:piece(piece)) }
+spec fn is_whole_or_stray(piece: Piece) -> Bool { piece is :stray(..) or is_whole(:piece(piece)) }
 
 spec fn are_well_read(words: [Word]) -> Bool {
   every word in words {
@@ -140,9 +140,9 @@ proof fn row_is_whole(fitted: Fitted, ruler: Ruler, at: Int, row: Int) {
   colors_are_whole(box, contents[..at])
   line = rows_in(box)[row]
   prove are_well_read(line)
-  prove every piece in with_spaces(line) { piece is not :stray(_) }
+  prove every piece in with_spaces(line) { piece is not :stray(..) }
   prove every piece in line.flat_map(word => [Piece.letter(' ')] + word.pieces) {
-    piece is not :stray(_)
+    piece is not :stray(..)
   }
 
   prove every word in line {
@@ -196,7 +196,7 @@ proof fn wording_is_well_read(words: [Word], text: [u8]) {
     if reads_as(text, text.size, tokens) and are_words_of(words, tokens) { are_well_read(words) }
   } by {
     tokens_are_well_read(text, text.size, tokens)
-    prove every token in words.flat_map(spelled) { is_whole(token) or token is :piece(:stray(_)) }
+    prove every token in words.flat_map(spelled) { is_whole(token) or token is :piece(:stray(..)) }
     prove every word in words {
       every piece in word.pieces { spelled(word).has(:piece(piece)) }
     }
@@ -205,14 +205,14 @@ proof fn wording_is_well_read(words: [Word], text: [u8]) {
 
 proof fn tokens_are_well_read(text: [u8], end: Int, tokens: [Token]) {
   require reads_as(text, end, tokens)
-  claim every token in tokens { is_whole(token) or token is :piece(:stray(_)) }
+  claim every token in tokens { is_whole(token) or token is :piece(:stray(..)) }
   decreases tokens.size
 
   if tokens.is_empty() { return }
   earlier = tokens[..tokens.size - 1]
   prove every start in 0..end {
     if reads_as(text, start, earlier) {
-      every token in earlier { is_whole(token) or token is :piece(:stray(_)) }
+      every token in earlier { is_whole(token) or token is :piece(:stray(..)) }
     }
   } by {
     tokens_are_well_read(text, start, earlier)

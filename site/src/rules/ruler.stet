@@ -78,7 +78,7 @@ pub spec fn Ruler.permits(self, values: Values) -> Bool {
 // The letters that the game draws for a piece.
 pub spec fn drawn(piece: Piece, values: Values) -> [Char] {
   match piece {
-    :letter(letter) | :stray(letter) => [letter]
+    :letter(letter) | :stray(letter, _) => [letter]
     :placeholder(name) => values.get(name) else []
     :open(_) | :close(_) | :code(_) => []
   }
@@ -97,7 +97,7 @@ pub spec fn Ruler.covers(self, piece: Piece) -> Bool {
           }
         }
       }
-    :stray(_) => false
+    :stray(..) => false
     :open(_) | :close(_) | :code(_) => true
   }
 }
@@ -117,7 +117,7 @@ pub fn Ruler.knows(self, piece: Piece) -> Bool {
       allowed = @placeholders.get(name) else return false
       @nameless_row is none and allowed.all(rule => rule.is_in(@font))
     }
-    :stray(_) => false
+    :stray(..) => false
     :open(_) | :close(_) | :code(_) => true
   }
 }
@@ -133,7 +133,7 @@ pub fn Ruler.piece_width(self, piece: Piece) -> Int {
   }
 
   match piece {
-    :letter(letter) | :stray(letter) => @font.width_of(letter)
+    :letter(letter) | :stray(letter, _) => @font.width_of(letter)
     :placeholder(name) => @font.measure(@widest.get(name) else unknown_value)
     :open(_) | :close(_) | :code(_) => 0
   }

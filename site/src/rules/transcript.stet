@@ -92,13 +92,13 @@ pub spec fn last_page(line: Line) -> [Token] {
 
 // Each token as it's spelled, with a space to keep a stray backslash off a code.
 pub spec fn tokens_text(tokens: [Token]) -> [u8] {
-  claim if every token in tokens { token is not :piece(:stray(_)) } {
+  claim if every token in tokens { token is not :piece(:stray(..)) } {
     result == tokens.flat_map(spelling)
   }
 
   last = tokens.last() else return []
   earlier = tokens[..tokens.size - 1]
-  needs_space = earlier.last() is some(:piece(:stray('\\')))
+  needs_space = earlier.last() is some(:piece(:stray('\\', _)))
     and last is :piece(:open(_) | :close(_) | :code(_)) | :page_break
   tokens_text(earlier) + (if needs_space { [' '] } else { [] }) + spelling(last)
 }
