@@ -5,7 +5,7 @@ import ./rules/box_table { read_boxes }
 import ./rules/excerpt { Excerpt }
 import ./rules/font { read_font }
 import ./rules/layout { Frame }
-import ./rules/placeholders { first_nameless_row, read_placeholders }
+import ./rules/placeholders { read_placeholders }
 import ./rules/report { fit_script }
 import ./rules/rewrites { rewrites_in }
 import ./rules/ruler { Ruler }
@@ -19,12 +19,10 @@ pub live placeholders = @saved.value.placeholders
 pub live boxes = @saved.value.boxes
 pub live frame = @saved.value.frame
 
-live font_table = read_font(@widths)
-live placeholder_table = read_placeholders(@placeholders)
-pub live width_mistakes = @font_table.1
-pub live placeholder_mistakes = @placeholder_table.1
-pub live ruler = Ruler(@font_table.0, @placeholder_table.0, first_nameless_row(@placeholders))
+pub live font_table = read_font(@widths)
+pub live placeholder_table = read_placeholders(@placeholders)
 pub live box_table = read_boxes(@boxes)
+pub live ruler = Ruler(@font_table.font, @placeholder_table)
 
 pub live report = fit_script(@script, @frame, @ruler, table: @box_table)
 pub live rewrites = rewrites_in(@report)

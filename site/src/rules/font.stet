@@ -4,6 +4,7 @@ import ./table_rows { Mistake, rows_of }
 
 pub type Width = Int where 0 <= it <= 255
 pub data Font { widths: Map<Char, Width> = Map() }
+pub data FontTable { font: Font, mistakes: List<Mistake> }
 
 // A letter with no width is laid out as one tile. A box that has one is never marked as fitting.
 pub const guessed_width = 8
@@ -26,7 +27,7 @@ pub fn Font.measure(self, text: [Char]) -> Int {
 }
 
 // Reads rows such as "ABC 6", "i = 2", "m,8" and "space 3". A row that can't be read is left out.
-pub fn read_font(table: Str) -> (Font, List<Mistake>) {
+pub fn read_font(table: Str) -> FontTable {
   var font = Font {}, mistakes = List<Mistake>()
   for row in rows_of(table) {
     (letters, width) = read_row(row.text) else {
@@ -45,7 +46,7 @@ pub fn read_font(table: Str) -> (Font, List<Mistake>) {
     }
   }
 
-  (font, mistakes)
+  FontTable { font, mistakes }
 }
 
 fn read_row(row: Str) -> (List<Char>, Width)? {

@@ -1,5 +1,5 @@
 fn widths_in(table: Str, letters: Str) -> List<Int> {
-  (font, mistakes) = read_font(table)
+  FontTable { font, mistakes } = read_font(table)
   expect mistakes == []
   letters.char_list().map(letter => font.widths.get(letter) else -1)
 }
@@ -14,18 +14,18 @@ test "digits and separators can be letters too" {
 }
 
 test "a row that can't be read is reported and gives no width" {
-  (font, mistakes) = read_font("a 5\nb\nc -1\nd 256\ne 4 4\n=3\nf 2.5")
+  FontTable { font, mistakes } = read_font("a 5\nb\nc -1\nd 256\ne 4 4\n=3\nf 2.5")
   expect font.widths.keys() == ['a']
   expect mistakes.map(mistake => mistake.line) == [2, 3, 4, 5, 6, 7]
 }
 
 test "a row with a second number is reported, and not read by its last one" {
-  (font, mistakes) = read_font("H,6,1\nM=8,i=2\nW,8, 1")
+  FontTable { font, mistakes } = read_font("H,6,1\nM=8,i=2\nW,8, 1")
   expect font.widths.keys() == [] and mistakes.map(mistake => mistake.line) == [1, 2, 3]
 }
 
 test "a letter with two widths gets the greater, whichever came first" {
-  (font, mistakes) = read_font("ab 5\na 3\nb 7\nb 7")
+  FontTable { font, mistakes } = read_font("ab 5\na 3\nb 7\nb 7")
   expect (font.width_of('a'), font.width_of('b')) == (5, 7)
   expect mistakes.map(mistake => mistake.line) == [2, 3]
 }

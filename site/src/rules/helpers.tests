@@ -5,7 +5,7 @@ import ./box_table { read_boxes }
 import ./font { read_font }
 import ./layout { Frame }
 import ./markup { tokens_of }
-import ./placeholders { first_nameless_row, read_placeholders }
+import ./placeholders { read_placeholders }
 import ./report { Report, fit_script }
 import ./rewrites { rewrites_in }
 import ./ruler { Ruler }
@@ -14,7 +14,7 @@ import ./words { Word, words_of }
 pub fn with_line_ends(script: Str) -> Text { script.replace(" / ", "\n") }
 
 pub fn ruler_of(widths: Str, placeholders: Str) -> Ruler {
-  Ruler(read_font(widths).0, read_placeholders(placeholders).0, first_nameless_row(placeholders))
+  Ruler(read_font(widths).font, read_placeholders(placeholders))
 }
 
 // Every letter is 1 px wide, so a width can be checked by counting. The hero's name takes 6.

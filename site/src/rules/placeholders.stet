@@ -12,6 +12,13 @@ pub type Allowed = exactly(List<Char>) | up_to(length: Length, letters: Letters)
 pub type Rules = List<Allowed> where it.size > 0
 pub type Placeholders = Map<Text, Rules>
 
+pub data PlaceholderTable {
+  placeholders: Placeholders,
+  // The line of the first row that has no name before an "=". It could be for any placeholder.
+  nameless_row: Size?,
+  mistakes: List<Mistake>,
+}
+
 pub spec fn Allowed.permits(self, value: [Char]) -> Bool {
   match self {
     :exactly(text) => value == text
@@ -61,8 +68,9 @@ pub fn Allowed.is_in(self, font: Font) -> Bool {
 
 // A name that's on several rows is allowed the values from all of them. One with a row that can't
 // be read is left out altogether, since the missing value might have been its widest.
-pub fn read_placeholders(table: Str) -> (Placeholders, List<Mistake>) {
+pub fn read_placeholders(table: Str) -> PlaceholderTable {
   var values = Map<Text, Rules>(), spoiled = Set<Text>(), mistakes = List<Mistake>()
+  var nameless_row: Size? = none
   for row in rows_of(table) {
     (name, after) = split_row(row.text)
     if not name.is_empty() and after is some(list) and read_values(list) is some(allowed) {
@@ -72,23 +80,14 @@ pub fn read_placeholders(table: Str) -> (Placeholders, List<Mistake>) {
         values[name] = allowed
       }
     } else {
+      if nameless_row is none and (name.is_empty() or after is none) { nameless_row = row.number }
       spoiled.add(name)
       mistakes.push(Mistake { line: row.number, message: advice })
     }
   }
 
   values.retain((name, _) => not spoiled.has(name))
-  (values, mistakes)
-}
-
-// The line of the first row that has no name before an "=". It could be for any placeholder.
-pub fn first_nameless_row(table: Str) -> Size? {
-  for row in rows_of(table) {
-    (name, after) = split_row(row.text)
-    if name.is_empty() or after is none { return row.number }
-  }
-
-  none
+  PlaceholderTable { placeholders: values, nameless_row, mistakes }
 }
 
 fn split_row(row: Str) -> (Str, Str?) {

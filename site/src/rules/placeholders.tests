@@ -4,7 +4,7 @@ fn exactly(text: Str) -> Allowed { :exactly(text.char_list()) }
 
 test "a placeholder has listed values, typed ones, or both" {
   table = "hero = Ren | up to 6 of A-Cx-z space !-\n\{item} = Hi-Potion|Up to You\nitem = Ether"
-  (placeholders, mistakes) = read_placeholders(table)
+  PlaceholderTable { placeholders, mistakes, .. } = read_placeholders(table)
   expect mistakes == [] and placeholders.keys() == ["hero", "item"]
   expect placeholders["hero"] == [exactly("Ren"), :up_to(6, "ABCxyz !-".char_list())]
   expect placeholders["item"] == ["Hi-Potion", "Up to You", "Ether"].map(exactly)
@@ -22,7 +22,7 @@ test "a row with a mistake is reported, and its placeholder is left undefined" {
     "a = up to 0 of x",
     "a = up to 2 of z-a",
   )
-  (placeholders, mistakes) = read_placeholders("a = fine\n{row}\nb = fine")
+  PlaceholderTable { placeholders, mistakes, .. } = read_placeholders("a = fine\n{row}\nb = fine")
   expect placeholders.keys() == ["b"]
   expect mistakes.map(mistake => mistake.line) == [2]
 }
@@ -37,12 +37,13 @@ test "letters that aren't given as the notation has them are reported, and not m
     "up to 6 of U+0041-U+005A",
     "up to twenty of A-Z",
   )
-  (placeholders, mistakes) = read_placeholders("hero = Ren | {value}")
+  PlaceholderTable { placeholders, mistakes, .. } = read_placeholders("hero = Ren | {value}")
   expect placeholders.keys() == [] and mistakes.map(mistake => mistake.line) == [1]
 }
 
 test "a letter can be named as it is in the table of widths" {
-  expect read_placeholders("hero = up to 6 of U+004D space").0["hero"] == [:up_to(6, ['M', ' '])]
+  expect read_placeholders("hero = up to 6 of U+004D space").placeholders["hero"]
+    == [:up_to(6, ['M', ' '])]
 }
 
 test "dashes and dots can still be letters of a name" {
@@ -52,10 +53,11 @@ test "dashes and dots can still be letters of a name" {
     ("0-2 , . – …", "012,.–…"),
     ("0.1", "0.1"),
   )
-  expect read_placeholders("a = up to 2 of {letters}").0["a"] == [:up_to(2, meant.char_list())]
+  expect read_placeholders("a = up to 2 of {letters}").placeholders["a"]
+    == [:up_to(2, meant.char_list())]
 }
 
 test "the widest typed value repeats the widest letter" {
-  (font, _) = read_font("i 2\nm 8\nn 5")
+  font = read_font("i 2\nm 8\nn 5").font
   expect Allowed.up_to(3, ['i', 'm', 'n']).widest(font) == ['m', 'm', 'm']
 }

@@ -1,7 +1,7 @@
 // The second stage measures text, with each placeholder at its widest.
 import ./font { Font }
 import ./markup { Piece }
-import ./placeholders { Allowed, Placeholders, Rules }
+import ./placeholders { Allowed, PlaceholderTable, Placeholders, Rules }
 
 // What each placeholder stands for in one playthrough.
 pub type Values = Map<Text, List<Char>>
@@ -28,13 +28,13 @@ spec fn is_upper_bound(font: Font, allowed: [Allowed], widest: [Char]) -> Bool {
   }
 }
 
-pub fn Ruler.new(take font: Font, take placeholders: Placeholders, nameless_row: Size?) -> Ruler {
-  claim result.font == font and result.placeholders == placeholders
-  claim result.nameless_row == nameless_row
+pub fn Ruler.new(take font: Font, take table: PlaceholderTable) -> Ruler {
+  claim result.font == font and result.placeholders == table.placeholders
+  claim result.nameless_row == table.nameless_row
 
   var widest = Map<Text, List<Char>>()
-  for name, allowed in placeholders { widest[name] = widest_of(font, allowed) }
-  Ruler { font, placeholders, widest, nameless_row }
+  for name, allowed in table.placeholders { widest[name] = widest_of(font, allowed) }
+  Ruler { font, placeholders: table.placeholders, widest, nameless_row: table.nameless_row }
 }
 
 fn widest_of(font: Font, allowed: Rules) -> List<Char> {

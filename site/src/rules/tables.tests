@@ -1,10 +1,10 @@
 // The proofs begin from the two tables as they were read. This goes from their text to a box's
 // mark, and tries every value that the text allows.
 import ../project { sample }
-import ./font { read_font }
+import ./font { FontTable, read_font }
 import ./helpers { advice_in, marks_in, ruler_of }
 import ./layout { Frame }
-import ./placeholders { read_placeholders }
+import ./placeholders { PlaceholderTable, read_placeholders }
 import ./report { Report, fit_script }
 import ./rewrites { rewrites_in }
 
@@ -113,7 +113,8 @@ fn Range.text(self) -> Text {
 
 test "however a range is written, it's read in full or its row is reported" (ranges: Ranges) {
   texts = ranges.map(range => range.text())
-  (placeholders, mistakes) = read_placeholders("hero = up to 6 of {texts.join(each(" ", ", "))}")
+  PlaceholderTable { placeholders, mistakes, .. } =
+    read_placeholders("hero = up to 6 of {texts.join(each(" ", ", "))}")
   if placeholders.get("hero") is some(rules) {
     for range in ranges {
       for code in u32(range.span.first)..=u32(range.span.last) {
@@ -132,7 +133,8 @@ test "a row with more cells than a letter and its width is reported" (
 ) {
   separator = row.separator.text
   more = each("{other}", " {other}", "W{separator}{other}")
-  (font, mistakes) = read_font("{row.letter.label}{separator}{row.width}{separator}{more}")
+  FontTable { font, mistakes } =
+    read_font("{row.letter.label}{separator}{row.width}{separator}{more}")
   expect font.widths.is_empty() and mistakes.size == 1
 }
 

@@ -9,7 +9,7 @@ import ./box_usage { BoxUsage }
 import ./editor { Editor }
 import ./frame_fields { FrameFields }
 import ./letter_chart { LetterChart }
-import ./placeholder_table { PlaceholderTable }
+import ./placeholder_usage { PlaceholderUsage }
 
 var shown = Input.script
 
@@ -53,14 +53,14 @@ pub view Inputs() {
             label="Table of letter widths"
             placeholder="ABC 6"
             text={workspace.widths}
-            mistakes={workspace.width_mistakes}
+            mistakes={workspace.font_table.mistakes}
             on.change={workspace.set_text(:widths, value)}
           />
           :placeholders => <Editor
             label="Table of placeholders"
             placeholder="hero = up to 6 of A-Z a-z"
             text={workspace.placeholders}
-            mistakes={workspace.placeholder_mistakes}
+            mistakes={workspace.placeholder_table.mistakes}
             on.change={workspace.set_text(:placeholders, value)}
           />
           :boxes => <Editor
@@ -72,7 +72,7 @@ pub view Inputs() {
           />
         }
         if @shown is :widths { <LetterChart/> }
-        if @shown is :placeholders { <PlaceholderTable/> }
+        if @shown is :placeholders { <PlaceholderUsage/> }
         if @shown is :boxes { <BoxUsage/> }
       </tabs.Panel>
     </uploads.DropZone>
@@ -87,8 +87,8 @@ fn open_first(files: [File]) {
 fn mistake_count(input: Input) -> Int {
   match input {
     :script => 0
-    :widths => workspace.width_mistakes.size
-    :placeholders => workspace.placeholder_mistakes.size
+    :widths => workspace.font_table.mistakes.size
+    :placeholders => workspace.placeholder_table.mistakes.size
     :boxes => workspace.box_table.mistakes.size
   }
 }

@@ -3,7 +3,7 @@ import extra/data_table
 import ../rules/coverage { placeholder_usage }
 import ../workspace
 
-pub view PlaceholderTable() {
+pub view PlaceholderUsage() {
   live columns = [
     data_table.column("name", "Name"),
     data_table.column("widest", "Widest value"),
