@@ -3,12 +3,13 @@ import ./box_kind { BoxKind }
 import ./boxes { Contents, ends_in_scrap, opening_of, quoted }
 import ./colors { follow }
 import ./kept { drops_a_box }
-import ./markup { Color, Piece, Token }
+import ./markup { Color, Piece }
 import ./misfits { size_problems, unknowns }
 import ./problems { Problem }
 import ./question { question_start }
+import ./removed_breaks { RemovedBreaks }
 import ./ruler { Ruler }
-import ./words { Word, words_of }
+import ./words { Word }
 
 // These go before a message's other problems, which may only come of its having the wrong box.
 pub fn box_row_problems(kind: BoxKind, boxes: Int) -> List<Problem> {
@@ -100,30 +101,15 @@ fn question_scraps(boxes: [Contents]) -> List<Problem> {
 }
 
 // These come of joining the lines that were pasted. They're never worse than another problem, so
-// they go last. The old texts are those whose lines were joined.
-pub fn joining_problems(old_texts: [List<Token>], under_choices: [Word]) -> List<Problem> {
+// they go last.
+pub fn joining_problems(removed: RemovedBreaks, under_choices: [Word]) -> List<Problem> {
   claim every problem in result { problem.severity() is :awkward }
 
-  var problems = Set.of(old_texts.flat_map(text => old_hyphens(text))).keys()
+  // Nobody can tell "moun-" + "tain" from "well-" + "known", so a person has to look.
+  var problems = Set.of(removed.hyphenated).keys().map(word => Problem.old_hyphen(word))
 
   // Words under the last choice may have been meant as a new message, but codes alone weren't.
   words = under_choices.filter(word => word.is_visible())
   if not words.is_empty() { problems.push(:joined_to_last_choice(quoted(words))) }
-  problems
-}
-
-// Nobody can tell "moun-" + "tain" from "well-" + "known", so a person has to look.
-fn old_hyphens(tokens: [Token]) -> List<Problem> {
-  claim every problem in result { problem.severity() is :awkward }
-
-  var problems = List<Problem>()
-  lines = tokens.split_where(token => token is :line_break | :box_break)
-  for line in lines[..lines.size - 1] {
-    word = quoted(words_of(line).last_items(1))
-    if word.size > 1 and word.ends_with("-") and not word.ends_with("--") {
-      problems.push(:old_hyphen(word))
-    }
-  }
-
   problems
 }

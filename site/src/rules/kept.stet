@@ -1,7 +1,6 @@
 // The layout of a message that keeps the writer's own breaks. Nothing is measured to choose it.
 import ./boxes { Contents, Line }
 import ./fitting { ends_at_its_page, is_layout_of, text_of }
-import ./markup { Token }
 import ./words { Word }
 
 // The words from `question` on stay in the last box, to be with their choices. So a [box] among
@@ -94,21 +93,4 @@ spec fn are_own_lines(lines: [Line]) -> Bool {
       and (row == 0 or line[0].gap_before is not :space)
       and every i in 1..line.size { line[i].gap_before is :space }
   }
-}
-
-// How many of a text's old breaks end no line or box of its layout. Several in a row count as the
-// strongest, and a [box] that ends only its line wasn't kept.
-pub fn count_unkept_breaks(tokens: [Token], boxes: [Contents]) -> Int {
-  written = tokens
-    .split_where(token => token is :piece(_))
-    .count(gap => (gap.has(:line_break) or gap.has(:box_break)) and not gap.has(:page_break))
-  var kept = 0
-  for at, box in boxes {
-    if at > 0 and boxes[at - 1].pause is :kept { kept += 1 }
-    for row, line in box.lines {
-      if row > 0 and line[0].gap_before is :line { kept += 1 }
-    }
-  }
-
-  written - kept
 }

@@ -102,12 +102,12 @@ test "if any split fits, this one does, with the fewest boxes that end mid-claus
 ) {
   words = measured(drawn)
   if words.size < question_size { return }
-  kept = if choices > 0 { question_size } else { 0 }
+  asked = if choices > 0 { question_size } else { 0 }
   splits = all_splits(words)
-    .filter(boxes => boxes[boxes.size - 1].size >= kept and are_boxes(boxes, lines, choices))
+    .filter(boxes => boxes[boxes.size - 1].size >= asked and are_boxes(boxes, lines, choices))
   fewest = splits.map(boxes => awkward_ends(boxes)).min() else return
 
-  chosen = split_boxes(words, words.size - kept, choices, frame_of(32, lines), 1)
+  chosen = split_boxes(words, words.size - asked, choices, frame_of(32, lines), 1)
   expect are_boxes(chosen, lines, choices)
   expect awkward_ends(chosen) == fewest
 }
@@ -118,8 +118,8 @@ type SmallLimit = Int where 1 <= it <= 6
 type NarrowWidth = Int where 5 <= it <= 16
 type Narrow = List<(NarrowWidth, Bool)> where 5 <= it.size <= 10
 
-fn check_limit(words: [Measured], kept: Int, choices: Int, lines: Few, limit: SmallLimit) {
-  (question, frame) = (words.size - kept, frame_of(32, lines))
+fn check_limit(words: [Measured], asked: Int, choices: Int, lines: Few, limit: SmallLimit) {
+  (question, frame) = (words.size - asked, frame_of(32, lines))
   usual = split_boxes(words, question, choices, frame, 1)
   chosen = split_boxes(words, question, choices, frame, 1, limit: limit)
   if usual.size <= limit {
@@ -128,13 +128,13 @@ fn check_limit(words: [Measured], kept: Int, choices: Int, lines: Few, limit: Sm
   }
 
   // Only a question that fits in no box may overfill one, and it has that box to itself.
-  is_hopeless = kept > 0 and not are_boxes([words[question..].list()], lines, choices)
+  is_hopeless = asked > 0 and not are_boxes([words[question..].list()], lines, choices)
   splits = all_splits(words).filter(boxes => {
     (earlier, last) = (boxes[..boxes.size - 1], boxes[boxes.size - 1])
     if is_hopeless {
-      last.size == kept and (earlier.is_empty() or are_boxes(earlier, lines, 0))
+      last.size == asked and (earlier.is_empty() or are_boxes(earlier, lines, 0))
     } else {
-      last.size >= kept and are_boxes(boxes, lines, choices)
+      last.size >= asked and are_boxes(boxes, lines, choices)
     }
   })
 

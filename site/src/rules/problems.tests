@@ -79,6 +79,10 @@ test "a hyphen at an old break is reported, but a dash isn't" {
     == [:old_hyphen("moun-"), :old_hyphen("well-")]
 }
 
+test "a word that's split twice is reported once, even if once is in a choice" {
+  expect problems_of("A moun-\ntain?\n> A moun-[br]tain") == [:old_hyphen("moun-")]
+}
+
 test "a hyphen or a page break under a choice is reported" {
   expect problems_of("> A moun-\ntain\n> I-") == [:old_hyphen("moun-")]
   expect problems_of("> Yes\n[page]\n> No") == [:parted_question]

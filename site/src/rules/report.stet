@@ -7,12 +7,13 @@ import ./boxes { Contents, ends_in_scrap, quoted }
 import ./colors { is_piled, piles_up }
 import ./findings { box_row_problems, joining_problems, problems_in }
 import ./fitting { TextBox, are_finished, ends_with_question, fit, keeps_own_breaks, text_of }
-import ./kept { count_unkept_breaks, drops_a_box }
+import ./kept { drops_a_box }
 import ./layout { Frame }
 import ./markup { Piece, Token, tokens_of }
 import ./notation { piece_in, reads_as }
 import ./output { write_lines, write_message }
 import ./problems { Problem }
+import ./removed_breaks { removed_breaks }
 import ./ruler { Ruler }
 import ./script { Message, read_script }
 import ./transcript { lines_text, message_text }
@@ -134,26 +135,12 @@ fn fit_message(message: Message, kind: BoxKind, ruler: Ruler) -> Fitted {
 
   boxes = fit(words, answers, kind, ruler)
 
-  old_texts = if kind.keeps_breaks { choices } else { [tokens] + choices }
-  under_choices = words_of(tokens_of(message.text_under_choices()))
   contents = boxes.map(box => box.contents)
+  removed = removed_breaks(tokens, choices, contents, kind)
   problems = box_row_problems(kind, boxes.size)
     + problems_in(contents, kind, ruler)
-    + joining_problems(old_texts, under_choices)
-  Fitted {
-    message,
-    kind,
-    old_breaks: old_texts.sum(text => count_old_breaks(text))
-      + if kind.keeps_breaks { count_unkept_breaks(tokens, contents) } else { 0 },
-    boxes,
-    problems,
-  }
-}
-
-// A [box] on a line of its own is one break and not three, and a [page] isn't removed at all.
-fn count_old_breaks(tokens: [Token]) -> Int {
-  gaps = tokens.split_where(token => token is :piece(_))
-  gaps.count(gap => gap.has(:box_break) or (gap.has(:line_break) and not gap.has(:page_break)))
+    + joining_problems(removed, words_of(tokens_of(message.text_under_choices())))
+  Fitted { message, kind, old_breaks: removed.count, boxes, problems }
 }
 
 pub fn Report.script(self) -> Text {
