@@ -1,6 +1,6 @@
 // A field for one of the project's texts, with any mistakes marked in it and listed under it.
 import extra/code_view { CodeField, Mark }
-import ../rules/history { History }
+import ../draft { Draft }
 import ../rules/table_rows { Mistake }
 
 // A wrong paste can have a mistake on every line, and the first few say enough.
@@ -16,8 +16,7 @@ pub view Editor(
   mistakes: List<Mistake> = [],
   placeholder: Str = "",
 ) {
-  var draft = text
-  var history = History(text)
+  var draft = Draft(text)
   live marks = marks_in(text, mistakes)
 
   // The text also changes from outside, as when a file is opened or another tab edits it.
@@ -25,20 +24,20 @@ pub view Editor(
   task follow_text {
     restart on text
 
-    if text != @draft { (@draft, @history) = (text, History(text)) }
+    if text != @draft.text { @draft = Draft(text) }
   }
 
   action send_soon() {
     restart if running
 
-    if @draft.size > longest_instant { await sleep(500ms) }
-    await on.change(@draft)
+    if @draft.text.size > longest_instant { await sleep(500ms) }
+    await on.change(@draft.text)
   }
 
   fn send_now() {
     if not send_soon.running { return }
     send_soon.stop()
-    on.change(@draft)
+    on.change(@draft.text)
   }
 
   // A field keeps the focus as its page is hidden, closed or reloaded, so it gets no on.blur.
@@ -53,12 +52,11 @@ pub view Editor(
     <CodeField
       aria-label={label}
       placeholder={placeholder}
-      value={edit @draft}
+      value={edit @draft.text}
       marks={@marks}
       on.beforeinput={if is_behind_dialog() { event.prevent_default() }}
       on.input={
-        @history.follow(@draft, event.input_type, event.selection)
-        @draft = @history.text
+        @draft.follow(event)
         send_soon()
       }
       on.blur={send_now()}

@@ -1,8 +1,8 @@
 // A dialog for rewriting one message, which fits it again at every key.
 import icons { Icon }
 import widgets/dialog
+import ../draft { Draft }
 import ../rules/excerpt { Excerpt }
-import ../rules/history { History }
 import ../rules/report { fit_script }
 import ../workspace
 import ./box_name { BoxName }
@@ -35,11 +35,10 @@ pub view Rewriter() {
 }
 
 view Workbench(title: Text, excerpt: Excerpt, on.close) {
-  var draft = excerpt.text()
-  var history = History(excerpt.text())
+  var draft = Draft(excerpt.text())
   var is_stale = false
-  live text = excerpt.with_heading(@draft)
-  live refusal = if @draft.is_blank() { none } else { excerpt.refusal(@text) }
+  live text = excerpt.with_heading(@draft.text)
+  live refusal = if @draft.text.is_blank() { none } else { excerpt.refusal(@text) }
   live messages =
     fit_script(@text, workspace.frame, workspace.ruler, table: workspace.box_table).messages
   live notes = @messages.flat_map(fitted => fitted.notes())
@@ -55,13 +54,10 @@ view Workbench(title: Text, excerpt: Excerpt, on.close) {
       <textarea
         aria-label="Message text"
         autofocus
-        value={edit @draft}
-        on.input={
-          @history.follow(@draft, event.input_type, event.selection)
-          @draft = @history.text
-        }
+        value={edit @draft.text}
+        on.input={@draft.follow(event)}
       ></textarea>
-      if excerpt.kept_heading(@draft) is some(heading) {
+      if excerpt.kept_heading(@draft.text) is some(heading) {
         <p class="muted">"The heading “{heading}” is kept, unless you begin with another."</p>
       }
       for at, fitted in @messages key at {
@@ -93,7 +89,7 @@ view Workbench(title: Text, excerpt: Excerpt, on.close) {
       }
       <footer>
         <button type="button" on.click={on.close()}>"Cancel"</button>
-        <button class="primary" disabled={@draft.is_blank() or @refusal is not none}>
+        <button class="primary" disabled={@draft.text.is_blank() or @refusal is not none}>
           "Save to the script"
         </button>
       </footer>
