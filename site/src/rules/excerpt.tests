@@ -28,6 +28,13 @@ test "the old heading is kept unless the text begins with one, comments and blan
   expect Excerpt.of(source, read_script(source).messages[0]).with_heading(typed) == typed
 }
 
+test "a heading is kept and quoted as it was written, less the spaces around it" {
+  script = " @a \tOld  Marta \nStay?\n\nBye."
+  [first, last] = read_script(script).messages[..] else panic("not two messages")
+  expect Excerpt.of(script, first).with_heading("Go.") == "@a \tOld  Marta\nGo."
+  expect Excerpt.of(script, last).refusal("> Yes")?.contains("above, “@a \tOld  Marta”.") == true
+}
+
 test "a comment above a typed heading doesn't go to the message before" {
   last = Excerpt.of(source, read_script(source).messages[2])
   expect last.replaced_in(source, "// Why\n\n@3\n3.")
