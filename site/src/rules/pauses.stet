@@ -63,7 +63,7 @@ pub fn pauses_in(words: [Word]) -> List<Pause> {
 }
 
 fn pause_after(words: [Word], at: Int, text: Str, next: Str) -> Pause {
-  require 0 <= at < words.size
+  proved require 0 <= at < words.size and (next.is_empty() or at + 1 < words.size)
   claim (result is :page) == words[at].ends_page
   claim if result is :sentence { next.is_empty() or utf8_chars(text).any(is_stop) }
 
@@ -83,6 +83,7 @@ fn pause_after(words: [Word], at: Int, text: Str, next: Str) -> Pause {
 }
 
 fn punctuated_pause(words: [Word], at: Int, text: Str, next: Str) -> Pause? {
+  proved require 0 <= at and at + 1 < words.size
   claim result != :page
   claim if result == :sentence { utf8_chars(text).any(is_stop) }
 
